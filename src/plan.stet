@@ -1,0 +1,113 @@
+// The master's training plan: the workshop's machines, and skills that build on one another.
+import graph
+import json { Json }
+
+// Names are printed as they are, so they can't hold anything that would disturb a terminal.
+pub type Name = Text where not it.is_blank() and is_printable(it), "must be a printable name"
+
+pub type Hours = Decimal(2)
+pub type PlannedHours = Hours where it >= 0
+pub type PositiveHours = Hours where it > 0
+pub type Months = Int where it >= 1
+
+pub data Machine { name: Name, briefing_months: Months }
+
+pub data Skill {
+  name: Name,
+  requires: List<Name> = [],
+  machines: List<Name> = [],
+  watching_hours: PlannedHours,    // before supervised work
+  supervised_hours: PlannedHours,  // after that, before working alone
+  recovery_hours: PositiveHours,   // to win back each stage after a mishap
+  exam_hours: PlannedHours,        // hands-on in all, before the exam
+}
+
+// A plan as the master writes it, in any order. `Plan.new` checks it.
+pub data Draft { machines: List<Machine> = [], skills: List<Skill> }
+
+pub Draft is Json
+
+pub type Plan { pub readonly machines: List<Machine>, pub readonly skills: List<Skill> }
+
+pub type PlanError =
+  | no_skills
+  | repeated_name(Text)
+  | unknown_prerequisite(skill: Text, prerequisite: Text)
+  | unknown_machine(skill: Text, machine: Text)
+  | unused_machine(Text)
+  | circle(List<Text>)
+
+pub PlanError is Shown {
+  fn text(self) -> Text {
+    match self {
+      :no_skills => "the plan has no skills"
+      :repeated_name(name) => "\"{name}\" is listed twice"
+      :unknown_prerequisite(skill, name) => "\"{skill}\" requires the unknown skill \"{name}\""
+      :unknown_machine(skill, name) => "\"{skill}\" uses the unknown machine \"{name}\""
+      :unused_machine(name) => "no skill uses the machine \"{name}\""
+      :circle(names) => "these skills require one another in a circle: {names.join(", ")}"
+    }
+  }
+}
+
+// Checks a draft, and puts each skill after those that it requires.
+pub fn Plan.new(draft: Draft) -> Plan {
+  if draft.skills.is_empty() { fail PlanError.no_skills }
+  check_distinct(draft.machines.map(machine => machine.name))
+  check_distinct(draft.skills.map(skill => skill.name))
+  for skill in draft.skills { check_references(skill, draft) }
+
+  // Such a machine was probably left off a skill, which would then need no briefing.
+  for machine in draft.machines {
+    if not draft.skills.any(skill => skill.machines.has(machine.name)) {
+      fail PlanError.unused_machine(machine.name)
+    }
+  }
+
+  Plan { machines: draft.machines, skills: in_teaching_order(draft.skills) }
+}
+
+// Unknown fields are refused, since a misspelled "requires" would drop a prerequisite.
+pub fn Plan.from_json(source: [u8]) -> Plan { Plan.new(json.decode_strict<Draft>(source)) }
+
+pub fn Plan.has_skill(self, name: Str) -> Bool { @skills.any(skill => skill.name == name) }
+
+pub fn Plan.has_machine(self, name: Str) -> Bool { @machines.any(machine => machine.name == name) }
+
+fn is_printable(text: Str) -> Bool { not text.char_list().any(c => c.is_unsafe_to_print()) }
+
+fn check_distinct(names: [Name]) {
+  for at, name in names {
+    if names[..at].has(name) { fail PlanError.repeated_name(name) }
+  }
+}
+
+fn check_references(skill: Skill, draft: Draft) {
+  check_distinct(skill.requires)
+  check_distinct(skill.machines)
+
+  for name in skill.requires {
+    if not draft.skills.any(other => other.name == name) {
+      fail PlanError.unknown_prerequisite(skill.name, name)
+    }
+  }
+
+  for name in skill.machines {
+    if not draft.machines.any(machine => machine.name == name) {
+      fail PlanError.unknown_machine(skill.name, name)
+    }
+  }
+}
+
+fn in_teaching_order(skills: [Skill]) -> List<Skill> {
+  by_name: Map<Text, Skill> = Map.of(skills, skill => (skill.name, skill))
+  var edges = List<(Text, Text)>()
+  for skill in skills {
+    for prerequisite in skill.requires { edges.push((skill.name, prerequisite)) }
+  }
+
+  match graph.dependency_order(by_name.keys(), edges) {
+    :sorted(names) => names.map(name => by_name[name])
+    :cycle(names) => fail PlanError.circle(names)
+  }
+}

@@ -1,0 +1,47 @@
+import ./fixtures { machine, skill }
+
+fn plan_of(skills: [Skill], machines: [Machine] = []) -> Plan {
+  Plan.new(Draft { machines, skills })
+}
+
+fn names(plan: Plan) -> List<Text> { plan.skills.map(each_skill => "{each_skill.name}") }
+
+test "skills come after their prerequisites, and otherwise keep their order" {
+  expect names(plan_of([skill("c"), skill("a"), skill("b")])) == ["c", "a", "b"]
+  expect names(plan_of([skill("c", ["b"]), skill("b", ["a"]), skill("a")])) == ["a", "b", "c"]
+}
+
+test "a plan that can't be followed is refused" {
+  expect plan_of([]) fails :no_skills
+  expect plan_of([skill("a"), skill("a")]) fails :repeated_name("a")
+  expect plan_of([skill("a"), skill("b", ["a", "a"])]) fails :repeated_name("a")
+  expect plan_of([skill("a")], [machine("saw"), machine("saw")]) fails :repeated_name("saw")
+  expect plan_of([skill("a", ["b"])]) fails :unknown_prerequisite("a", "b")
+  expect plan_of([skill("a", machines: ["saw"])]) fails :unknown_machine("a", "saw")
+  expect plan_of([skill("a")], [machine("saw")]) fails :unused_machine("saw")
+  expect plan_of([skill("a", ["a"])]) fails :circle(["a"])
+  expect plan_of([skill("a", ["b"]), skill("b", ["a"]), skill("c")]) fails :circle(["a", "b"])
+}
+
+const source = """
+  \{"skills": [\{"name": "Sägen", "requires": [], "watching_hours": 1.5, "supervised_hours": 4,
+    "recovery_hours": 3, "exam_hours": 10}]}
+  """
+
+test "a plan is read from JSON" {
+  expect Plan.from_json(source).skills == [Skill { ..skill("Sägen"), watching_hours: 1.5 }]
+}
+
+test "a misspelled field or a value out of range is refused" {
+  (right, wrong) = each(
+    ("requires", "require"),
+    ("1.5", "-1"),
+    ("1.5", "1.505"),
+    (": 3", ": 0"),
+    ("Sägen", " "),
+    ("Sägen", `a\u001b`),
+    ("Sägen", `a\nb`),
+  )
+
+  expect Plan.from_json(source.replace(right, wrong)) fails json.Error { .. }
+}
