@@ -1,6 +1,7 @@
 // Values that several modules' tests share.
 import time { Date }
-import ./plan { Machine, Name, Skill }
+import ./apprentice { Apprentice }
+import ./plan { Draft, Machine, Name, Plan, Skill }
 import ./reports { DailyHours, Entry, Level }
 
 // Day 0 is Monday, 7 September 2026.
@@ -25,4 +26,30 @@ pub fn skill(name: Name, requires: [Name] = [], machines: [Name] = []) -> Skill 
     recovery_hours: 3,
     exam_hours: 10,
   }
+}
+
+// Marking leads to ripping, which leads to joinery. Planing stands alone.
+pub fn small_plan() -> Plan {
+  skills: List<Skill> = [
+    skill("marking"),
+    skill("ripping", ["marking"]),
+    skill("joinery", ["ripping"]),
+    skill("planing"),
+  ]
+
+  Plan.new(Draft { skills }) catch e { panic("{e}") }
+}
+
+// Starts on day 0, and has her exam on day 70.
+pub fn lena() -> Apprentice { Apprentice { name: "Lena", started: day(0), exam: day(70) } }
+
+// Hands in one week's entries, and has them signed.
+pub fn work(edit apprentice: Apprentice, entries: [Entry]) {
+  apprentice.reports.hand_in(entries[0].day, entries)
+  apprentice.reports.sign(entries[0].day)
+}
+
+// Does just enough on one day to work alone at a skill.
+pub fn learn(edit apprentice: Apprentice, number: Int, name: Name) {
+  work(edit apprentice, [entry(number, name, :watching, 2), entry(number, name, :supervised, 4)])
 }

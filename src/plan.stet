@@ -28,6 +28,7 @@ pub data Draft { machines: List<Machine> = [], skills: List<Skill> }
 pub Draft is Json
 
 pub type Plan { pub readonly machines: List<Machine>, pub readonly skills: List<Skill> }
+  where is_in_teaching_order(skills)
 
 pub type PlanError =
   | no_skills
@@ -75,6 +76,14 @@ pub fn Plan.has_skill(self, name: Str) -> Bool { @skills.any(skill => skill.name
 pub fn Plan.has_machine(self, name: Str) -> Bool { @machines.any(machine => machine.name == name) }
 
 fn is_printable(text: Str) -> Bool { not text.char_list().any(c => c.is_unsafe_to_print()) }
+
+// Each skill is listed once, and after all that it requires.
+fn is_in_teaching_order(skills: [Skill]) -> Bool {
+  every at, skill in skills {
+    (skills[..at].all(earlier => earlier.name != skill.name))
+      and skill.requires.all(name => skills[..at].any(earlier => earlier.name == name))
+  }
+}
 
 fn check_distinct(names: [Name]) {
   for at, name in names {
