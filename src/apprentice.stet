@@ -1,6 +1,6 @@
 // What is on record about one apprentice, and how far that has brought them in each skill.
 import time { Date }
-import ./plan { Name, Plan, Skill }
+import ./plan { Machine, Name, Plan, Skill }
 import ./practice { Practice, stricter }
 import ./reports { Level, ReportBook, signed_hours }
 
@@ -9,6 +9,25 @@ pub data Apprentice {
   started: Date,
   exam: Date,
   reports: ReportBook = ReportBook.new(),
+  briefings: Map<Text, Date> = Map(),  // the latest on each machine
+}
+
+// A briefing that outlasts the calendar has no day on which it lapses.
+pub type Briefing = missing | lapsed(on: Date) | current(lapses_on: Date?)
+
+pub fn Apprentice.briefing(self, machine: Machine, day: Date) -> Briefing {
+  claim (result is :current(_)) == @is_briefed(machine, day)
+
+  given = @briefings.get(machine.name) else return :missing
+  if day < given { return :missing }
+  lapses_on = given.plus_months(machine.briefing_months)
+  if lapses_on is some(end) and end <= day { :lapsed(end) } else { :current(lapses_on) }
+}
+
+pub spec fn Apprentice.is_briefed(self, machine: Machine, day: Date) -> Bool {
+  @briefings.get(machine.name) is some(given)
+    and given <= day
+    and if given.plus_months(machine.briefing_months) is some(end) { day < end }
 }
 
 // The practice that is left before the apprentice has the hours to work alone at a skill.

@@ -32,12 +32,12 @@ pub fn skill(name: Name, requires: [Name] = [], machines: [Name] = []) -> Skill 
 pub fn small_plan() -> Plan {
   skills: List<Skill> = [
     skill("marking"),
-    skill("ripping", ["marking"]),
+    skill("ripping", ["marking"], ["saw"]),
     skill("joinery", ["ripping"]),
-    skill("planing"),
+    skill("planing", machines: ["saw", "planer"]),
   ]
 
-  Plan.new(Draft { skills }) catch e { panic("{e}") }
+  Plan.new(Draft { machines: [machine("saw"), machine("planer")], skills }) catch e { panic("{e}") }
 }
 
 // Starts on day 0, and has her exam on day 70.

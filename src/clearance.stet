@@ -1,0 +1,96 @@
+// The supervision that an apprentice needs on a given day, for each skill and machine, and why.
+import time { Date }
+import ./apprentice { Apprentice, Briefing }
+import ./plan { Machine, Name, Plan, Skill }
+import ./practice { Practice }
+import ./reports { Level, Tally }
+
+pub data SkillClearance {
+  skill: Name,
+  level: Level,
+  hours: Tally,
+  practice_left: Practice,
+  missing_skills: List<Name>,
+  missing_briefings: List<Name>,
+}
+
+// A machine has the best level of any skill that uses it, and that level is just for `skills`.
+pub data MachineClearance { machine: Name, level: Level, skills: List<Name>, briefing: Briefing }
+
+// Returns a clearance for each of the plan's skills, in the plan's order.
+pub fn for_skills(plan: Plan, apprentice: Apprentice, day: Date) -> List<SkillClearance> {
+  claim result.size == plan.skills.size
+  claim every at, skill in plan.skills {
+    result[at].skill == skill.name
+      and (result[at].level == :alone) == may_work_alone(plan, apprentice, skill, day)
+  }
+
+  // Nobody touches a machine without a current briefing, even under supervision.
+  claim every at, skill in plan.skills {
+    result[at].level == :watching or has_briefings(plan, apprentice, skill, day)
+  }
+
+  mastered = apprentice.mastered_skills(plan)
+  plan.skills.map(skill => for_skill(plan, apprentice, skill, mastered, day))
+}
+
+// Returns a clearance for each of the plan's machines, in the plan's order.
+pub fn for_machines(plan: Plan, apprentice: Apprentice, day: Date) -> List<MachineClearance> {
+  clearances = for_skills(plan, apprentice, day)
+  plan.machines.map(machine => {
+    var users = List<SkillClearance>()
+    for at, skill in plan.skills {
+      if skill.machines.has(machine.name) { users.push(clearances[at]) }
+    }
+
+    best = users.max_by(user => Int(user.level)) else panic("a plan has no unused machine")
+    MachineClearance {
+      machine: machine.name,
+      level: best.level,
+      skills: users.filter(user => user.level == best.level).map(user => user.skill),
+      briefing: apprentice.briefing(machine, day),
+    }
+  })
+}
+
+pub spec fn may_work_alone(plan: Plan, apprentice: Apprentice, skill: Skill, day: Date) -> Bool {
+  apprentice.has_mastered(skill, apprentice.mastered_skills(plan))
+    and has_briefings(plan, apprentice, skill, day)
+}
+
+pub spec fn has_briefings(plan: Plan, apprentice: Apprentice, skill: Skill, day: Date) -> Bool {
+  every name in skill.machines {
+    any machine in plan.machines { machine.name == name and apprentice.is_briefed(machine, day) }
+  }
+}
+
+fn for_skill(
+  plan: Plan,
+  apprentice: Apprentice,
+  skill: Skill,
+  mastered: Set<Text>,
+  day: Date,
+) -> SkillClearance {
+  claim result.skill == skill.name
+  claim result.level
+    == if has_briefings(plan, apprentice, skill, day) {
+      apprentice.stage(skill, mastered)
+    } else {
+      :watching
+    }
+
+  missing_briefings = skill.machines.filter(name => {
+    not plan.machines.any(machine => {
+      machine.name == name and apprentice.briefing(machine, day) is :current(_)
+    })
+  })
+
+  SkillClearance {
+    skill: skill.name,
+    level: if missing_briefings.is_empty() { apprentice.stage(skill, mastered) } else { :watching },
+    hours: apprentice.reports.tally(skill.name),
+    practice_left: apprentice.practice_left(skill),
+    missing_skills: skill.requires.filter(name => not mastered.has(name)),
+    missing_briefings,
+  }
+}
