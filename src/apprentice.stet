@@ -1,6 +1,6 @@
 // What is on record about one apprentice, and how far that has brought them in each skill.
 import time { Date }
-import ./plan { Machine, Name, Plan, Skill }
+import ./plan { Hours, Machine, Name, Plan, Skill }
 import ./practice { Practice, stricter }
 import ./reports { Level, ReportBook, signed_hours }
 
@@ -10,7 +10,11 @@ pub data Apprentice {
   exam: Date,
   reports: ReportBook = ReportBook.new(),
   briefings: Map<Text, Date> = Map(),  // the latest on each machine
+  setbacks: List<Setback> = [],
 }
+
+// After `day`, the apprentice has to work their way up again from the stage `to`.
+pub data Setback { skill: Name, day: Date, to: Level } where to != :alone
 
 // A briefing that outlasts the calendar has no day on which it lapses.
 pub type Briefing = missing | lapsed(on: Date) | current(lapses_on: Date?)
@@ -30,12 +34,58 @@ pub spec fn Apprentice.is_briefed(self, machine: Machine, day: Date) -> Bool {
     and if given.plus_months(machine.briefing_months) is some(end) { day < end }
 }
 
-// The practice that is left before the apprentice has the hours to work alone at a skill.
+// Lowers a skill by one stage, and cancels the briefing on the machine that was involved.
+pub fn Apprentice.record_mishap(edit self, plan: Plan, skill: Skill, machine: Name?, day: Date) {
+  // Later work would be taken for recovery that is already done.
+  require @reports.signed.all(entry => entry.day <= day)
+
+  claim identical(@reports, old @reports)
+  claim if machine is some(name) { not @briefings.has(name) }
+  claim every mastered: Set<Text> {
+    @stage(skill, mastered) == :watching
+      or Int(@stage(skill, mastered))
+        < Int((old self).stage(skill, (old self).mastered_skills(plan)))
+  }
+
+  was_alone = @stage(skill, @mastered_skills(plan)) == :alone
+  @setbacks.push(Setback {
+    skill: skill.name,
+    day,
+    to: if was_alone { :supervised } else { :watching },
+  })
+
+  if machine is some(name) { _ = @briefings.swap_remove(name) }
+}
+
+// The practice that is left before the apprentice has the hours to work alone at a skill. New hours
+// count toward the plan and toward every open setback, so the largest need decides.
 pub fn Apprentice.practice_left(self, skill: Skill) -> Practice {
   claim (result.stage() == :alone) == @has_the_hours(skill)
+  claim (result.stage() != :watching) == @has_watched_enough(skill)
 
   needed = Practice { watching: skill.watching_hours, supervised: skill.supervised_hours }
-  needed.remaining_after(@reports.tally(skill.name))
+  var left = needed.remaining_after(@reports.tally(skill.name))
+  for setback in @setbacks {
+    if setback.skill == skill.name { left = left.covering(@recovery_left(skill, setback)) }
+  }
+
+  left
+}
+
+// The day of the latest mishap in a skill that hasn't been made up for.
+pub fn Apprentice.open_setback(self, skill: Skill) -> Date? {
+  @setbacks.last_where(setback => {
+    setback.skill == skill.name and @recovery_left(skill, setback).stage() != :alone
+  })?.day
+}
+
+fn Apprentice.recovery_left(self, skill: Skill, setback: Setback) -> Practice {
+  claim (result.stage() == :alone) == @has_recovered(skill, setback)
+  claim (result.stage() != :watching) == @has_watched_again(skill, setback)
+
+  watching: Hours = if setback.to == :watching { skill.recovery_hours } else { 0 }
+  needed = Practice { watching, supervised: skill.recovery_hours }
+  needed.remaining_after(@reports.tally(skill.name, after: setback.day))
 }
 
 // A skill is mastered once its practice is done and its prerequisites are mastered.
@@ -55,21 +105,47 @@ pub fn Apprentice.mastered_skills(self, plan: Plan) -> Set<Text> {
   mastered
 }
 
+// How far the apprentice has come in a skill, given which skills they have mastered.
+pub fn Apprentice.stage(self, skill: Skill, mastered: Set<Text>) -> Level {
+  claim (result == :alone) == @has_mastered(skill, mastered)
+  claim (result != :watching) == @has_watched_enough(skill)
+
+  has_prerequisites = skill.requires.all(name => mastered.has(name))
+  stricter(@practice_left(skill).stage(), if has_prerequisites { :alone } else { :supervised })
+}
+
+// The rest states the rules for the claims, in terms of the signed entries.
+
 pub spec fn Apprentice.has_mastered(self, skill: Skill, mastered: Set<Text>) -> Bool {
   @has_the_hours(skill) and every name in skill.requires { mastered.has(name) }
 }
 
 pub spec fn Apprentice.has_the_hours(self, skill: Skill) -> Bool {
-  watched = signed_hours(@reports.signed, skill.name, :watching, none)
-  supervised = signed_hours(@reports.signed, skill.name, :supervised, none)
-  supervised >= skill.supervised_hours
-    and watched + supervised >= skill.watching_hours + skill.supervised_hours
+  signed_hours(@reports.signed, skill.name, :supervised, none) >= skill.supervised_hours
+    and @guided_hours(skill, none) >= skill.watching_hours + skill.supervised_hours
+    and every setback in @setbacks {
+      setback.skill != skill.name or @has_recovered(skill, setback)
+    }
 }
 
-// How far the apprentice has come in a skill, given which skills they have mastered.
-pub fn Apprentice.stage(self, skill: Skill, mastered: Set<Text>) -> Level {
-  claim (result == :alone) == @has_mastered(skill, mastered)
+pub spec fn Apprentice.has_watched_enough(self, skill: Skill) -> Bool {
+  @guided_hours(skill, none) >= skill.watching_hours and every setback in @setbacks {
+    setback.skill != skill.name or @has_watched_again(skill, setback)
+  }
+}
 
-  has_prerequisites = skill.requires.all(name => mastered.has(name))
-  stricter(@practice_left(skill).stage(), if has_prerequisites { :alone } else { :supervised })
+spec fn Apprentice.has_recovered(self, skill: Skill, setback: Setback) -> Bool {
+  signed_hours(@reports.signed, skill.name, :supervised, setback.day) >= skill.recovery_hours
+    and if setback.to == :watching {
+      @guided_hours(skill, setback.day) >= skill.recovery_hours * 2
+    }
+}
+
+spec fn Apprentice.has_watched_again(self, skill: Skill, setback: Setback) -> Bool {
+  setback.to != :watching or @guided_hours(skill, setback.day) >= skill.recovery_hours
+}
+
+spec fn Apprentice.guided_hours(self, skill: Skill, after: Date?) -> Hours {
+  signed_hours(@reports.signed, skill.name, :watching, after)
+    + signed_hours(@reports.signed, skill.name, :supervised, after)
 }

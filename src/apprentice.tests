@@ -1,4 +1,4 @@
-import ./fixtures { day, learn, lena, machine, small_plan }
+import ./fixtures { day, entry, learn, lena, machine, small_plan, work }
 
 fn stages(apprentice: Apprentice) -> List<Level> {
   plan = small_plan()
@@ -38,4 +38,56 @@ test "briefings at the end of a month, and past the end of the calendar" {
 
   lifelong = Machine { name: "saw", briefing_months: Int.max_value() }
   expect apprentice.briefing(lifelong, day(0)) == :current(none)
+}
+
+fn marking() -> Skill { small_plan().skills[0] }
+
+fn after_mishap_on_day_16() -> Apprentice {
+  var apprentice = lena()
+  learn(edit apprentice, 0, "marking")
+  learn(edit apprentice, 7, "ripping")
+  apprentice.record_mishap(small_plan(), marking(), none, day(16))
+  apprentice
+}
+
+test "a mishap lowers its skill and those that build on it, and keeps the hours" {
+  apprentice = after_mishap_on_day_16()
+  expect stages(apprentice)[..2] == [:supervised, :supervised]
+  expect apprentice.reports.tally("marking").supervised == 4
+  expect apprentice.practice_left(marking()) == Practice { supervised: 3 }
+  expect apprentice.open_setback(marking()) == day(16)
+}
+
+test "only supervised work after the day of a mishap makes up for it" {
+  var apprentice = after_mishap_on_day_16()
+  work(edit apprentice, [
+    entry(15, "marking", :supervised, 8),
+    entry(16, "marking", :supervised, 8),
+    entry(17, "marking", :alone, 8),
+    entry(18, "marking", :supervised, 2),
+  ])
+  expect apprentice.practice_left(marking()) == Practice { supervised: 1 }
+
+  work(edit apprentice, [entry(21, "marking", :supervised, 1)])
+  expect stages(apprentice)[..2] == [:alone, :alone]
+  expect apprentice.open_setback(marking()) is none
+}
+
+test "a second mishap goes back to watching, and each stage has to be won again" {
+  var apprentice = after_mishap_on_day_16()
+  apprentice.record_mishap(small_plan(), marking(), none, day(17))
+  expect stages(apprentice)[0] == :watching
+
+  work(edit apprentice, [entry(21, "marking", :watching, 3)])
+  expect stages(apprentice)[0] == :supervised
+
+  work(edit apprentice, [entry(28, "marking", :supervised, 3)])
+  expect stages(apprentice)[0] == :alone
+}
+
+test "a mishap on a machine cancels just that briefing" {
+  var apprentice = lena()
+  apprentice.briefings = Map.of_pairs([("saw", day(0)), ("planer", day(0))])
+  apprentice.record_mishap(small_plan(), small_plan().skills[3], "saw", day(1))
+  expect apprentice.briefings.keys() == ["planer"]
 }

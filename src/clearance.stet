@@ -10,6 +10,7 @@ pub data SkillClearance {
   level: Level,
   hours: Tally,
   practice_left: Practice,
+  open_setback: Date?,
   missing_skills: List<Name>,
   missing_briefings: List<Name>,
 }
@@ -90,6 +91,7 @@ fn for_skill(
     level: if missing_briefings.is_empty() { apprentice.stage(skill, mastered) } else { :watching },
     hours: apprentice.reports.tally(skill.name),
     practice_left: apprentice.practice_left(skill),
+    open_setback: apprentice.open_setback(skill),
     missing_skills: skill.requires.filter(name => not mastered.has(name)),
     missing_briefings,
   }

@@ -27,6 +27,7 @@ test "a clearance says what holds it back" {
     level: :watching,
     hours: Tally { watching: 2, supervised: 4 },
     practice_left: Practice {},
+    open_setback: none,
     missing_skills: ["marking"],
     missing_briefings: ["saw"],
   }

@@ -31,6 +31,14 @@ pub spec fn is_enough(done: Tally, needed: Practice) -> Bool {
     and done.watching + done.supervised >= needed.watching + needed.supervised
 }
 
+// Practice that makes up both this and `other`.
+pub fn Practice.covering(self, other: Practice) -> Practice {
+  Practice {
+    watching: max(@watching, other.watching),
+    supervised: max(@supervised, other.supervised),
+  }
+}
+
 // The stage of someone who still has this practice to do.
 pub fn Practice.stage(self) -> Level {
   if @watching > 0 { :watching } else if @supervised > 0 { :supervised } else { :alone }
