@@ -1,0 +1,56 @@
+// The events that are replayed, and their form in a file, which has one JSON object on each line.
+import format { Flat }
+import json { Json }
+import time { Date }
+import ./plan { Name }
+import ./reports { Entry }
+
+// `line` is where the event was read, for messages.
+pub data Event { date: Date, apprentice: Name, kind: Kind, line: Int? = none }
+
+pub type Kind =
+  | enrollment(Enrollment)
+  | report(Report)
+  | signature(Signature)
+  | briefing(Briefing)
+  | mishap(Mishap)
+
+pub data Enrollment { exam: Date }
+
+// `week` is any day of the week that is meant.
+pub data Report { week: Date, entries: List<Entry> }
+pub data Signature { week: Date }
+
+pub data Briefing { machine: Name }
+pub data Mishap { skill: Name, machine: Name? = none, note: Text = "" }
+
+data Line { date: Date, apprentice: Name, kind: Flat<Kind> }
+
+Kind is Json { tag = :member("event") }
+Line is Json
+
+pub data SyntaxError { line: Int, reason: Text }
+
+pub SyntaxError is Shown {
+  fn text(self) -> Text { "line {@line}: {@reason}" }
+}
+
+// Blank lines are skipped. A damaged line fails the whole journal, since it may have been a mishap.
+pub fn from_json_lines(source: Str) -> List<Event> {
+  var events = List<Event>()
+  for index, text in source.lines() {
+    if text.is_blank() { continue }
+    line = json.decode_strict<Line>(text) catch e {
+      fail SyntaxError { line: index + 1, reason: "{e}" }
+    }
+
+    events.push(Event {
+      date: line.date,
+      apprentice: line.apprentice,
+      kind: line.kind.value,
+      line: index + 1,
+    })
+  }
+
+  events
+}

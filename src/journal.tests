@@ -1,0 +1,43 @@
+import ./fixtures { day, entry }
+
+const start = `{"date": "2026-09-11", "apprentice": "Lena", `
+
+fn kind_of(rest: Str) -> Kind { from_json_lines("{start}{rest}}")[0].kind }
+
+test "each kind of event is read" {
+  expect kind_of(`"event": "enrollment", "exam": "2026-11-16"`)
+    == :enrollment(Enrollment { exam: day(70) })
+  expect kind_of(`"event": "signature", "week": "2026-09-07"`)
+    == :signature(Signature { week: day(0) })
+  expect kind_of(`"event": "briefing", "machine": "saw"`) == :briefing(Briefing { machine: "saw" })
+  expect kind_of(`"event": "mishap", "skill": "ripping"`) == :mishap(Mishap { skill: "ripping" })
+
+  entries = `[{"day": "2026-09-08", "skill": "ripping", "mode": "alone", "hours": 1.5}]`
+  expect kind_of(`"event": "report", "week": "2026-09-07", "entries": ` + entries)
+    == :report(Report { week: day(0), entries: [entry(1, "ripping", :alone, 1.5)] })
+}
+
+test "blank lines are skipped, but counted" {
+  source = "\r\n" + start + `"event": "briefing", "machine": "saw"}` + "\r\n \n"
+  expect from_json_lines(source) == [
+    Event {
+      date: day(4),
+      apprentice: "Lena",
+      kind: :briefing(Briefing { machine: "saw" }),
+      line: 2,
+    },
+  ]
+}
+
+test "a misspelled, repeated or missing field is refused" {
+  rest = each(
+    `"event": "mishap", "skill": "ripping", "machin": "saw"`,
+    `"event": "mishap", "skill": "ripping", "skill": "planing"`,
+    `"event": "mishap"`,
+    `"event": "accident", "skill": "ripping"`,
+    `"event": "signature", "week": "2026-02-30"`,
+    `"skill": "ripping"`,
+  )
+
+  expect kind_of(rest) fails SyntaxError { line: 1, .. }
+}
