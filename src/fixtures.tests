@@ -1,6 +1,7 @@
 // Values that several modules' tests share.
 import time { Date }
 import ./apprentice { Apprentice }
+import ./journal { Briefing, Enrollment, Event, Kind, Mishap, Report, Signature }
 import ./plan { Draft, Machine, Name, Plan, Skill }
 import ./reports { DailyHours, Entry, Level }
 
@@ -52,4 +53,28 @@ pub fn work(edit apprentice: Apprentice, entries: [Entry]) {
 // Does just enough on one day to work alone at a skill.
 pub fn learn(edit apprentice: Apprentice, number: Int, name: Name) {
   work(edit apprentice, [entry(number, name, :watching, 2), entry(number, name, :supervised, 4)])
+}
+
+// These make events for Lena's journal. The first argument is the day of the event.
+
+pub fn event(number: Int, kind: Kind) -> Event {
+  Event { date: day(number), apprentice: "Lena", kind }
+}
+
+pub fn enrollment(number: Int) -> Event { event(number, :enrollment(Enrollment { exam: day(70) })) }
+
+pub fn report(number: Int, week: Int, entries: [Entry]) -> Event {
+  event(number, :report(Report { week: day(week), entries }))
+}
+
+pub fn signature(number: Int, week: Int) -> Event {
+  event(number, :signature(Signature { week: day(week) }))
+}
+
+pub fn briefing(number: Int, name: Name) -> Event {
+  event(number, :briefing(Briefing { machine: name }))
+}
+
+pub fn mishap(number: Int, name: Name, machine: Name? = none) -> Event {
+  event(number, :mishap(Mishap { skill: name, machine }))
 }

@@ -1,0 +1,130 @@
+// Replays a journal against a plan. This is where a user of the library starts.
+import time { Date }
+import ./apprentice { Apprentice }
+import ./journal { Event, Kind }
+import ./plan { Plan }
+import ./reports { Entry, ReportError }
+
+// All that is known at the end of `today`. Apprentices are in the order of their enrollment.
+pub type Workshop {
+  pub readonly plan: Plan,
+  pub readonly today: Date,
+  pub readonly apprentices: Map<Text, Apprentice> = Map(),
+}
+
+pub type Refusal =
+  | after_today(Date)
+  | not_enrolled
+  | already_enrolled
+  | exam_before_start(Date)
+  | unknown_skill(Text)
+  | unknown_machine(Text)
+  | work_before_start(Date)
+  | work_not_done_yet(Date)
+  | report(ReportError)
+
+pub Refusal is Shown {
+  fn text(self) -> Text {
+    match self {
+      :after_today(today) => "the event is dated after today, {today}"
+      :not_enrolled => "nobody of that name is enrolled by then"
+      :already_enrolled => "someone of that name is already enrolled"
+      :exam_before_start(exam) => "the exam on {exam} is before the enrollment"
+      :unknown_skill(name) => "the plan has no skill \"{name}\""
+      :unknown_machine(name) => "the plan has no machine \"{name}\""
+      :work_before_start(day) => "work on {day} is before the enrollment"
+      :work_not_done_yet(day) => "work on {day} is after the report was handed in"
+      :report(error) => error.text()
+    }
+  }
+}
+
+pub data ReplayError { event: Event, reason: Refusal }
+
+pub ReplayError is Shown {
+  fn text(self) -> Text {
+    place = if @event.line is some(line) { "line {line}: " } else { "" }
+    "{place}{@event.apprentice}, {@event.date}: {@reason}"
+  }
+}
+
+// Replays the events by date, and those of one date in the order given. One refused event fails the
+// whole replay, since going on without it could clear someone wrongly.
+pub fn replay(take plan: Plan, events: [Event], today: Date) -> Workshop {
+  var workshop = Workshop { plan, today }
+  for event in events.sorted_by(event => event.date) {
+    workshop.record(event) catch reason { fail ReplayError { event, reason } }
+  }
+
+  workshop
+}
+
+fn Workshop.record(edit self, event: Event) fails Refusal {
+  // An event concerns just the apprentice whom it names.
+  claim every other: Text {
+    other == event.apprentice or identical(@apprentices.get(other), (old @apprentices).get(other))
+  }
+
+  // No event erases a signed hour, and only a signature adds any.
+  claim every name, earlier in old @apprentices {
+    @apprentices.get(name) is some(now) and keeps_hours(earlier, now, event.kind)
+  }
+
+  claim every name, now in @apprentices {
+    (old @apprentices).has(name) or now.reports.signed.is_empty()
+  }
+
+  if event.date > @today { fail :after_today(@today) }
+  if edit @apprentices.get(event.apprentice) is some(apprentice) {
+    return apply(edit apprentice, event, @plan)
+  }
+
+  :enrollment(enrollment) = event.kind else fail :not_enrolled
+  if enrollment.exam < event.date { fail :exam_before_start(enrollment.exam) }
+  @apprentices[event.apprentice] = Apprentice {
+    name: event.apprentice,
+    started: event.date,
+    exam: enrollment.exam,
+  }
+}
+
+fn apply(edit apprentice: Apprentice, event: Event, plan: Plan) fails Refusal {
+  claim keeps_hours(old apprentice, apprentice, event.kind)
+
+  match event.kind {
+    :enrollment(_) => fail :already_enrolled
+    :report(report) => {
+      for entry in report.entries { check_entry(entry, plan, apprentice.started, event.date) }
+      apprentice.reports.hand_in(report.week, report.entries) catch e { fail :report(e) }
+    }
+    :signature(signature) => apprentice.reports.sign(signature.week) catch e { fail :report(e) }
+    :briefing(briefing) => {
+      check_machine(briefing.machine, plan)
+      apprentice.briefings[briefing.machine] = event.date
+    }
+    :mishap(mishap) => {
+      skill = plan.skills.first_where(each_skill => each_skill.name == mishap.skill)
+        else fail :unknown_skill(mishap.skill)
+      if mishap.machine is some(machine) { check_machine(machine, plan) }
+
+      // allow(slow-guard): mishaps are rare, and each one adds up all the signed hours anyway.
+      apprentice.record_mishap(plan, skill, mishap.machine, event.date)
+    }
+  }
+}
+
+fn check_entry(entry: Entry, plan: Plan, started: Date, handed_in: Date) fails Refusal {
+  if not plan.has_skill(entry.skill) { fail :unknown_skill(entry.skill) }
+  if entry.day < started { fail :work_before_start(entry.day) }
+  if entry.day > handed_in { fail :work_not_done_yet(entry.day) }
+}
+
+fn check_machine(name: Str, plan: Plan) fails Refusal {
+  if not plan.has_machine(name) { fail :unknown_machine(name) }
+}
+
+spec fn keeps_hours(earlier: Apprentice, now: Apprentice, kind: Kind) -> Bool {
+  had = earlier.reports.signed
+  has = now.reports.signed
+  if kind is :signature(_) { had.size <= has.size and has[..had.size] == had } else { has == had }
+}
