@@ -1,0 +1,86 @@
+// Puts the library's answers into words for the command.
+import unicode
+import ./apprentice { Briefing }
+import ./clearance { MachineClearance, SkillClearance }
+import ./plan { Hours, Name }
+import ./practice { Practice }
+import ./workshop { Workshop }
+
+// Shows each apprentice's level today in every skill and on every machine.
+pub fn status(workshop: Workshop) -> Text {
+  var sections = List<Text>()
+  for name, apprentice in workshop.apprentices {
+    skills = clearance.for_skills(workshop.plan, apprentice, workshop.today)
+    var section = "{name} on {workshop.today}\n"
+    section += table_of(
+      ["skill", "level", "watched", "supervised", "alone", "needs"],
+      skills.map(skill_row),
+    )
+
+    machines = clearance.for_machines(workshop.plan, apprentice, workshop.today)
+    if not machines.is_empty() {
+      section += "\n" + table_of(["machine", "level", "for", "briefing"], machines.map(machine_row))
+    }
+
+    sections.push(section)
+  }
+
+  if sections.is_empty() { "Nobody is enrolled.\n" } else { sections.join("\n") }
+}
+
+fn skill_row(skill: SkillClearance) -> List<Text> {
+  [
+    skill.skill,
+    skill.level.name,
+    hours(skill.hours.watching),
+    hours(skill.hours.supervised),
+    hours(skill.hours.alone),
+    needs(skill),
+  ]
+}
+
+fn machine_row(machine: MachineClearance) -> List<Text> {
+  [machine.machine, machine.level.name, listed(machine.skills), briefing(machine.briefing)]
+}
+
+// Says what stands between the apprentice and working alone.
+fn needs(skill: SkillClearance) -> Text {
+  var parts = List<Text>()
+  if not skill.missing_briefings.is_empty() {
+    parts.push("briefing on {listed(skill.missing_briefings)}")
+  }
+
+  if skill.practice_left != Practice {} {
+    cause = if skill.open_setback is some(day) { " (mishap on {day})" } else { "" }
+    parts.push(practice(skill.practice_left) + cause)
+  }
+
+  if not skill.missing_skills.is_empty() { parts.push("mastery of {listed(skill.missing_skills)}") }
+  parts.join("; ")
+}
+
+fn practice(left: Practice) -> Text {
+  var parts = List<Text>()
+  if left.watching > 0 { parts.push("{hours(left.watching)} watching") }
+  if left.supervised > 0 { parts.push("{hours(left.supervised)} supervised") }
+  parts.join(", ")
+}
+
+fn briefing(state: Briefing) -> Text {
+  match state {
+    :missing => "needed"
+    :lapsed(day) => "lapsed on {day}"
+    :current(some(day)) => "lapses on {day}"
+    :current(none) => "current"
+  }
+}
+
+fn hours(amount: Hours) -> Text { "{amount.text().without_trailing_zeros()} h" }
+
+fn listed(names: [Name]) -> Text { names.map(name => "{name}").join(", ") }
+
+fn table_of(heading: List<Text>, rows: List<List<Text>>) -> Text { indented([heading] + rows) }
+
+fn indented(rows: [List<Text>]) -> Text {
+  unicode.format_table(rows, []).lines().map(line => "  {line.trim_end()}\n").join("")
+}
