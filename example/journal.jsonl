@@ -12,3 +12,4 @@
 {"date": "2026-09-18", "apprentice": "Lena", "event": "report", "week": "2026-09-14", "entries": [{"day": "2026-09-14", "skill": "planing", "mode": "supervised", "hours": 7.5}, {"day": "2026-09-15", "skill": "dovetails", "mode": "watching", "hours": 2}, {"day": "2026-09-16", "skill": "dovetails", "mode": "supervised", "hours": 8}, {"day": "2026-09-17", "skill": "marking out", "mode": "alone", "hours": 6}]}
 {"date": "2026-09-18", "apprentice": "Jörg", "event": "report", "week": "2026-09-14", "entries": [{"day": "2026-09-17", "skill": "ripping", "mode": "supervised", "hours": 8}]}
 {"date": "2026-09-21", "apprentice": "Lena", "event": "signature", "week": "2026-09-14"}
+{"date": "2026-09-21", "apprentice": "Jörg", "event": "school", "from": "2026-10-05", "through": "2026-10-16"}

@@ -1,4 +1,5 @@
 // What is on record about one apprentice, and how far that has brought them in each skill.
+import json { Json }
 import time { Date }
 import ./plan { Hours, Machine, Name, Plan, Skill }
 import ./practice { Practice, stricter }
@@ -11,6 +12,17 @@ pub data Apprentice {
   reports: ReportBook = ReportBook.new(),
   briefings: Map<Text, Date> = Map(),  // the latest on each machine
   setbacks: List<Setback> = [],
+  school: List<SchoolBlock> = [],
+}
+
+// Whole days at vocational school, including both ends.
+pub data SchoolBlock { from: Date, through: Date }
+  where from <= through, "school can't end before it begins"
+
+pub SchoolBlock is Json
+
+pub fn Apprentice.is_at_school(self, day: Date) -> Bool {
+  @school.any(block => block.from <= day <= block.through)
 }
 
 // After `day`, the apprentice has to work their way up again from the stage `to`.

@@ -1,7 +1,9 @@
 // Puts the library's answers into words for the command.
+import time { Date }
 import unicode
 import ./apprentice { Briefing }
 import ./clearance { MachineClearance, SkillClearance }
+import ./jobs { Candidate, Staffing }
 import ./plan { Hours, Name }
 import ./practice { Practice }
 import ./workshop { Workshop }
@@ -26,6 +28,36 @@ pub fn status(workshop: Workshop) -> Text {
   }
 
   if sections.is_empty() { "Nobody is enrolled.\n" } else { sections.join("\n") }
+}
+
+// Shows who may do each job, and under what supervision.
+pub fn staffing(staffed: [Staffing], day: Date) -> Text {
+  var output = if staffed.is_empty() {
+    "There are no jobs for {day}.\n"
+  } else {
+    "Jobs for {day}\n"
+  }
+
+  for job in staffed {
+    output += "\n{job.job.name} ({listed(job.job.skills)})\n"
+    output += indented(job.candidates.flat_map(candidate_rows))
+  }
+
+  output
+}
+
+// A row for each skill that holds the candidate back, with the name and the level on the first.
+fn candidate_rows(candidate: Candidate) -> List<List<Text>> {
+  :available(level, held_back_by) =
+    candidate.availability else return [[candidate.apprentice, "at school"]]
+
+  var rows: List<List<Text>> = [[candidate.apprentice, level.name]]
+  for at, skill in held_back_by {
+    if at > 0 { rows.push(["", ""]) }
+    rows[at].push("{skill.skill} needs {needs(skill)}")
+  }
+
+  rows
 }
 
 fn skill_row(skill: SkillClearance) -> List<Text> {

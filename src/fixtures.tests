@@ -1,6 +1,6 @@
 // Values that several modules' tests share.
 import time { Date }
-import ./apprentice { Apprentice }
+import ./apprentice { Apprentice, SchoolBlock }
 import ./journal { Briefing, Enrollment, Event, Kind, Mishap, Report, Signature }
 import ./plan { Draft, Machine, Name, Plan, Skill }
 import ./reports { DailyHours, Entry, Level }
@@ -77,4 +77,8 @@ pub fn briefing(number: Int, name: Name) -> Event {
 
 pub fn mishap(number: Int, name: Name, machine: Name? = none) -> Event {
   event(number, :mishap(Mishap { skill: name, machine }))
+}
+
+pub fn school(number: Int, from: Int, through: Int) -> Event {
+  event(number, :school(SchoolBlock { from: day(from), through: day(through) }))
 }

@@ -2,6 +2,7 @@
 import format { Flat }
 import json { Json }
 import time { Date }
+import ./apprentice { SchoolBlock }
 import ./plan { Name }
 import ./reports { Entry }
 
@@ -14,6 +15,7 @@ pub type Kind =
   | signature(Signature)
   | briefing(Briefing)
   | mishap(Mishap)
+  | school(SchoolBlock)
 
 pub data Enrollment { exam: Date }
 

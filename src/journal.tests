@@ -11,6 +11,8 @@ test "each kind of event is read" {
     == :signature(Signature { week: day(0) })
   expect kind_of(`"event": "briefing", "machine": "saw"`) == :briefing(Briefing { machine: "saw" })
   expect kind_of(`"event": "mishap", "skill": "ripping"`) == :mishap(Mishap { skill: "ripping" })
+  expect kind_of(`"event": "school", "from": "2026-09-14", "through": "2026-09-14"`)
+    == :school(SchoolBlock { from: day(7), through: day(7) })
 
   entries = `[{"day": "2026-09-08", "skill": "ripping", "mode": "alone", "hours": 1.5}]`
   expect kind_of(`"event": "report", "week": "2026-09-07", "entries": ` + entries)
@@ -29,13 +31,14 @@ test "blank lines are skipped, but counted" {
   ]
 }
 
-test "a misspelled, repeated or missing field is refused" {
+test "a misspelled, repeated, missing or impossible field is refused" {
   rest = each(
     `"event": "mishap", "skill": "ripping", "machin": "saw"`,
     `"event": "mishap", "skill": "ripping", "skill": "planing"`,
     `"event": "mishap"`,
     `"event": "accident", "skill": "ripping"`,
     `"event": "signature", "week": "2026-02-30"`,
+    `"event": "school", "from": "2026-09-14", "through": "2026-09-13"`,
     `"skill": "ripping"`,
   )
 

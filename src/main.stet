@@ -5,6 +5,7 @@ import system
 import time { Date }
 import zone
 import ./display
+import ./jobs
 import ./journal
 import ./plan { Plan }
 import ./workshop { Workshop }
@@ -17,8 +18,14 @@ data Options {
 
 type Command =
   | status(plan: cli.File, journal: cli.File)  // show the level in each skill and on each machine
+  | jobs(plan: cli.File, journal: cli.File, jobs: cli.File, JobOptions)  // say who may do each job
+
+data JobOptions {
+  on: Date?,  // the day of the jobs, if it isn't tomorrow
+}
 
 Options is cli.Cli { as_of as "--as-of DATE", command as "COMMAND" }
+JobOptions is cli.Cli { on as "--on DATE" }
 
 // Each case holds the message for the user.
 type Failure = refused(Text) | unreadable(Text)
@@ -46,9 +53,19 @@ fn load(plan_file: cli.File, journal_file: cli.File, as_of: Date?) -> Workshop {
   workshop.replay(training_plan, events, today) catch e { fail Failure.refused("journal: {e}") }
 }
 
+fn staff_jobs(replayed: Workshop, jobs_file: cli.File, on: Date?) -> Text {
+  jobs_text = read_file(jobs_file)
+  wanted = jobs.from_json(jobs_text) catch e { fail Failure.refused("jobs: {e}") }
+  day = on else replayed.today.plus_days(1) else fail Failure.refused("the calendar ends today")
+  staffed = jobs.staff(replayed, wanted, day) catch e { fail Failure.refused("jobs: {e}") }
+  display.staffing(staffed, day)
+}
+
 fn answer(options: Options) -> Text {
   match options.command {
     :status(plan_file, journal_file) => display.status(load(plan_file, journal_file, options.as_of))
+    :jobs(plan_file, journal_file, jobs_file, job_options) =>
+      staff_jobs(load(plan_file, journal_file, options.as_of), jobs_file, job_options.on)
   }
 }
 

@@ -4,10 +4,16 @@ import server/scenarios { CommandResult, run_command, start_command, write_file 
 
 const example_plan: [u8] = embed "../example/plan.json"
 const example_journal: [u8] = embed "../example/journal.jsonl"
+const example_jobs: [u8] = embed "../example/jobs.json"
 const expected_status: [u8] = embed "../test/status.out"
+const expected_jobs: [u8] = embed "../test/jobs.out"
 
 fn with_tool(scene: fn()) {
-  files: List<(Str, [u8])> = [("plan", example_plan), ("journal", example_journal)]
+  files: List<(Str, [u8])> = [
+    ("plan", example_plan),
+    ("journal", example_journal),
+    ("jobs", example_jobs),
+  ]
   scenarios.run(main, autostart: false, files: files, scene)
 }
 
@@ -23,6 +29,17 @@ test "status shows each skill and machine" with scenarios {
     expect run_command("status plan journal --as-of 2026-09-06") == printed("Nobody is enrolled.\n")
     expect run_command("status plan journal --as-of 2027-03-07").stdout
       .contains("lapsed on 2027-03-07")
+  })
+}
+
+test "jobs are for tomorrow, or for a later day" with scenarios {
+  with_tool(() => {
+    command = "jobs plan journal jobs --as-of 2026-09-28"
+    expect run_command(command) == printed(expected_jobs)
+    expect run_command("{command} --on 2026-10-05").stdout.contains("Jörg  at school")
+    expect run_command("{command} --on 2026-09-27") == failed(1, "jobs: 2026-09-27 is in the past")
+    expect run_command("jobs plan journal jobs --as-of 9999-12-31")
+      == failed(1, "the calendar ends today")
   })
 }
 

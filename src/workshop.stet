@@ -110,6 +110,7 @@ fn apply(edit apprentice: Apprentice, event: Event, plan: Plan) fails Refusal {
       // allow(slow-guard): mishaps are rare, and each one adds up all the signed hours anyway.
       apprentice.record_mishap(plan, skill, mishap.machine, event.date)
     }
+    :school(block) => apprentice.school.push(block)
   }
 }
 

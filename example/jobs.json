@@ -1,0 +1,4 @@
+[
+  {"name": "Cut the shelves", "skills": ["marking out", "ripping"]},
+  {"name": "Build a drawer", "skills": ["planing", "dovetails"]}
+]

@@ -1,0 +1,103 @@
+// Who may do a day's jobs, and under what supervision.
+import json { Json }
+import time { Date }
+import ./apprentice { Apprentice }
+import ./clearance { SkillClearance, has_briefings, may_work_alone }
+import ./plan { Name, Plan }
+import ./reports { Level }
+import ./workshop { Workshop }
+
+// A job needs its skills, and through them their machines.
+pub data Job { name: Name, skills: List<Name> }
+
+pub Job is Json
+
+// `held_back_by` has the job's skills at which the apprentice can't work alone.
+pub type Availability = at_school | available(level: Level, held_back_by: List<SkillClearance>)
+
+pub data Candidate { apprentice: Name, availability: Availability }
+pub data Staffing { job: Job, candidates: List<Candidate> }
+
+pub type JobError = in_the_past(Date) | no_skills(job: Text) | unknown_skill(job: Text, skill: Text)
+
+pub JobError is Shown {
+  fn text(self) -> Text {
+    match self {
+      :in_the_past(day) => "{day} is in the past"
+      :no_skills(job) => "\"{job}\" names no skill"
+      :unknown_skill(job, skill) => "\"{job}\" needs the unknown skill \"{skill}\""
+    }
+  }
+}
+
+pub fn from_json(source: [u8]) -> List<Job> { json.decode_strict<List<Job>>(source) }
+
+// Lists every apprentice for each job. The day can't be in the past, since the workshop then knows
+// of signatures that hadn't been given yet.
+pub fn staff(workshop: Workshop, jobs: [Job], day: Date) -> List<Staffing> {
+  if day < workshop.today { fail JobError.in_the_past(day) }
+  for job in jobs { check_job(job, workshop.plan) }
+
+  var staffed = jobs.map(job => Staffing { job, candidates: [] })
+  for _, apprentice in workshop.apprentices {
+    available = availabilities(workshop.plan, apprentice, jobs, day)
+    for at, availability in available {
+      staffed[at].candidates.push(Candidate { apprentice: apprentice.name, availability })
+    }
+  }
+
+  staffed
+}
+
+fn check_job(job: Job, plan: Plan) {
+  if job.skills.is_empty() { fail JobError.no_skills(job.name) }
+  for skill in job.skills {
+    if not plan.has_skill(skill) { fail JobError.unknown_skill(job.name, skill) }
+  }
+}
+
+// Returns one apprentice's availability for each job.
+fn availabilities(
+  plan: Plan,
+  apprentice: Apprentice,
+  jobs: [Job],
+  day: Date,
+) -> List<Availability> {
+  claim result.size == jobs.size
+  claim every at, job in jobs {
+    match result[at] {
+      :at_school => any block in apprentice.school { block.from <= day <= block.through }
+      :available(level, _) => {
+        (every block in apprentice.school { day < block.from or block.through < day })
+          and is_safe(level, plan, apprentice, job, day)
+      }
+    }
+  }
+
+  if apprentice.is_at_school(day) { return jobs.map(_ => Availability.at_school) }
+  clearances = clearance.for_skills(plan, apprentice, day)
+  jobs.map(job => availability_for(job, clearances))
+}
+
+// A job has the level of its weakest skill.
+fn availability_for(job: Job, clearances: [SkillClearance]) -> Availability {
+  claim result is :available(level, _)
+    and (every skill in clearances {
+      if job.skills.has(skill.skill) { Int(level) <= Int(skill.level) }
+    })
+    and (level == :alone
+      or any skill in clearances { job.skills.has(skill.skill) and skill.level == level })
+
+  held_back_by = clearances.filter(skill => job.skills.has(skill.skill) and skill.level != :alone)
+  level = held_back_by.map(skill => skill.level).min_by(each_level => Int(each_level)) else :alone
+  :available(level, held_back_by)
+}
+
+spec fn is_safe(level: Level, plan: Plan, apprentice: Apprentice, job: Job, day: Date) -> Bool {
+  every skill in plan.skills {
+    if job.skills.has(skill.name) {
+      (level != :alone or may_work_alone(plan, apprentice, skill, day))
+        and (level == :watching or has_briefings(plan, apprentice, skill, day))
+    }
+  }
+}

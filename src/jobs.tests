@@ -1,0 +1,41 @@
+import ./fixtures { briefing, day, enrollment, entry, report, school, signature, small_plan }
+
+// On day 6 Lena may mark alone, rip under supervision, and watch planing. School is days 14 to 18.
+fn shop() -> Workshop {
+  events = [
+    enrollment(0),
+    briefing(0, "saw"),
+    school(0, 14, 18),
+    report(4, 0, [entry(0, "marking", :supervised, 6), entry(1, "ripping", :watching, 2)]),
+    signature(4, 0),
+  ]
+
+  workshop.replay(small_plan(), events, day(6))
+}
+
+fn ask(skills: [Name], number: Int) -> Availability {
+  staff(shop(), [Job { name: "shelf", skills }], day(number))[0].candidates[0].availability
+}
+
+test "a job needs the supervision of its weakest skill" {
+  expect ask(["marking"], 7) == :available(:alone, [])
+  expect ask(["marking", "ripping"], 7) is :available(:supervised, [_])
+  expect ask(["planing", "marking", "ripping"], 7) is :available(:watching, [_, _])
+}
+
+test "nobody gets a job while at school" {
+  number = each(13..=19)
+  expect (ask(["marking"], number) is :at_school) == (14 <= number <= 18)
+}
+
+test "a briefing has to be current on the day of the job" {
+  expect ask(["ripping"], 180) is :available(:supervised, _)
+  expect ask(["ripping"], 181) is :available(:watching, _)
+}
+
+test "a job that can't be judged is refused" {
+  expect ask(["marking"], 6) is :available(:alone, _)
+  expect ask(["marking"], 5) fails :in_the_past(day(5))
+  expect ask([], 7) fails :no_skills("shelf")
+  expect ask(["marking", "riping"], 7) fails :unknown_skill("shelf", "riping")
+}
