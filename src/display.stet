@@ -3,6 +3,7 @@ import time { Date }
 import unicode
 import ./apprentice { Briefing }
 import ./clearance { MachineClearance, SkillClearance }
+import ./exam { MissingPractice, Outlook }
 import ./jobs { Candidate, Staffing }
 import ./plan { Hours, Name }
 import ./practice { Practice }
@@ -27,7 +28,7 @@ pub fn status(workshop: Workshop) -> Text {
     sections.push(section)
   }
 
-  if sections.is_empty() { "Nobody is enrolled.\n" } else { sections.join("\n") }
+  joined(sections)
 }
 
 // Shows who may do each job, and under what supervision.
@@ -44,6 +45,39 @@ pub fn staffing(staffed: [Staffing], day: Date) -> Text {
   }
 
   output
+}
+
+// Shows what still blocks each apprentice's exam.
+pub fn exam_outlooks(workshop: Workshop) -> Text {
+  joined(workshop.apprentices.map((name, apprentice) => {
+    outlook = exam.outlook(workshop.plan, apprentice, workshop.today)
+    heading = "{name}, exam on {apprentice.exam}"
+    if outlook.is_ready() { return "{heading}: ready\n" }
+    days = outlook.workshop_days.with_noun("workshop day", "workshop days")
+    "{heading}: not ready, {days} left\n" + indented(blocker_rows(outlook))
+  }))
+}
+
+fn blocker_rows(outlook: Outlook) -> List<List<Text>> {
+  var rows = List<List<Text>>()
+  for missing in outlook.missing_practice { rows.push([missing.skill, exam_practice(missing)]) }
+  for machine in outlook.missing_briefings {
+    rows.push([machine, "a briefing that is current at the exam"])
+  }
+
+  for week in outlook.unsigned_weeks { rows.push(["week of {week}", "the master's signature"]) }
+  for week in outlook.missing_weeks { rows.push(["week of {week}", "the report"]) }
+  rows
+}
+
+fn exam_practice(missing: MissingPractice) -> Text {
+  var parts = List<Text>()
+  if missing.practice != Practice {} {
+    parts.push(practice(missing.practice, missing.open_setback))
+  }
+
+  if missing.hands_on > 0 { parts.push("{hours(missing.hands_on)} hands-on") }
+  parts.join(", then ")
 }
 
 // A row for each skill that holds the candidate back, with the name and the level on the first.
@@ -83,19 +117,19 @@ fn needs(skill: SkillClearance) -> Text {
   }
 
   if skill.practice_left != Practice {} {
-    cause = if skill.open_setback is some(day) { " (mishap on {day})" } else { "" }
-    parts.push(practice(skill.practice_left) + cause)
+    parts.push(practice(skill.practice_left, skill.open_setback))
   }
 
   if not skill.missing_skills.is_empty() { parts.push("mastery of {listed(skill.missing_skills)}") }
   parts.join("; ")
 }
 
-fn practice(left: Practice) -> Text {
+fn practice(left: Practice, open_setback: Date?) -> Text {
   var parts = List<Text>()
   if left.watching > 0 { parts.push("{hours(left.watching)} watching") }
   if left.supervised > 0 { parts.push("{hours(left.supervised)} supervised") }
-  parts.join(", ")
+  cause = if open_setback is some(day) { " (mishap on {day})" } else { "" }
+  parts.join(", ") + cause
 }
 
 fn briefing(state: Briefing) -> Text {
@@ -110,6 +144,11 @@ fn briefing(state: Briefing) -> Text {
 fn hours(amount: Hours) -> Text { "{amount.text().without_trailing_zeros()} h" }
 
 fn listed(names: [Name]) -> Text { names.map(name => "{name}").join(", ") }
+
+// Joins the sections, of which there is one for each apprentice.
+fn joined(sections: [Text]) -> Text {
+  if sections.is_empty() { "Nobody is enrolled.\n" } else { sections.join("\n") }
+}
 
 fn table_of(heading: List<Text>, rows: List<List<Text>>) -> Text { indented([heading] + rows) }
 

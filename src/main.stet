@@ -19,6 +19,7 @@ data Options {
 type Command =
   | status(plan: cli.File, journal: cli.File)  // show the level in each skill and on each machine
   | jobs(plan: cli.File, journal: cli.File, jobs: cli.File, JobOptions)  // say who may do each job
+  | exam(plan: cli.File, journal: cli.File)  // list what still blocks each exam
 
 data JobOptions {
   on: Date?,  // the day of the jobs, if it isn't tomorrow
@@ -66,6 +67,8 @@ fn answer(options: Options) -> Text {
     :status(plan_file, journal_file) => display.status(load(plan_file, journal_file, options.as_of))
     :jobs(plan_file, journal_file, jobs_file, job_options) =>
       staff_jobs(load(plan_file, journal_file, options.as_of), jobs_file, job_options.on)
+    :exam(plan_file, journal_file) =>
+      display.exam_outlooks(load(plan_file, journal_file, options.as_of))
   }
 }
 

@@ -7,6 +7,7 @@ const example_journal: [u8] = embed "../example/journal.jsonl"
 const example_jobs: [u8] = embed "../example/jobs.json"
 const expected_status: [u8] = embed "../test/status.out"
 const expected_jobs: [u8] = embed "../test/jobs.out"
+const expected_exam: [u8] = embed "../test/exam.out"
 
 fn with_tool(scene: fn()) {
   files: List<(Str, [u8])> = [
@@ -40,6 +41,24 @@ test "jobs are for tomorrow, or for a later day" with scenarios {
     expect run_command("{command} --on 2026-09-27") == failed(1, "jobs: 2026-09-27 is in the past")
     expect run_command("jobs plan journal jobs --as-of 9999-12-31")
       == failed(1, "the calendar ends today")
+  })
+}
+
+test "exam lists what is missing, or says that nothing is" with scenarios {
+  with_tool(() => {
+    expect run_command("exam plan journal --as-of 2026-09-28") == printed(expected_exam)
+
+    write_file(
+      "easy",
+      `{"skills": [{"name": "sweeping", "watching_hours": 0, "supervised_hours": 0, `
+        + `"recovery_hours": 1, "exam_hours": 0}]}`,
+    )
+    write_file(
+      "new",
+      `{"date":"2026-09-28","apprentice":"Ida","event":"enrollment","exam":"2026-09-30"}`,
+    )
+    expect run_command("exam easy new --as-of 2026-09-28")
+      == printed("Ida, exam on 2026-09-30: ready\n")
   })
 }
 
@@ -87,7 +106,7 @@ test "damaged input is answered or refused, with no panic or hang" (
     events = journal.from_json_lines(journal_text) catch _ { return 0 }
     today = Date { year: 2026, month: 12, day: 1 }
     replayed = workshop.replay(training_plan, events, today) catch _ { return 0 }
-    display.status(replayed).size
+    display.status(replayed).size + display.exam_outlooks(replayed).size
   })
 }
 

@@ -27,6 +27,9 @@ diff "$tests/status.out" out
 expect_exit 0 "$PROGRAM" jobs plan.json journal.jsonl jobs.json --as-of 2026-09-28
 diff "$tests/jobs.out" out
 
+expect_exit 0 "$PROGRAM" exam plan.json journal.jsonl --as-of 2026-09-28
+diff "$tests/exam.out" out
+
 expect_exit 2 "$PROGRAM" status plan.json missing
 expect_text err 'no such file or folder'
 

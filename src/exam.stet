@@ -1,0 +1,87 @@
+// What still blocks an apprentice's final exam.
+import time { Date }
+import ./apprentice { Apprentice }
+import ./plan { Hours, Name, Plan, Skill }
+import ./practice { Practice }
+import ./reports { signed_hours }
+
+// `hands_on` is what the exam needs beyond `practice`, whether supervised or alone.
+pub data MissingPractice { skill: Name, practice: Practice, hands_on: Hours, open_setback: Date? }
+
+pub data Outlook {
+  missing_practice: List<MissingPractice>,
+  missing_briefings: List<Name>,  // the machines whose briefing won't be current at the exam
+  unsigned_weeks: List<Date>,
+  missing_weeks: List<Date>,
+  workshop_days: Size,  // after today, and before the exam
+}
+
+pub fn Outlook.is_ready(self) -> Bool {
+  @missing_practice.is_empty()
+    and @missing_briefings.is_empty()
+    and @unsigned_weeks.is_empty()
+    and @missing_weeks.is_empty()
+}
+
+pub fn outlook(plan: Plan, apprentice: Apprentice, today: Date) -> Outlook {
+  claim result.is_ready()
+    == ((every skill in plan.skills { is_practiced(apprentice, skill) })
+      and (every machine in plan.machines {
+        apprentice.is_briefed(machine, max(today, apprentice.exam))
+      })
+      and apprentice.reports.unsigned.is_empty()
+      and missing_weeks(apprentice, today).is_empty())
+
+  exam_day = max(today, apprentice.exam)
+  unbriefed =
+    plan.machines.filter(machine => apprentice.briefing(machine, exam_day) is not :current(_))
+  Outlook {
+    missing_practice: plan.skills.filter_map(skill => missing_practice(apprentice, skill)),
+    missing_briefings: unbriefed.map(machine => machine.name),
+    unsigned_weeks: apprentice.reports.unsigned.keys().sorted(),
+    missing_weeks: missing_weeks(apprentice, today),
+    workshop_days: today.through(apprentice.exam).count(day => {
+      today < day < apprentice.exam and is_workshop_day(apprentice, day)
+    }),
+  }
+}
+
+// Prerequisites aren't listed, since the exam needs every skill and each has its own entry.
+fn missing_practice(apprentice: Apprentice, skill: Skill) -> MissingPractice? {
+  claim (result is none) == is_practiced(apprentice, skill)
+
+  practice = apprentice.practice_left(skill)
+  done = apprentice.reports.tally(skill.name)
+  unpracticed = max(skill.exam_hours - done.supervised - done.alone, 0)
+  hands_on = max(unpracticed - practice.supervised, 0)
+  if practice.stage() == :alone and hands_on == 0 { return none }
+  MissingPractice {
+    skill: skill.name,
+    practice,
+    hands_on,
+    open_setback: apprentice.open_setback(skill),
+  }
+}
+
+// A report is due for each week that is over and had a workshop day.
+fn missing_weeks(apprentice: Apprentice, today: Date) -> List<Date> {
+  book = apprentice.reports
+  var weeks = apprentice.started.through(today)
+    .filter(day => day < today.monday() and is_workshop_day(apprentice, day))
+    .map(day => day.monday())
+
+  weeks.dedup()
+  weeks.filter(week => not book.signed_weeks.has(week) and not book.unsigned.has(week))
+}
+
+fn is_workshop_day(apprentice: Apprentice, day: Date) -> Bool {
+  day.weekday() <= 5 and not apprentice.is_at_school(day)
+}
+
+spec fn is_practiced(apprentice: Apprentice, skill: Skill) -> Bool {
+  signed = apprentice.reports.signed
+  apprentice.has_the_hours(skill)
+    and signed_hours(signed, skill.name, :supervised, none)
+        + signed_hours(signed, skill.name, :alone, none)
+      >= skill.exam_hours
+}
