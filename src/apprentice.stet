@@ -1,7 +1,7 @@
 // What is on record about one apprentice, and how far that has brought them in each skill.
 import json { Json }
 import time { Date }
-import ./plan { Hours, Machine, Name, Plan, Skill }
+import ./plan { Hours, Machine, Name, Plan, PlannedHours, Skill }
 import ./practice { Practice, stricter }
 import ./reports { Level, ReportBook, signed_hours }
 
@@ -69,16 +69,32 @@ pub fn Apprentice.record_mishap(edit self, plan: Plan, skill: Skill, machine: Na
   if machine is some(name) { _ = @briefings.swap_remove(name) }
 }
 
-// The practice that is left before the apprentice has the hours to work alone at a skill. New hours
-// count toward the plan and toward every open setback, so the largest need decides.
+// The practice that is left before the apprentice has the hours to work alone at a skill.
 pub fn Apprentice.practice_left(self, skill: Skill) -> Practice {
   claim (result.stage() == :alone) == @has_the_hours(skill)
   claim (result.stage() != :watching) == @has_watched_enough(skill)
 
-  needed = Practice { watching: skill.watching_hours, supervised: skill.supervised_hours }
+  // The watching comes first, and may free supervised hours that have stood in for it so far.
+  watching = @largest_need(skill, 0).watching
+  Practice { watching, supervised: @largest_need(skill, watching).supervised }
+}
+
+// What is left once `more_watched` further hours have been watched. New hours count toward the plan
+// and toward every open setback, so the largest need decides.
+fn Apprentice.largest_need(self, skill: Skill, more_watched: PlannedHours) -> Practice {
+  claim if more_watched == 0 { (result.stage() == :alone) == @has_the_hours(skill) }
+  claim if more_watched == 0 { (result.stage() != :watching) == @has_watched_enough(skill) }
+
+  needed = Practice {
+    watching: max(skill.watching_hours - more_watched, 0),
+    supervised: skill.supervised_hours,
+  }
+
   var left = needed.remaining_after(@reports.tally(skill.name))
   for setback in @setbacks {
-    if setback.skill == skill.name { left = left.covering(@recovery_left(skill, setback)) }
+    if setback.skill == skill.name {
+      left = left.covering(@recovery_left(skill, setback, more_watched))
+    }
   }
 
   left
@@ -87,16 +103,23 @@ pub fn Apprentice.practice_left(self, skill: Skill) -> Practice {
 // The day of the latest mishap in a skill that hasn't been made up for.
 pub fn Apprentice.open_setback(self, skill: Skill) -> Date? {
   @setbacks.last_where(setback => {
-    setback.skill == skill.name and @recovery_left(skill, setback).stage() != :alone
+    setback.skill == skill.name and @recovery_left(skill, setback, 0).stage() != :alone
   })?.day
 }
 
-fn Apprentice.recovery_left(self, skill: Skill, setback: Setback) -> Practice {
-  claim (result.stage() == :alone) == @has_recovered(skill, setback)
-  claim (result.stage() != :watching) == @has_watched_again(skill, setback)
+fn Apprentice.recovery_left(
+  self,
+  skill: Skill,
+  setback: Setback,
+  more_watched: PlannedHours,
+) -> Practice {
+  claim if more_watched == 0 { (result.stage() == :alone) == @has_recovered(skill, setback) }
+  claim if more_watched == 0 {
+    (result.stage() != :watching) == @has_watched_again(skill, setback)
+  }
 
   watching: Hours = if setback.to == :watching { skill.recovery_hours } else { 0 }
-  needed = Practice { watching, supervised: skill.recovery_hours }
+  needed = Practice { watching: max(watching - more_watched, 0), supervised: skill.recovery_hours }
   needed.remaining_after(@reports.tally(skill.name, after: setback.day))
 }
 

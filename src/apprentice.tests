@@ -91,3 +91,12 @@ test "a mishap on a machine cancels just that briefing" {
   apprentice.record_mishap(small_plan(), small_plan().skills[3], "saw", day(1))
   expect apprentice.briefings.keys() == ["planer"]
 }
+
+test "the watching that a setback asks for frees a supervised hour that stood in for it" {
+  var apprentice = lena()
+  work(edit apprentice, [entry(0, "marking", :supervised, 1)])
+  expect apprentice.practice_left(marking()) == Practice { watching: 1, supervised: 4 }
+
+  apprentice.record_mishap(small_plan(), marking(), none, day(0))
+  expect apprentice.practice_left(marking()) == Practice { watching: 3, supervised: 3 }
+}
