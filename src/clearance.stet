@@ -37,21 +37,18 @@ pub fn for_skills(plan: Plan, apprentice: Apprentice, day: Date) -> List<SkillCl
 
 // Returns a clearance for each of the plan's machines, in the plan's order.
 pub fn for_machines(plan: Plan, apprentice: Apprentice, day: Date) -> List<MachineClearance> {
-  clearances = for_skills(plan, apprentice, day)
-  plan.machines.map(machine => {
-    var users = List<SkillClearance>()
-    for at, skill in plan.skills {
-      if skill.machines.has(machine.name) { users.push(clearances[at]) }
-    }
+  claim result.size == plan.machines.size
+  claim every at, machine in plan.machines {
+    result[at].machine == machine.name
+      and if result[at].level == :alone {
+        any skill in plan.skills {
+          skill.machines.has(machine.name) and may_work_alone(plan, apprentice, skill, day)
+        }
+      }
+  }
 
-    best = users.max_by(user => Int(user.level)) else panic("a plan has no unused machine")
-    MachineClearance {
-      machine: machine.name,
-      level: best.level,
-      skills: users.filter(user => user.level == best.level).map(user => user.skill),
-      briefing: apprentice.briefing(machine, day),
-    }
-  })
+  clearances = for_skills(plan, apprentice, day)
+  plan.machines.map(machine => for_machine(plan, apprentice, machine, clearances, day))
 }
 
 pub spec fn may_work_alone(plan: Plan, apprentice: Apprentice, skill: Skill, day: Date) -> Bool {
@@ -94,5 +91,39 @@ fn for_skill(
     open_setback: apprentice.open_setback(skill),
     missing_skills: skill.requires.filter(name => not mastered.has(name)),
     missing_briefings,
+  }
+}
+
+// `clearances` has one for each of the plan's skills.
+fn for_machine(
+  plan: Plan,
+  apprentice: Apprentice,
+  machine: Machine,
+  clearances: [SkillClearance],
+  day: Date,
+) -> MachineClearance {
+  require clearances.size == plan.skills.size
+
+  claim result.machine == machine.name
+  claim result.level == :watching or any at, skill in plan.skills {
+    skill.machines.has(machine.name) and clearances[at].level == result.level
+  }
+
+  var level = Level.watching, skills = List<Name>()
+  for at, skill in plan.skills {
+    if not skill.machines.has(machine.name) { continue }
+    if Int(clearances[at].level) > Int(level) {
+      level = clearances[at].level
+      skills.clear()
+    }
+
+    if clearances[at].level == level { skills.push(skill.name) }
+  }
+
+  MachineClearance {
+    machine: machine.name,
+    level,
+    skills,
+    briefing: apprentice.briefing(machine, day),
   }
 }

@@ -54,3 +54,12 @@ test "a machine has the level of the best skill that uses it" {
     },
   ]
 }
+
+test "a machine's level is just for the skills that have it" {
+  var apprentice = lena()
+  apprentice.briefings = Map.of_pairs([("saw", day(0)), ("planer", day(0))])
+  expect for_machines(small_plan(), apprentice, day(7))[0].skills == ["ripping", "planing"]
+
+  learn(edit apprentice, 0, "planing")
+  expect for_machines(small_plan(), apprentice, day(7))[0].skills == ["planing"]
+}

@@ -65,13 +65,24 @@ fn missing_practice(apprentice: Apprentice, skill: Skill) -> MissingPractice? {
 
 // A report is due for each week that is over and had a workshop day.
 fn missing_weeks(apprentice: Apprentice, today: Date) -> List<Date> {
-  book = apprentice.reports
-  var weeks = apprentice.started.through(today)
-    .filter(day => day < today.monday() and is_workshop_day(apprentice, day))
-    .map(day => day.monday())
+  claim every day in apprentice.started.through(today) {
+    if day < today.monday() and day.weekday() <= 5 and not apprentice.is_at_school(day) {
+      apprentice.reports.signed_weeks.has(day.monday())
+        or apprentice.reports.unsigned.has(day.monday())
+        or result.has(day.monday())
+    }
+  }
 
-  weeks.dedup()
-  weeks.filter(week => not book.signed_weeks.has(week) and not book.unsigned.has(week))
+  book = apprentice.reports
+  var weeks = List<Date>()
+  for day in apprentice.started.through(today) {
+    week = day.monday()
+    is_due = day < today.monday() and is_workshop_day(apprentice, day)
+    is_handed_in = book.signed_weeks.has(week) or book.unsigned.has(week)
+    if is_due and not is_handed_in and weeks.last() != week { weeks.push(week) }
+  }
+
+  weeks
 }
 
 fn is_workshop_day(apprentice: Apprentice, day: Date) -> Bool {

@@ -35,18 +35,35 @@ pub fn from_json(source: [u8]) -> List<Job> { json.decode_strict<List<Job>>(sour
 // Lists every apprentice for each job. The day can't be in the past, since the workshop then knows
 // of signatures that hadn't been given yet.
 pub fn staff(workshop: Workshop, jobs: [Job], day: Date) -> List<Staffing> {
-  if day < workshop.today { fail JobError.in_the_past(day) }
-  for job in jobs { check_job(job, workshop.plan) }
+  claim succeeds
+    == (day >= workshop.today and every job in jobs {
+      not job.skills.is_empty() and every skill in job.skills { workshop.plan.has_skill(skill) }
+    })
 
-  var staffed = jobs.map(job => Staffing { job, candidates: [] })
-  for _, apprentice in workshop.apprentices {
-    available = availabilities(workshop.plan, apprentice, jobs, day)
-    for at, availability in available {
-      staffed[at].candidates.push(Candidate { apprentice: apprentice.name, availability })
+  claim if succeeds { result.size == jobs.size }
+  claim if succeeds {
+    every at, job in jobs {
+      result[at].job == job and every place, apprentice in workshop.apprentices.values() {
+        result[at].candidates.get(place) is some(candidate)
+          and candidate.apprentice == apprentice.name
+          and is_allowed(candidate.availability, workshop.plan, apprentice, job, day)
+      }
     }
   }
 
-  staffed
+  if day < workshop.today { fail JobError.in_the_past(day) }
+  for job in jobs { check_job(job, workshop.plan) }
+
+  apprentices = workshop.apprentices.values()
+  by_apprentice =
+    apprentices.map(apprentice => availabilities(workshop.plan, apprentice, jobs, day))
+  List.filled_by(jobs.size, at => Staffing {
+    job: jobs[at],
+    candidates: List.filled_by(apprentices.size, place => Candidate {
+      apprentice: apprentices[place].name,
+      availability: by_apprentice[place][at],
+    }),
+  })
 }
 
 fn check_job(job: Job, plan: Plan) {
@@ -64,15 +81,7 @@ fn availabilities(
   day: Date,
 ) -> List<Availability> {
   claim result.size == jobs.size
-  claim every at, job in jobs {
-    match result[at] {
-      :at_school => any block in apprentice.school { block.from <= day <= block.through }
-      :available(level, _) => {
-        (every block in apprentice.school { day < block.from or block.through < day })
-          and is_safe(level, plan, apprentice, job, day)
-      }
-    }
-  }
+  claim every at, job in jobs { is_allowed(result[at], plan, apprentice, job, day) }
 
   if apprentice.is_at_school(day) { return jobs.map(_ => Availability.at_school) }
   clearances = clearance.for_skills(plan, apprentice, day)
@@ -91,6 +100,20 @@ fn availability_for(job: Job, clearances: [SkillClearance]) -> Availability {
   held_back_by = clearances.filter(skill => job.skills.has(skill.skill) and skill.level != :alone)
   level = held_back_by.map(skill => skill.level).min_by(each_level => Int(each_level)) else :alone
   :available(level, held_back_by)
+}
+
+spec fn is_allowed(
+  availability: Availability,
+  plan: Plan,
+  apprentice: Apprentice,
+  job: Job,
+  day: Date,
+) -> Bool {
+  is_away = any block in apprentice.school { block.from <= day <= block.through }
+  match availability {
+    :at_school => is_away
+    :available(level, _) => not is_away and is_safe(level, plan, apprentice, job, day)
+  }
 }
 
 spec fn is_safe(level: Level, plan: Plan, apprentice: Apprentice, job: Job, day: Date) -> Bool {
