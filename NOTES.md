@@ -7,6 +7,10 @@
   each stage is won back by the skill's `recovery_hours`, worked after the day of the mishap.
 - **Is time at school a setback?** We say no. It keeps an apprentice off jobs, and briefings run
   out meanwhile, but no stage is lost.
+- **What does the exam need?** We ask for every skill in the plan, current briefings and a complete
+  set of signed reports. A week spent wholly at school needs no report, though a chamber may ask
+  for one.
+- **Who signs?** We take a signature in the journal to be the master's. Nothing checks who wrote it.
 
 ## Rules that must always hold
 1. Hours count only once their report is signed.
@@ -16,3 +20,23 @@
 4. A setback lowers clearance, and erases no recorded hours.
 5. Nobody gets a job while away at school, or with less supervision than any of its skills needs.
 6. Nobody is called ready for the exam while practice, a briefing or a signed report is missing.
+
+## Other rules
+- Events are replayed by date, and those of one date in the journal's order. So a briefing on the
+  day of a mishap counts only if it's listed after the mishap.
+- One bad line or event fails the whole run. So does an unknown field, or an event dated after
+  today, which is the machine's local date.
+- Names must match exactly, and can't be blank or hold control characters.
+- A plan is refused if it has no skills, repeats a name, names something unknown, has a circle of
+  prerequisites or has a machine that no skill uses. `recovery_hours` must be above 0.
+- A week runs from Monday to Sunday. A new report replaces an unsigned one, and a signed one is final.
+- A report can't hold work from another week, from before the enrollment or from after its own date,
+  nor more than 24 hours for one day.
+- Signed hours count even if they fall on a school day, or went beyond the apprentice's clearance.
+- A briefing lapses on the same day of the month, or on the last day of a shorter month, and isn't
+  current on that day. A lapsed briefing doesn't undo mastery, so skills that build on it stay.
+- A mishap in a skill that is only watched still asks for `recovery_hours` at each stage.
+- A workshop day is a Monday to Friday that isn't spent at school. Holidays aren't known, so a week
+  off needs a signed report with no entries.
+- Once the exam date has passed, briefings are judged for today, and reports stay due.
+- A job must name a skill, and its day can't be before today.
