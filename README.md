@@ -97,8 +97,8 @@ Proved, for every call that returns:
 Checked on every call: a plan's skills have distinct names and come after their prerequisites, and
 no work that is already signed is dated after a mishap that is being recorded.
 
-Only tested: reading the files, refusing bad input, replaying by date, passing each briefing, mishap
-and school block on to the record, the rest of the choice between watching and supervised work,
-which weeks need a report, the numbers of hours and days that are left, and all that is printed.
+Only tested: reading the files, refusing bad input, replaying by date, passing each event's details
+on to the record, the rest of the choice between watching and supervised work, which weeks need a
+report, the numbers of hours and days that are left, and all that is printed.
 Generated journals are compared with a slow model of the rules. A 10 MB journal, of 30 apprentices
 over 3.5 years, takes under a second and about 45 MB.
