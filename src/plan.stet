@@ -53,6 +53,11 @@ pub PlanError is Shown {
 
 // Checks a draft, and puts each skill after those that it requires.
 pub fn Plan.new(draft: Draft) -> Plan {
+  // All that the master wrote is kept, and only the order of the skills may change.
+  claim if succeeds {
+    result.machines == draft.machines and is_permutation(result.skills, draft.skills)
+  }
+
   if draft.skills.is_empty() { fail PlanError.no_skills }
   check_distinct(draft.machines.map(machine => machine.name))
   check_distinct(draft.skills.map(skill => skill.name))
@@ -109,14 +114,19 @@ fn check_references(skill: Skill, draft: Draft) {
 }
 
 fn in_teaching_order(skills: [Skill]) -> List<Skill> {
-  by_name: Map<Text, Skill> = Map.of(skills, skill => (skill.name, skill))
+  claim if succeeds { is_permutation(result, skills) }
+
   var edges = List<(Text, Text)>()
   for skill in skills {
     for prerequisite in skill.requires { edges.push((skill.name, prerequisite)) }
   }
 
-  match graph.dependency_order(by_name.keys(), edges) {
-    :sorted(names) => names.map(name => by_name[name])
+  var places = Map<Text, Int>()
+  match graph.dependency_order(skills.map(skill => "{skill.name}"), edges) {
+    :sorted(names) => for place, name in names { places[name] = place }
     :cycle(names) => fail PlanError.circle(names)
   }
+
+  // The graph only supplies the order, so a fault there can't lose or change a skill.
+  skills.sorted_by(skill => places[skill.name])
 }

@@ -1,3 +1,4 @@
+import random
 import ./fixtures { machine, skill }
 
 fn plan_of(skills: [Skill], machines: [Machine] = []) -> Plan {
@@ -30,6 +31,32 @@ const source = """
 
 test "a plan is read from JSON" {
   expect Plan.from_json(source).skills == [Skill { ..skill("Sägen"), watching_hours: 1.5 }]
+}
+
+test "every prerequisite and machine is read, however many there are" {
+  hours = `"watching_hours": 2, "supervised_hours": 4, "recovery_hours": 3, "exam_hours": 10`
+  plan = Plan.from_json("""
+    \{"machines": [\{"name": "x", "briefing_months": 1}, \{"name": "y", "briefing_months": 6},
+      \{"name": "z", "briefing_months": 24}],
+     "skills": [\{"name": "e", "requires": ["d", "a", "c", "b"], "machines": ["z", "x", "y"], {hours}},
+      \{"name": "a", {hours}}, \{"name": "b", {hours}}, \{"name": "c", {hours}}, \{"name": "d", {hours}}]}
+    """)
+
+  expect plan.skills.last() == skill("e", ["d", "a", "c", "b"], ["z", "x", "y"])
+  expect plan.machines.map(read => read.briefing_months) == [1, 6, 24]
+}
+
+// The proof says nothing of a draft that is refused.
+test "any draft without a circle is accepted in any order, with nothing lost" (seed: u64) {
+  var rng = random.new(seed), skills = List<Skill>()
+  for number in 0..rng.between(1, 9) {
+    earlier = skills.map(other => other.name)
+    skills.push(skill("skill {number}", rng.sample(earlier, rng.between(0, number))))
+  }
+
+  var shuffled = copy skills
+  rng.shuffle(edit shuffled)
+  expect plan_of(shuffled).skills.sorted_by(kept => kept.name) == skills
 }
 
 test "a misspelled field or a value out of range is refused" {
