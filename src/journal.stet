@@ -37,6 +37,16 @@ pub SyntaxError is Shown {
   fn text(self) -> Text { "line {@line}: {@reason}" }
 }
 
+// Leaves the journal as it stood at the end of `last_day`.
+pub fn look_back(edit events: List<Event>, last_day: Date) {
+  claim events == (old events).filter(event => event.date <= last_day)
+
+  // No event is left out unless it was still to come.
+  claim every event in old events { events.has(event) or last_day < event.date }
+
+  events.retain(event => event.date <= last_day)
+}
+
 // Blank lines are skipped. A damaged line fails the whole journal, since it may have been a mishap.
 pub fn from_json_lines(source: Str) -> List<Event> {
   var events = List<Event>()

@@ -1,4 +1,4 @@
-import ./fixtures { day, entry }
+import ./fixtures { briefing, day, entry, mishap }
 
 const start = `{"date": "2026-09-11", "apprentice": "Lena", `
 
@@ -43,4 +43,15 @@ test "a misspelled, repeated, missing or impossible field is refused" {
   )
 
   expect kind_of(rest) fails SyntaxError { line: 1, .. }
+}
+
+test "looking back keeps that day's events, and the journal's order" {
+  var events: List<Event> = [
+    mishap(5, "ripping"),
+    briefing(6, "saw"),
+    briefing(5, "saw"),
+    briefing(4, "planer"),
+  ]
+  look_back(edit events, day(5))
+  expect events == [mishap(5, "ripping"), briefing(5, "saw"), briefing(4, "planer")]
 }

@@ -49,7 +49,7 @@ fn load(plan_file: cli.File, journal_file: cli.File, as_of: Date?) -> Workshop {
   }
 
   // Without --as-of a later event is refused, since it may be a mishap with a mistyped date.
-  if as_of is some(last_day) { events.retain(event => event.date <= last_day) }
+  if as_of is some(last_day) { journal.look_back(edit events, last_day) }
   today = as_of else local_date()
   workshop.replay(training_plan, events, today) catch e { fail Failure.refused("journal: {e}") }
 }

@@ -33,6 +33,22 @@ test "status shows each skill and machine" with scenarios {
   })
 }
 
+// Jörg's report is signed on the 14th, his mishap is on the 16th, and he's briefed on the 17th.
+test "--as-of counts a signature, a mishap and a briefing from their very day" with scenarios {
+  with_tool(() => {
+    (date, level) = each(
+      ("2026-09-13", "watching"),
+      ("2026-09-14", "alone"),
+      ("2026-09-15", "alone"),
+      ("2026-09-16", "watching"),
+      ("2026-09-17", "supervised"),
+    )
+
+    write_file("ripping", `[{"name": "rip", "skills": ["ripping"]}]`)
+    expect run_command("jobs plan journal ripping --as-of {date}").stdout.contains("Jörg  {level}")
+  })
+}
+
 test "jobs are for tomorrow, or for a later day" with scenarios {
   with_tool(() => {
     command = "jobs plan journal jobs --as-of 2026-09-28"
