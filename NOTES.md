@@ -39,4 +39,5 @@
 - A workshop day is a Monday to Friday that isn't spent at school. Holidays aren't known, so a week
   off needs a signed report with no entries.
 - Once the exam date has passed, briefings are judged for today, and reports stay due.
-- A job must name a skill, and its day can't be before today.
+- A job must name a skill, and its day can't be before today. Nor can the day of any other answer.
+- An answer for a later day supposes that nothing more is recorded until then.

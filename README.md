@@ -77,7 +77,8 @@ pub fn print_progress(plan_json: Str, journal_lines: Str, today: Date) {
   }
 }
 ```
-`clearance.for_machines` and `jobs.staff` give the other answers.
+`clearance.for_machines` and `jobs.staff` give the other answers. All four refuse a day before the
+replay's `today`. To ask about one, pass the events through `journal.look_back`, and replay up to it.
 
 ## What's proved, and what's tested
 Proved, for every call that returns:

@@ -9,10 +9,24 @@ pub data Apprentice {
   name: Name,
   started: Date,
   exam: Date,
+  as_of: Date,  // the record has all that was known at the end of this day
   reports: ReportBook = ReportBook.new(),
   briefings: Map<Text, Date> = Map(),  // the latest on each machine
   setbacks: List<Setback> = [],
   school: List<SchoolBlock> = [],
+}
+
+pub data PastDay { day: Date, as_of: Date }
+
+pub PastDay is Shown {
+  fn text(self) -> Text {
+    "{@day} is in the past, since the journal was replayed up to {@as_of}"
+  }
+}
+
+// The record doesn't say when a report was signed, so an earlier day would get hours too soon.
+pub fn Apprentice.check_not_past(self, day: Date) {
+  if day < @as_of { fail PastDay { day, as_of: @as_of } }
 }
 
 // Whole days at vocational school, including both ends.

@@ -18,33 +18,42 @@ pub data SkillClearance {
 // A machine has the best level of any skill that uses it, and that level is just for `skills`.
 pub data MachineClearance { machine: Name, level: Level, skills: List<Name>, briefing: Briefing }
 
-// Returns a clearance for each of the plan's skills, in the plan's order.
+// Returns a clearance for each of the plan's skills, in the plan's order. A past day is refused.
 pub fn for_skills(plan: Plan, apprentice: Apprentice, day: Date) -> List<SkillClearance> {
-  claim result.size == plan.skills.size
-  claim every at, skill in plan.skills {
-    result[at].skill == skill.name
-      and (result[at].level == :alone) == may_work_alone(plan, apprentice, skill, day)
+  claim succeeds == (day >= apprentice.as_of)
+  claim if succeeds { result.size == plan.skills.size }
+  claim if succeeds {
+    every at, skill in plan.skills {
+      result[at].skill == skill.name
+        and (result[at].level == :alone) == may_work_alone(plan, apprentice, skill, day)
+    }
   }
 
   // Nobody touches a machine without a current briefing, even under supervision.
-  claim every at, skill in plan.skills {
-    result[at].level == :watching or has_briefings(plan, apprentice, skill, day)
+  claim if succeeds {
+    every at, skill in plan.skills {
+      result[at].level == :watching or has_briefings(plan, apprentice, skill, day)
+    }
   }
 
+  apprentice.check_not_past(day)
   mastered = apprentice.mastered_skills(plan)
   plan.skills.map(skill => for_skill(plan, apprentice, skill, mastered, day))
 }
 
-// Returns a clearance for each of the plan's machines, in the plan's order.
+// Returns a clearance for each of the plan's machines, in the plan's order. A past day is refused.
 pub fn for_machines(plan: Plan, apprentice: Apprentice, day: Date) -> List<MachineClearance> {
-  claim result.size == plan.machines.size
-  claim every at, machine in plan.machines {
-    result[at].machine == machine.name
-      and if result[at].level == :alone {
-        any skill in plan.skills {
-          skill.machines.has(machine.name) and may_work_alone(plan, apprentice, skill, day)
+  claim succeeds == (day >= apprentice.as_of)
+  claim if succeeds { result.size == plan.machines.size }
+  claim if succeeds {
+    every at, machine in plan.machines {
+      result[at].machine == machine.name
+        and if result[at].level == :alone {
+          any skill in plan.skills {
+            skill.machines.has(machine.name) and may_work_alone(plan, apprentice, skill, day)
+          }
         }
-      }
+    }
   }
 
   clearances = for_skills(plan, apprentice, day)

@@ -9,18 +9,26 @@ import ./plan { Hours, Name }
 import ./practice { Practice }
 import ./workshop { Workshop }
 
+const never_past = "a workshop's own day isn't in the past"
+
 // Shows each apprentice's level today in every skill and on every machine.
 pub fn status(workshop: Workshop) -> Text {
   var sections = List<Text>()
   for name, apprentice in workshop.apprentices {
-    skills = clearance.for_skills(workshop.plan, apprentice, workshop.today)
+    skills = clearance.for_skills(workshop.plan, apprentice, workshop.today) catch _ {
+      panic(never_past)
+    }
+
     var section = "{name} on {workshop.today}\n"
     section += table_of(
       ["skill", "level", "watched", "supervised", "alone", "needs"],
       skills.map(skill_row),
     )
 
-    machines = clearance.for_machines(workshop.plan, apprentice, workshop.today)
+    machines = clearance.for_machines(workshop.plan, apprentice, workshop.today) catch _ {
+      panic(never_past)
+    }
+
     if not machines.is_empty() {
       section += "\n" + table_of(["machine", "level", "for", "briefing"], machines.map(machine_row))
     }
@@ -50,7 +58,7 @@ pub fn staffing(staffed: [Staffing], day: Date) -> Text {
 // Shows what still blocks each apprentice's exam.
 pub fn exam_outlooks(workshop: Workshop) -> Text {
   joined(workshop.apprentices.map((name, apprentice) => {
-    outlook = exam.outlook(workshop.plan, apprentice, workshop.today)
+    outlook = exam.outlook(workshop.plan, apprentice, workshop.today) catch _ { panic(never_past) }
     heading = "{name}, exam on {apprentice.exam}"
     if outlook.is_ready() { return "{heading}: ready\n" }
     days = outlook.workshop_days.with_noun("workshop day", "workshop days")

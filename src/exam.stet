@@ -23,15 +23,20 @@ pub fn Outlook.is_ready(self) -> Bool {
     and @missing_weeks.is_empty()
 }
 
+// A past day is refused.
 pub fn outlook(plan: Plan, apprentice: Apprentice, today: Date) -> Outlook {
-  claim result.is_ready()
-    == ((every skill in plan.skills { is_practiced(apprentice, skill) })
-      and (every machine in plan.machines {
-        apprentice.is_briefed(machine, max(today, apprentice.exam))
-      })
-      and apprentice.reports.unsigned.is_empty()
-      and missing_weeks(apprentice, today).is_empty())
+  claim succeeds == (today >= apprentice.as_of)
+  claim if succeeds {
+    result.is_ready()
+      == ((every skill in plan.skills { is_practiced(apprentice, skill) })
+        and (every machine in plan.machines {
+          apprentice.is_briefed(machine, max(today, apprentice.exam))
+        })
+        and apprentice.reports.unsigned.is_empty()
+        and missing_weeks(apprentice, today).is_empty())
+  }
 
+  apprentice.check_not_past(today)
   exam_day = max(today, apprentice.exam)
   unbriefed =
     plan.machines.filter(machine => apprentice.briefing(machine, exam_day) is not :current(_))

@@ -42,7 +42,9 @@ pub fn small_plan() -> Plan {
 }
 
 // Starts on day 0, and has her exam on day 70.
-pub fn lena() -> Apprentice { Apprentice { name: "Lena", started: day(0), exam: day(70) } }
+pub fn lena() -> Apprentice {
+  Apprentice { name: "Lena", started: day(0), exam: day(70), as_of: day(0) }
+}
 
 // Hands in one week's entries, and has them signed.
 pub fn work(edit apprentice: Apprentice, entries: [Entry]) {

@@ -80,11 +80,16 @@ fn availabilities(
   jobs: [Job],
   day: Date,
 ) -> List<Availability> {
+  proved require day >= apprentice.as_of
+
   claim result.size == jobs.size
   claim every at, job in jobs { is_allowed(result[at], plan, apprentice, job, day) }
 
   if apprentice.is_at_school(day) { return jobs.map(_ => Availability.at_school) }
-  clearances = clearance.for_skills(plan, apprentice, day)
+  clearances = clearance.for_skills(plan, apprentice, day) catch _ {
+    panic("staff refuses a past day")
+  }
+
   jobs.map(job => availability_for(job, clearances))
 }
 

@@ -11,6 +11,9 @@ pub type Workshop {
   pub readonly today: Date,
   pub readonly apprentices: Map<Text, Apprentice> = Map(),
 }
+  claim every name, apprentice in @apprentices {
+    apprentice.name == name and apprentice.as_of == @today
+  }
 
 pub type Refusal =
   | after_today(Date)
@@ -85,6 +88,7 @@ fn Workshop.record(edit self, event: Event) fails Refusal {
     name: event.apprentice,
     started: event.date,
     exam: enrollment.exam,
+    as_of: @today,
   }
 }
 

@@ -1,4 +1,6 @@
+import ./apprentice { PastDay }
 import ./clearance
+import ./exam
 import ./fixtures { briefing, day, enrollment, entry, mishap, report, signature, small_plan }
 import ./reports { Level }
 
@@ -36,6 +38,25 @@ test "a briefing on the day of a mishap counts if it's listed after it" {
   accident = mishap(8, "planing", "planer")
   expect planing_level(trained() + [accident, briefing(8, "planer")]) == :supervised
   expect planing_level(trained() + [briefing(8, "planer"), accident]) == :watching
+}
+
+// Until day 4 the report wasn't signed, and Lena could only watch.
+test "a day before the replay's own is refused, so no hour counts before it was signed" {
+  shop = replay(small_plan(), trained(), day(21))
+  lena = shop.apprentices["Lena"]
+  asked = day(each(-1, 1, 20))
+  expect clearance.for_skills(shop.plan, lena, asked) fails PastDay { .. }
+  expect clearance.for_machines(shop.plan, lena, asked) fails PastDay { .. }
+  expect exam.outlook(shop.plan, lena, asked) fails PastDay { .. }
+}
+
+test "the replay's own day is answered, and so are later ones" {
+  shop = replay(small_plan(), trained(), day(21))
+  lena = shop.apprentices["Lena"]
+  asked = day(each(21, 22))
+  expect clearance.for_skills(shop.plan, lena, asked)[3].level == :alone
+  expect clearance.for_machines(shop.plan, lena, asked)[1].level == :alone
+  expect exam.outlook(shop.plan, lena, asked).missing_weeks == [day(7), day(14)]
 }
 
 fn refusal_of(event: Event) -> Refusal? {
