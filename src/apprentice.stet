@@ -65,12 +65,19 @@ pub fn Apprentice.record_mishap(edit self, plan: Plan, skill: Skill, machine: Na
   // Later work would be taken for recovery that is already done.
   require @reports.signed.all(entry => entry.day <= day)
 
-  claim identical(@reports, old @reports)
-  claim if machine is some(name) { not @briefings.has(name) }
+  claim identical(self, Apprentice { ..old self, setbacks: @setbacks, briefings: @briefings })
+  claim @has_fallen_from(old self, plan, skill, day)
+  claim @has_lost_briefing(old self, machine)
   claim every mastered: Set<Text> {
     @stage(skill, mastered) == :watching
       or Int(@stage(skill, mastered))
         < Int((old self).stage(skill, (old self).mastered_skills(plan)))
+  }
+
+  // It costs no more than one stage.
+  spec had_mastered = (old self).mastered_skills(plan)
+  claim if (old self).stage(skill, had_mastered) == :alone {
+    @stage(skill, had_mastered) == :supervised
   }
 
   was_alone = @stage(skill, @mastered_skills(plan)) == :alone
@@ -167,6 +174,30 @@ pub fn Apprentice.stage(self, skill: Skill, mastered: Set<Text>) -> Level {
 
 pub spec fn Apprentice.has_mastered(self, skill: Skill, mastered: Set<Text>) -> Bool {
   @has_the_hours(skill) and every name in skill.requires { mastered.has(name) }
+}
+
+// One setback has been added, which goes to the stage below the one that had been reached.
+pub spec fn Apprentice.has_fallen_from(
+  self,
+  earlier: Apprentice,
+  plan: Plan,
+  skill: Skill,
+  day: Date,
+) -> Bool {
+  was_alone = earlier.has_mastered(skill, earlier.mastered_skills(plan))
+  @setbacks
+    == earlier.setbacks
+      + [Setback { skill: skill.name, day, to: if was_alone { :supervised } else { :watching } }]
+}
+
+pub spec fn Apprentice.has_lost_briefing(self, earlier: Apprentice, machine: Name?) -> Bool {
+  every name: Text {
+    if machine is some(lost) and lost == name {
+      not @briefings.has(name)
+    } else {
+      @briefings.get(name) == earlier.briefings.get(name)
+    }
+  }
 }
 
 pub spec fn Apprentice.has_the_hours(self, skill: Skill) -> Bool {

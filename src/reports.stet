@@ -57,6 +57,8 @@ pub fn ReportBook.hand_in(edit self, day_in_week: Date, entries: [Entry]) {
     @unsigned.get(day_in_week.monday()) is some(filed) and filed == entries
   }
 
+  claim @keeps_other_drafts(old self, day_in_week.monday())
+
   week = day_in_week.monday()
   if @signed_weeks.has(week) { fail ReportError.already_signed(week) }
   if entries.first_where(entry => entry.day.monday() != week) is some(stray) {
@@ -74,6 +76,14 @@ pub fn ReportBook.sign(edit self, day_in_week: Date) {
   claim if succeeds {
     @signed == old @signed + (old @unsigned)[day_in_week.monday()]
   }
+
+  claim if succeeds {
+    every week: Date {
+      @signed_weeks.has(week) == (week == day_in_week.monday() or (old @signed_weeks).has(week))
+    }
+  }
+
+  claim @keeps_other_drafts(old self, day_in_week.monday())
 
   // No day that already had signed hours gets more.
   claim every added in @signed[(old @signed).size..] {
@@ -111,6 +121,12 @@ pub spec fn signed_hours(signed: [Entry], skill: Str, mode: Level, after: Date?)
     is_in_time = if after is some(day) { entry.day > day } else { true }
     if entry.skill == skill and entry.mode == mode and is_in_time { entry.hours } else { 0 }
   })
+}
+
+pub spec fn ReportBook.keeps_other_drafts(self, earlier: ReportBook, week: Date) -> Bool {
+  every other: Date {
+    other == week or @unsigned.get(other) == earlier.unsigned.get(other)
+  }
 }
 
 fn overfull_day(entries: [Entry]) -> Date? {

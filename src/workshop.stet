@@ -77,6 +77,19 @@ fn Workshop.record(edit self, event: Event) fails Refusal {
     (old @apprentices).has(name) or now.reports.signed.is_empty()
   }
 
+  // An event is refused and changes nothing, or else it's on record.
+  claim identical(@plan, old @plan) and @today == old @today
+  claim if fails { identical(@apprentices, old @apprentices) }
+  claim if succeeds {
+    event.date <= @today
+      and @apprentices.get(event.apprentice) is some(now)
+      and if (old @apprentices).get(event.apprentice) is some(earlier) {
+        is_outcome(earlier, now, event, @plan)
+      } else {
+        is_newly_enrolled(now, event)
+      }
+  }
+
   if event.date > @today { fail :after_today(@today) }
   if edit @apprentices.get(event.apprentice) is some(apprentice) {
     return apply(edit apprentice, event, @plan)
@@ -94,6 +107,11 @@ fn Workshop.record(edit self, event: Event) fails Refusal {
 
 fn apply(edit apprentice: Apprentice, event: Event, plan: Plan) fails Refusal {
   claim keeps_hours(old apprentice, apprentice, event.kind)
+  claim if fails {
+    identical(apprentice, old apprentice)
+  } else {
+    is_outcome(old apprentice, apprentice, event, plan)
+  }
 
   match event.kind {
     :enrollment(_) => fail :already_enrolled
@@ -132,4 +150,52 @@ spec fn keeps_hours(earlier: Apprentice, now: Apprentice, kind: Kind) -> Bool {
   had = earlier.reports.signed
   has = now.reports.signed
   if kind is :signature(_) { had.size <= has.size and has[..had.size] == had } else { has == had }
+}
+
+spec fn is_newly_enrolled(apprentice: Apprentice, event: Event) -> Bool {
+  event.kind is :enrollment(enrollment)
+    and apprentice.started == event.date
+    and apprentice.exam == enrollment.exam
+    and apprentice.reports.unsigned.is_empty()
+    and apprentice.reports.signed_weeks.is_empty()
+    and apprentice.reports.signed.is_empty()
+    and apprentice.briefings.is_empty()
+    and apprentice.setbacks.is_empty()
+    and apprentice.school.is_empty()
+}
+
+// What each kind of event does to a record, which is otherwise left as it was.
+spec fn is_outcome(earlier: Apprentice, now: Apprentice, event: Event, plan: Plan) -> Bool {
+  match event.kind {
+    :enrollment(_) => false
+    :report(report) => identical(now, Apprentice { ..earlier, reports: now.reports })
+      and now.reports.unsigned.get(report.week.monday()) == report.entries
+      and now.reports.keeps_other_drafts(earlier.reports, report.week.monday())
+      and identical(now.reports.signed_weeks, earlier.reports.signed_weeks)
+      and now.reports.signed == earlier.reports.signed
+    :signature(signature) => identical(now, Apprentice { ..earlier, reports: now.reports })
+      and earlier.reports.unsigned.get(signature.week.monday()) is some(entries)
+      and now.reports.signed == earlier.reports.signed + entries
+      and now.reports.keeps_other_drafts(earlier.reports, signature.week.monday())
+      and every week: Date {
+        now.reports.signed_weeks.has(week)
+          == (week == signature.week.monday() or earlier.reports.signed_weeks.has(week))
+      }
+    :briefing(briefing) => identical(now, Apprentice { ..earlier, briefings: now.briefings })
+      and now.briefings.get(briefing.machine) == event.date
+      and every other: Text {
+        other == briefing.machine or now.briefings.get(other) == earlier.briefings.get(other)
+      }
+    :mishap(mishap) => identical(now, Apprentice {
+      ..earlier,
+      setbacks: now.setbacks,
+      briefings: now.briefings,
+    })
+      and now.has_lost_briefing(earlier, mishap.machine)
+      and any skill in plan.skills {
+        skill.name == mishap.skill and now.has_fallen_from(earlier, plan, skill, event.date)
+      }
+    :school(block) => identical(now, Apprentice { ..earlier, school: now.school })
+      and now.school == earlier.school + [block]
+  }
 }
