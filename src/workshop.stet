@@ -54,8 +54,19 @@ pub ReplayError is Shown {
 // Replays the events by date, and those of one date in the order given. One refused event fails the
 // whole replay, since going on without it could clear someone wrongly.
 pub fn replay(take plan: Plan, events: [Event], today: Date) -> Workshop {
+  claim if succeeds { identical(result.plan, old plan) and result.today == today }
+
+  // No event is lost, whatever comes after it and wherever it stands in the journal.
+  claim if succeeds {
+    every event in events { event.date <= today and result.has_on_record(event) }
+  }
+
   var workshop = Workshop { plan, today }
-  for event in events.sorted_by(event => event.date) {
+  by_date = events.sorted_by(event => event.date)
+  for at, event in by_date {
+    invariant identical(workshop.plan, old plan) and workshop.today == today
+    invariant every done in by_date[..at] { done.date <= today and workshop.has_on_record(done) }
+
     workshop.record(event) catch reason { fail ReplayError { event, reason } }
   }
 
@@ -90,6 +101,14 @@ fn Workshop.record(edit self, event: Event) fails Refusal {
       }
   }
 
+  // It stays on record, as long as the events come in the order of their dates.
+  claim if succeeds { @has_on_record(event) }
+  claim if succeeds {
+    every done: Event {
+      if done.date <= event.date and (old self).has_on_record(done) { @has_on_record(done) }
+    }
+  }
+
   if event.date > @today { fail :after_today(@today) }
   if edit @apprentices.get(event.apprentice) is some(apprentice) {
     return apply(edit apprentice, event, @plan)
@@ -111,6 +130,10 @@ fn apply(edit apprentice: Apprentice, event: Event, plan: Plan) fails Refusal {
     identical(apprentice, old apprentice)
   } else {
     is_outcome(old apprentice, apprentice, event, plan)
+  }
+
+  claim every done: Event {
+    if done.date <= event.date and bears_mark(old apprentice, done) { bears_mark(apprentice, done) }
   }
 
   match event.kind {
@@ -144,6 +167,35 @@ fn check_entry(entry: Entry, plan: Plan, started: Date, handed_in: Date) fails R
 
 fn check_machine(name: Str, plan: Plan) fails Refusal {
   if not plan.has_machine(name) { fail :unknown_machine(name) }
+}
+
+pub spec fn Workshop.has_on_record(self, event: Event) -> Bool {
+  @apprentices.get(event.apprentice) is some(apprentice) and bears_mark(apprentice, event)
+}
+
+// The mark that an event leaves on a record for good.
+spec fn bears_mark(apprentice: Apprentice, event: Event) -> Bool {
+  opaque
+  book = apprentice.reports
+  match event.kind {
+    :enrollment(enrollment) =>
+      apprentice.started == event.date and apprentice.exam == enrollment.exam
+    :report(report) =>
+      book.unsigned.has(report.week.monday()) or book.signed_weeks.has(report.week.monday())
+    :signature(signature) => book.signed_weeks.has(signature.week.monday())
+    :briefing(briefing) => has_no_briefing_before(apprentice, briefing.machine, event.date)
+    :mishap(mishap) => (any setback in apprentice.setbacks {
+      setback.skill == mishap.skill and setback.day == event.date
+    })
+      and if mishap.machine is some(machine) {
+        has_no_briefing_before(apprentice, machine, event.date)
+      }
+    :school(block) => apprentice.school.has(block)
+  }
+}
+
+spec fn has_no_briefing_before(apprentice: Apprentice, machine: Str, day: Date) -> Bool {
+  if apprentice.briefings.get(machine) is some(given) { given >= day }
 }
 
 spec fn keeps_hours(earlier: Apprentice, now: Apprentice, kind: Kind) -> Bool {
