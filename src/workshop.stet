@@ -61,13 +61,22 @@ pub fn replay(take plan: Plan, events: [Event], today: Date) -> Workshop {
     every event in events { event.date <= today and result.has_on_record(event) }
   }
 
+  // Nothing gets on a record without an event that names that apprentice.
+  claim if succeeds { result.is_backed_by(events) }
+
   var workshop = Workshop { plan, today }
   by_date = events.sorted_by(event => event.date)
   for at, event in by_date {
     invariant identical(workshop.plan, old plan) and workshop.today == today
     invariant every done in by_date[..at] { done.date <= today and workshop.has_on_record(done) }
+    invariant workshop.is_backed_by(events)
 
+    spec earlier = workshop
     workshop.record(event) catch reason { fail ReplayError { event, reason } }
+    prove events.has(event)
+    proof if earlier.apprentices.get(event.apprentice) is some(was) {
+      stays_backed(was, workshop.apprentices[event.apprentice], event, workshop.plan, events)
+    }
   }
 
   workshop
@@ -169,6 +178,8 @@ fn check_machine(name: Str, plan: Plan) fails Refusal {
   if not plan.has_machine(name) { fail :unknown_machine(name) }
 }
 
+// The rest states the rules for the claims.
+
 pub spec fn Workshop.has_on_record(self, event: Event) -> Bool {
   @apprentices.get(event.apprentice) is some(apprentice) and bears_mark(apprentice, event)
 }
@@ -196,6 +207,69 @@ spec fn bears_mark(apprentice: Apprentice, event: Event) -> Bool {
 
 spec fn has_no_briefing_before(apprentice: Apprentice, machine: Str, day: Date) -> Bool {
   if apprentice.briefings.get(machine) is some(given) { given >= day }
+}
+
+pub spec fn Workshop.is_backed_by(self, events: [Event]) -> Bool {
+  every _, apprentice in @apprentices { has_sources(apprentice, events) }
+}
+
+// Each part of the record goes back to events for this apprentice, and a signed hour to two.
+spec fn has_sources(apprentice: Apprentice, events: [Event]) -> Bool {
+  name = apprentice.name
+  book = apprentice.reports
+  (every entry in book.signed {
+    is_reported(entry, name, events) and is_signed(entry.day.monday(), name, events)
+  })
+    and (every _, entries in book.unsigned {
+      every entry in entries { is_reported(entry, name, events) }
+    })
+    and (every week in book.signed_weeks { is_signed(week, name, events) })
+    and (every machine, given in apprentice.briefings {
+      any event in events {
+        event.apprentice == name
+          and event.date == given
+          and event.kind is :briefing(briefing)
+          and briefing.machine == machine
+      }
+    })
+    and (every setback in apprentice.setbacks {
+      any event in events {
+        event.apprentice == name
+          and event.date == setback.day
+          and event.kind is :mishap(mishap)
+          and mishap.skill == setback.skill
+      }
+    })
+    and every block in apprentice.school {
+      any event in events { event.apprentice == name and event.kind == :school(block) }
+    }
+}
+
+spec fn is_reported(entry: Entry, name: Str, events: [Event]) -> Bool {
+  any event in events {
+    event.apprentice == name and event.kind is :report(report) and report.entries.has(entry)
+  }
+}
+
+spec fn is_signed(week: Date, name: Str, events: [Event]) -> Bool {
+  any event in events {
+    event.apprentice == name
+      and event.kind is :signature(signature)
+      and signature.week.monday() == week
+  }
+}
+
+proof fn stays_backed(
+  earlier: Apprentice,
+  now: Apprentice,
+  event: Event,
+  plan: Plan,
+  events: [Event],
+) {
+  require events.has(event), event.apprentice == earlier.name
+  require has_sources(earlier, events), is_outcome(earlier, now, event, plan)
+
+  claim has_sources(now, events)
 }
 
 spec fn keeps_hours(earlier: Apprentice, now: Apprentice, kind: Kind) -> Bool {
