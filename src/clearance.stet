@@ -36,6 +36,10 @@ pub fn for_skills(plan: Plan, apprentice: Apprentice, day: Date) -> List<SkillCl
     }
   }
 
+  claim if succeeds {
+    every at, skill in plan.skills { result[at].level == due_level(plan, apprentice, skill, day) }
+  }
+
   apprentice.check_not_past(day)
   mastered = apprentice.mastered_skills(plan)
   plan.skills.map(skill => for_skill(plan, apprentice, skill, mastered, day))
@@ -56,8 +60,42 @@ pub fn for_machines(plan: Plan, apprentice: Apprentice, day: Date) -> List<Machi
     }
   }
 
+  // A machine has the best level of any skill that uses it, and lists just the skills at that
+  // level.
+  claim if succeeds {
+    every at, machine in plan.machines { is_best_use(result[at], plan, apprentice, machine, day) }
+  }
+
   clearances = for_skills(plan, apprentice, day)
   plan.machines.map(machine => for_machine(plan, apprentice, machine, clearances, day))
+}
+
+pub spec fn due_level(plan: Plan, apprentice: Apprentice, skill: Skill, day: Date) -> Level {
+  if may_work_alone(plan, apprentice, skill, day) { return :alone }
+  is_prepared = apprentice.has_watched_enough(skill) and has_briefings(plan, apprentice, skill, day)
+  if is_prepared { :supervised } else { :watching }
+}
+
+spec fn is_best_use(
+  cleared: MachineClearance,
+  plan: Plan,
+  apprentice: Apprentice,
+  machine: Machine,
+  day: Date,
+) -> Bool {
+  (every skill in plan.skills {
+    if skill.machines.has(machine.name) {
+      Int(due_level(plan, apprentice, skill, day)) <= Int(cleared.level)
+    }
+  })
+    and (cleared.level == :watching or not cleared.skills.is_empty())
+    and every name in cleared.skills {
+      any skill in plan.skills {
+        skill.name == name
+          and skill.machines.has(machine.name)
+          and due_level(plan, apprentice, skill, day) == cleared.level
+      }
+    }
 }
 
 pub spec fn may_work_alone(plan: Plan, apprentice: Apprentice, skill: Skill, day: Date) -> Bool {
@@ -116,6 +154,19 @@ fn for_machine(
   claim result.machine == machine.name
   claim result.level == :watching or any at, skill in plan.skills {
     skill.machines.has(machine.name) and clearances[at].level == result.level
+  }
+
+  claim every at, skill in plan.skills {
+    if skill.machines.has(machine.name) { Int(clearances[at].level) <= Int(result.level) }
+  }
+
+  claim result.level == :watching or not result.skills.is_empty()
+  claim every name in result.skills {
+    any at, skill in plan.skills {
+      skill.name == name
+        and skill.machines.has(machine.name)
+        and clearances[at].level == result.level
+    }
   }
 
   var level = Level.watching, skills = List<Name>()

@@ -2,7 +2,7 @@
 import json { Json }
 import time { Date }
 import ./apprentice { Apprentice }
-import ./clearance { SkillClearance, has_briefings, may_work_alone }
+import ./clearance { SkillClearance, due_level, has_briefings, may_work_alone }
 import ./plan { Name, Plan }
 import ./reports { Level }
 import ./workshop { Workshop }
@@ -43,11 +43,13 @@ pub fn staff(workshop: Workshop, jobs: [Job], day: Date) -> List<Staffing> {
   claim if succeeds { result.size == jobs.size }
   claim if succeeds {
     every at, job in jobs {
-      result[at].job == job and every place, apprentice in workshop.apprentices.values() {
-        result[at].candidates.get(place) is some(candidate)
-          and candidate.apprentice == apprentice.name
-          and is_allowed(candidate.availability, workshop.plan, apprentice, job, day)
-      }
+      result[at].job == job
+        and result[at].candidates.size == workshop.apprentices.size
+        and every place, apprentice in workshop.apprentices.values() {
+          result[at].candidates.get(place) is some(candidate)
+            and candidate.apprentice == apprentice.name
+            and is_allowed(candidate.availability, workshop.plan, apprentice, job, day)
+        }
     }
   }
 
@@ -117,8 +119,19 @@ spec fn is_allowed(
   is_away = any block in apprentice.school { block.from <= day <= block.through }
   match availability {
     :at_school => is_away
-    :available(level, _) => not is_away and is_safe(level, plan, apprentice, job, day)
+    :available(level, _) => not is_away
+      and is_safe(level, plan, apprentice, job, day)
+      and is_weakest(level, plan, apprentice, job, day)
   }
+}
+
+spec fn is_weakest(level: Level, plan: Plan, apprentice: Apprentice, job: Job, day: Date) -> Bool {
+  (every skill in plan.skills {
+    if job.skills.has(skill.name) { Int(level) <= Int(due_level(plan, apprentice, skill, day)) }
+  })
+    and (level == :alone or any skill in plan.skills {
+      job.skills.has(skill.name) and level == due_level(plan, apprentice, skill, day)
+    })
 }
 
 spec fn is_safe(level: Level, plan: Plan, apprentice: Apprentice, job: Job, day: Date) -> Bool {
