@@ -36,6 +36,8 @@ pub data SchoolBlock { from: Date, through: Date }
 pub SchoolBlock is Json
 
 pub fn Apprentice.is_at_school(self, day: Date) -> Bool {
+  claim result == @is_away(day)
+
   @school.any(block => block.from <= day <= block.through)
 }
 
@@ -171,6 +173,10 @@ pub fn Apprentice.stage(self, skill: Skill, mastered: Set<Text>) -> Level {
 }
 
 // The rest states the rules for the claims, in terms of the signed entries.
+
+pub spec fn Apprentice.is_away(self, day: Date) -> Bool {
+  any block in @school { block.from <= day <= block.through }
+}
 
 pub spec fn Apprentice.has_mastered(self, skill: Skill, mastered: Set<Text>) -> Bool {
   @has_the_hours(skill) and every name in skill.requires { mastered.has(name) }

@@ -33,8 +33,33 @@ pub fn outlook(plan: Plan, apprentice: Apprentice, today: Date) -> Outlook {
           apprentice.is_briefed(machine, max(today, apprentice.exam))
         })
         and apprentice.reports.unsigned.is_empty()
-        and missing_weeks(apprentice, today).is_empty())
+        and every day in apprentice.started.through(today) {
+          not lacks_report(apprentice, day, today)
+        })
   }
+
+  // Each skill, briefing and report that's missing is listed, and no other.
+  claim if succeeds {
+    every skill in plan.skills {
+      result.missing_practice.any(missing => missing.skill == skill.name)
+        != is_practiced(apprentice, skill)
+    }
+  }
+
+  claim if succeeds {
+    result.missing_briefings
+      == plan.machines
+        .filter(machine => not apprentice.is_briefed(machine, max(today, apprentice.exam)))
+        .map(machine => machine.name)
+  }
+
+  claim if succeeds {
+    every week: Date {
+      result.unsigned_weeks.has(week) == apprentice.reports.unsigned.has(week)
+    }
+  }
+
+  claim if succeeds { are_missing_weeks(result.missing_weeks, apprentice, today) }
 
   apprentice.check_not_past(today)
   exam_day = max(today, apprentice.exam)
@@ -54,6 +79,7 @@ pub fn outlook(plan: Plan, apprentice: Apprentice, today: Date) -> Outlook {
 // Prerequisites aren't listed, since the exam needs every skill and each has its own entry.
 fn missing_practice(apprentice: Apprentice, skill: Skill) -> MissingPractice? {
   claim (result is none) == is_practiced(apprentice, skill)
+  claim if result is some(missing) { missing.skill == skill.name }
 
   practice = apprentice.practice_left(skill)
   done = apprentice.reports.tally(skill.name)
@@ -70,20 +96,26 @@ fn missing_practice(apprentice: Apprentice, skill: Skill) -> MissingPractice? {
 
 // A report is due for each week that is over and had a workshop day.
 fn missing_weeks(apprentice: Apprentice, today: Date) -> List<Date> {
-  claim every day in apprentice.started.through(today) {
-    if day < today.monday() and day.weekday() <= 5 and not apprentice.is_at_school(day) {
-      apprentice.reports.signed_weeks.has(day.monday())
-        or apprentice.reports.unsigned.has(day.monday())
-        or result.has(day.monday())
-    }
-  }
+  claim are_missing_weeks(result, apprentice, today)
 
   book = apprentice.reports
   var weeks = List<Date>()
-  for day in apprentice.started.through(today) {
+  days = apprentice.started.through(today)
+  for at, day in days {
+    invariant every done in days[..at] {
+      if lacks_report(apprentice, done, today) { weeks.has(done.monday()) }
+    }
+
+    invariant every listed in weeks {
+      any due in days {
+        due.monday() == listed and lacks_report(apprentice, due, today)
+      }
+    }
+
     week = day.monday()
     is_due = day < today.monday() and is_workshop_day(apprentice, day)
     is_handed_in = book.signed_weeks.has(week) or book.unsigned.has(week)
+    prove (is_due and not is_handed_in) == lacks_report(apprentice, day, today)
     if is_due and not is_handed_in and weeks.last() != week { weeks.push(week) }
   }
 
@@ -100,4 +132,27 @@ spec fn is_practiced(apprentice: Apprentice, skill: Skill) -> Bool {
     and signed_hours(signed, skill.name, :supervised, none)
         + signed_hours(signed, skill.name, :alone, none)
       >= skill.exam_hours
+}
+
+spec fn are_missing_weeks(weeks: [Date], apprentice: Apprentice, today: Date) -> Bool {
+  days = apprentice.started.through(today)
+  (every day in days {
+    if lacks_report(apprentice, day, today) { weeks.has(day.monday()) }
+  })
+    and every week in weeks {
+      any day in days {
+        day.monday() == week and lacks_report(apprentice, day, today)
+      }
+    }
+}
+
+// The day was a workshop day of a week that is over, and no report for that week has been handed
+// in.
+spec fn lacks_report(apprentice: Apprentice, day: Date, today: Date) -> Bool {
+  opaque
+  day < today.monday()
+    and day.weekday() <= 5
+    and not apprentice.is_away(day)
+    and not apprentice.reports.signed_weeks.has(day.monday())
+    and not apprentice.reports.unsigned.has(day.monday())
 }

@@ -116,7 +116,7 @@ spec fn is_allowed(
   job: Job,
   day: Date,
 ) -> Bool {
-  is_away = any block in apprentice.school { block.from <= day <= block.through }
+  is_away = apprentice.is_away(day)
   match availability {
     :at_school => is_away
     :available(level, _) => not is_away
