@@ -1,0 +1,123 @@
+// The harm that must never happen, stated from the plan and the journal that go in to the answers
+// that come out. Each lemma makes the library's real calls.
+import time { Date }
+import ./clearance
+import ./jobs { Job }
+import ./journal { Event }
+import ./plan { Draft, Plan }
+import ./reports { signed_hours }
+import ./workshop { Workshop }
+
+// Nobody works alone at a skill before they have the hours for each prerequisite that the master
+// wrote down.
+pub proof fn no_prerequisite_is_skipped(
+  draft: Draft,
+  events: [Event],
+  today: Date,
+  day: Date,
+  name: Text,
+) {
+  claim if Plan.new(draft) returns plan
+      and workshop.replay(plan, events, today) returns shop
+      and shop.apprentices.get(name) is some(apprentice)
+      and clearance.for_skills(shop.plan, apprentice, day) returns cleared {
+    every skill in draft.skills {
+      if cleared.any(answer => answer.skill == skill.name and answer.level == :alone) {
+        apprentice.has_the_hours(skill) and every other in draft.skills {
+          if skill.requires.has(other.name) { apprentice.has_the_hours(other) }
+        }
+      }
+    }
+  }
+}
+
+// After a mishap, nobody works alone at that skill until later supervised hours are signed.
+pub proof fn no_mishap_is_forgotten(
+  plan: Plan,
+  events: [Event],
+  today: Date,
+  day: Date,
+  event: Event,
+) {
+  require events.has(event)
+
+  claim if event.kind is :mishap(mishap)
+      and workshop.replay(plan, events, today) returns shop
+      and shop.apprentices.get(event.apprentice) is some(apprentice)
+      and clearance.for_skills(shop.plan, apprentice, day) returns cleared {
+    every at, skill in plan.skills {
+      if skill.name == mishap.skill and cleared[at].level == :alone {
+        signed_hours(apprentice.reports.signed, skill.name, :supervised, event.date)
+          >= skill.recovery_hours
+      }
+    }
+  }
+}
+
+// After a mishap on a machine, nobody touches it until they've been briefed again.
+pub proof fn no_briefing_outlives_a_mishap(
+  plan: Plan,
+  events: [Event],
+  today: Date,
+  day: Date,
+  event: Event,
+) {
+  require events.has(event)
+
+  claim if event.kind is :mishap(mishap)
+      and mishap.machine is some(machine)
+      and workshop.replay(plan, events, today) returns shop
+      and shop.apprentices.get(event.apprentice) is some(apprentice)
+      and clearance.for_skills(shop.plan, apprentice, day) returns cleared {
+    every at, skill in plan.skills {
+      if skill.machines.has(machine) and cleared[at].level != :watching {
+        is_briefed_since(event, machine, events)
+      }
+    }
+  }
+
+  if workshop.replay(plan, events, today) returns shop { briefing_is_new(shop, events, event) }
+}
+
+proof fn briefing_is_new(shop: Workshop, events: [Event], event: Event) {
+  require shop.has_on_record(event), shop.is_backed_by(events)
+
+  claim if event.kind is :mishap(mishap)
+      and mishap.machine is some(machine)
+      and shop.apprentices.get(event.apprentice) is some(apprentice)
+      and apprentice.briefings.has(machine) {
+    is_briefed_since(event, machine, events)
+  }
+}
+
+spec fn is_briefed_since(event: Event, machine: Str, events: [Event]) -> Bool {
+  any later in events {
+    later.apprentice == event.apprentice
+      and later.date >= event.date
+      and later.kind is :briefing(briefing)
+      and briefing.machine == machine
+  }
+}
+
+// Nobody gets a job on a day that any of the journal's events has them at school.
+pub proof fn no_school_day_is_worked(
+  plan: Plan,
+  events: [Event],
+  today: Date,
+  wanted: [Job],
+  day: Date,
+  event: Event,
+) {
+  require events.has(event)
+
+  claim if event.kind is :school(block)
+      and block.from <= day <= block.through
+      and workshop.replay(plan, events, today) returns shop
+      and jobs.staff(shop, wanted, day) returns staffed {
+    every job in staffed {
+      every candidate in job.candidates {
+        if candidate.apprentice == event.apprentice { candidate.availability is :at_school }
+      }
+    }
+  }
+}
