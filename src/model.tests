@@ -1,14 +1,15 @@
 // Compares whole replays with a slow model, which is written from README.md's rules. It counts
 // hundredths of an hour and numbered days, and follows a plan that is drawn at random.
 import random { Rng }
-import ./clearance
+import ./apprentice { Apprentice }
+import ./clearance { SkillClearance }
 import ./exam
-import ./fixtures { briefing, day, enrollment, entry, mishap, report, school, signature }
+import ./fixtures { briefing, day, entry, event, mishap, report, school, signature }
 import ./jobs { Job }
-import ./journal { Event }
+import ./journal { Enrollment, Event }
 import ./plan { Draft, Hours, Machine, Name, Plan, Skill }
 import ./reports { Level }
-import ./workshop
+import ./workshop { Workshop }
 
 type Tool = saw | planer | router
 type Topic = marking | ripping | joinery | planing | gluing
@@ -92,10 +93,14 @@ type Step =
 data Work { day: Int, topic: Topic, mode: Level, hours: Int }
 data Fall { day: Int, topic: Topic, is_to_watching: Bool }
 
+// One apprentice, who knows nothing of the others.
 type Model {
   course: Course,
-  today: Int = 0,
-  events: List<Event> = [enrollment(0)],
+  name: Name,
+  started: Int,
+  exam: Int,
+  today: Int,
+  events: List<Event>,
   work: List<Work> = [],
   signed_weeks: List<Int> = [],
   briefed: Map<Tool, Int> = Map(),
@@ -224,105 +229,149 @@ fn Model.missing_hours(self, topic: Topic) -> List<Int> {
   [watched, supervised, fewest(more => hands_on + more >= @course.lessons[topic].for_exam)]
 }
 
+fn Model.is_workshop_day(self, number: Int) -> Bool {
+  number >= @started and number % 7 < 5 and not @school_days.has(number)
+}
+
 fn Model.missing_weeks(self) -> List<Int> {
   var weeks = List<Int>()
   for week in 0..@today / 7 {
-    is_excused = [0, 1, 2, 3, 4].all(weekday => @school_days.has(week * 7 + weekday))
+    is_excused = [0, 1, 2, 3, 4].all(weekday => not @is_workshop_day(week * 7 + weekday))
     if not is_excused and not @work.any(done => done.day / 7 == week) { weeks.push(week) }
   }
 
   weeks
 }
 
-fn model_after(seed: u64, steps: [Step]) -> Model {
-  var rng = random.new(seed)
-  var model = Model { course: random_course(edit rng) }
-  for step in steps { model.perform(step) }
-  model
-}
-
 // Random steps seldom get far, so some runs begin with everything learned.
 fn head_start(is_wanted: Bool) -> List<Step> {
   if not is_wanted { return [] }
-  Tool.all.map(tool => Step.brief(tool)) + Topic.all.map(topic => Step.train(topic, :full_day))
+  Topic.all.map(topic => Step.train(topic, :full_day)) + Tool.all.map(tool => Step.brief(tool))
 }
 
-fn Model.replayed(self) -> workshop.Workshop {
-  workshop.replay(@course.plan(), @events, day(@today))
+data Story { is_trained: Bool, steps: List<Step> }
+
+fn enrolled(edit rng: Rng, course: Course, name: Name) -> Model {
+  started = rng.below(14)
+  exam = started + one_of(edit rng, [0, 1, 40, 66, 127, 216, 400])
+  events: List<Event> = [event(started, :enrollment(Enrollment { exam: day(exam) }))]
+  Model { course, name, started, exam, today: started, events }
 }
 
-fn Model.clearances(self) -> List<clearance.SkillClearance> {
-  shop = @replayed()
-  clearance.for_skills(shop.plan, shop.apprentices["Lena"], shop.today)
+// The models, all on the same day, and the replay of the one journal that they share.
+data Run { models: List<Model>, shop: Workshop }
+
+fn run(seed: u64, stories: [Story]) -> Run {
+  var rng = random.new(seed)
+  course = random_course(edit rng)
+  var models = List.filled_by(stories.size, at => enrolled(edit rng, course, "apprentice {at}"))
+  for at, story in stories {
+    for step in head_start(story.is_trained) + story.steps { models[at].perform(step) }
+  }
+
+  today = models.map(model => model.today).max() else panic("there is a story")
+  for edit model in models { model.today = today }
+  events =
+    models.flat_map(model => model.events.map(own => Event { ..own, apprentice: model.name }))
+  Run { shop: workshop.replay(course.plan(), jumbled(edit rng, events), day(today)), models }
+}
+
+// Any order is the same journal, as long as each apprentice's events of one date stay in theirs.
+fn jumbled(edit rng: Rng, events: [Event]) -> List<Event> {
+  var places = copy events, waiting = events.group_by(next => (next.apprentice, next.date))
+  rng.shuffle(edit places)
+  places.map(place => waiting[(place.apprentice, place.date)].remove(0))
+}
+
+fn Run.record_of(self, model: Model) -> Apprentice { @shop.apprentices[model.name] }
+
+fn Run.clearances(self, model: Model) -> List<SkillClearance> {
+  clearance.for_skills(@shop.plan, @record_of(model), @shop.today)
 }
 
 fn hundredths(hours: [Hours]) -> List<Int> { hours.map(amount => amount.units) }
 
 fn topic_of(name: Str) -> Topic { Topic.from_name(name) else panic("the plan has only topics") }
 
-test "levels and hours match the model" (seed: u64, is_trained: Bool, steps: List<Step>) {
-  model = model_after(seed, head_start(is_trained) + steps)
-  clearances = model.clearances()
-  expect clearances.size == Topic.all.size
-  for cleared in clearances {
-    topic = topic_of(cleared.skill)
-    expect cleared.level == model.level(topic, model.today)
-    tally = cleared.hours
-    expect hundredths([tally.watching, tally.supervised, tally.alone])
-      == Level.all.map(mode => model.hours(topic, mode))
+test "levels and hours match the model" (seed: u64, first: Story, others: List<Story>) {
+  replayed = run(seed, [first] + others.first_items(2))
+  for model in replayed.models {
+    clearances = replayed.clearances(model)
+    expect clearances.size == Topic.all.size
+    for cleared in clearances {
+      topic = topic_of(cleared.skill)
+      expect cleared.level == model.level(topic, model.today)
+      tally = cleared.hours
+      expect hundredths([tally.watching, tally.supervised, tally.alone])
+        == Level.all.map(mode => model.hours(topic, mode))
+    }
   }
 }
 
 test "jobs match the model" (
   seed: u64,
-  is_trained: Bool,
-  steps: List<Step>,
+  first: Story,
+  others: List<Story>,
   a: Topic,
   b: Topic,
   ahead: Few,
 ) {
-  model = model_after(seed, head_start(is_trained) + steps)
-  number = model.today + ahead
-  job = Job { name: "job", skills: [a.name, b.name] }
-  match jobs.staff(model.replayed(), [job], day(number))[0].candidates[0].availability {
-    :at_school => expect model.school_days.has(number)
-    :available(level, _) => {
-      expect not model.school_days.has(number)
-      expect Int(level) == min(Int(model.level(a, number)), Int(model.level(b, number)))
+  replayed = run(seed, [first] + others.first_items(2))
+  number = replayed.models[0].today + ahead
+  wanted: List<Job> = [
+    Job { name: "both", skills: [a.name, b.name] },
+    Job { name: "one", skills: [b.name] },
+  ]
+  for staffed in jobs.staff(replayed.shop, wanted, day(number)) {
+    expect staffed.candidates.size == replayed.models.size
+    for model in replayed.models {
+      candidate = staffed.candidates.first_where(listed => listed.apprentice == model.name)
+        else panic("everyone is listed")
+      match candidate.availability {
+        :at_school => expect model.school_days.has(number)
+        :available(level, _) => {
+          expect not model.school_days.has(number)
+          expect Int(level)
+            == staffed.job.skills.map(name => Int(model.level(topic_of(name), number))).min()
+        }
+      }
     }
   }
 }
 
-test "the exam's blockers match the model" (seed: u64, is_trained: Bool, steps: List<Step>) {
-  model = model_after(seed, head_start(is_trained) + steps)
-  shop = model.replayed()
-  outlook = exam.outlook(shop.plan, shop.apprentices["Lena"], shop.today)
-
-  expect outlook.missing_practice.map(missing => {
-    (
-      "{missing.skill}",
-      hundredths([missing.practice.watching, missing.practice.supervised, missing.hands_on]),
-    )
-  })
-    == shop.plan.skills
-      .map(skill => topic_of(skill.name))
-      .map(topic => ("{topic.name}", model.missing_hours(topic)))
+test "the exam's blockers match the model" (seed: u64, first: Story, others: List<Story>) {
+  replayed = run(seed, [first] + others.first_items(2))
+  plan = replayed.shop.plan
+  for model in replayed.models {
+    outlook = exam.outlook(plan, replayed.record_of(model), replayed.shop.today)
+    practice = plan.skills
+      .map(skill => (skill.name, model.missing_hours(topic_of(skill.name))))
       .filter(pair => pair.1.sum() > 0)
-  expect outlook.unsigned_weeks == model.unsigned_weeks().map(week => day(week * 7))
-  expect outlook.missing_weeks == model.missing_weeks().map(week => day(week * 7))
+
+    expect outlook.missing_practice.map(missing => {
+      hours = [missing.practice.watching, missing.practice.supervised, missing.hands_on]
+      (missing.skill, hundredths(hours))
+    }) == practice
+
+    expect outlook.unsigned_weeks == model.unsigned_weeks().map(week => day(week * 7))
+    expect outlook.missing_weeks == model.missing_weeks().map(week => day(week * 7))
+  }
 }
 
-test "a mishap lowers its skill, raises none and keeps every hour" (
+test "a mishap lowers its skill, raises none, keeps every hour and touches nobody else" (
   seed: u64,
-  is_trained: Bool,
-  steps: List<Step>,
+  story: Story,
+  bystander: Story,
   topic: Topic,
   tool: Tool?,
 ) {
-  history = head_start(is_trained) + steps
-  earlier = model_after(seed, history).clearances()
-  later = model_after(seed, history + [Step.mishap(topic, tool)]).clearances()
-  for at, was in earlier {
+  steps = story.steps + [Step.mishap(topic, tool)]
+  before = run(seed, [story, bystander])
+  after = run(seed, [Story { ..story, steps }, bystander])
+  expect after.clearances(after.models[1]) == before.clearances(before.models[1])
+
+  later = after.clearances(after.models[0])
+  for at, was in before.clearances(before.models[0]) {
     expect later[at].hours == was.hours
     expect Int(later[at].level) <= Int(was.level)
     if was.skill == topic.name and was.level != :watching { expect later[at].level != was.level }
