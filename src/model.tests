@@ -1,8 +1,9 @@
 // Compares whole replays with a slow model, which is written from README.md's rules. It counts
 // hundredths of an hour and numbered days, and follows a plan that is drawn at random.
 import random { Rng }
-import ./apprentice { Apprentice }
-import ./clearance { SkillClearance }
+import time { Date }
+import ./apprentice { Apprentice, Briefing }
+import ./clearance { MachineClearance, SkillClearance }
 import ./exam
 import ./fixtures { briefing, day, entry, event, mishap, report, school, signature }
 import ./jobs { Job }
@@ -173,25 +174,45 @@ fn Model.hours(self, topic: Topic, mode: Level, after: Int = -1) -> Int {
 
 // The level that the hours would give, with some more of them added.
 fn Model.earned(self, topic: Topic, more_watched: Int = 0, more_supervised: Int = 0) -> Level {
-  // Each hurdle has the day after which hours count, and the watched and supervised hours it needs.
   lesson = @course.lessons[topic]
-  var hurdles: List<(Int, Int, Int)> = [(-1, lesson.to_watch, lesson.to_do)], level = Level.alone
-  for fall in @falls {
-    if fall.topic == topic {
-      hurdles.push(
-        (fall.day, if fall.is_to_watching { lesson.to_recover } else { 0 }, lesson.to_recover)
-      )
-    }
-  }
+  hurdles =
+    [Hurdle { after: -1, to_watch: lesson.to_watch, to_do: lesson.to_do }] + @setbacks(topic)
+  levels = hurdles.map(hurdle => @level_at(hurdle, topic, more_watched, more_supervised))
+  levels.min_by(level => Int(level)) else panic("the lesson is a hurdle")
+}
 
-  for (after, to_watch, to_do) in hurdles {
-    supervised = @hours(topic, :supervised, after) + more_supervised
-    guided = @hours(topic, :watching, after) + more_watched + supervised
-    if guided < to_watch { return :watching }
-    if supervised < to_do or guided < to_watch + to_do { level = :supervised }
-  }
+// The watched and supervised hours that are needed, and the day after which they count.
+data Hurdle { after: Int, to_watch: Int, to_do: Int }
 
-  level
+fn Model.setbacks(self, topic: Topic) -> List<Hurdle> {
+  hours = @course.lessons[topic].to_recover
+  @falls.filter(fall => fall.topic == topic).map(fall => Hurdle {
+    after: fall.day,
+    to_watch: if fall.is_to_watching { hours } else { 0 },
+    to_do: hours,
+  })
+}
+
+fn Model.level_at(
+  self,
+  hurdle: Hurdle,
+  topic: Topic,
+  more_watched: Int = 0,
+  more_supervised: Int = 0,
+) -> Level {
+  supervised = @hours(topic, :supervised, hurdle.after) + more_supervised
+  guided = @hours(topic, :watching, hurdle.after) + more_watched + supervised
+  if guided < hurdle.to_watch { return :watching }
+  if supervised < hurdle.to_do or guided < hurdle.to_watch + hurdle.to_do {
+    :supervised
+  } else {
+    :alone
+  }
+}
+
+fn Model.open_setback(self, topic: Topic) -> Date? {
+  open = @setbacks(topic).filter(hurdle => @level_at(hurdle, topic) != :alone)
+  open.map(hurdle => day(hurdle.after)).max()
 }
 
 fn Model.has_mastered(self, topic: Topic) -> Bool {
@@ -199,9 +220,14 @@ fn Model.has_mastered(self, topic: Topic) -> Bool {
     and @course.lessons[topic].requires.all(earlier => @has_mastered(earlier))
 }
 
+fn Model.briefing_on(self, tool: Tool, number: Int) -> Briefing {
+  given = @briefed.get(tool) else return :missing
+  end = day(given).plus_months(@course.months[tool]) else panic("near 2026")
+  if day(number) < end { :current(end) } else { :lapsed(end) }
+}
+
 fn Model.is_briefed(self, tool: Tool, number: Int) -> Bool {
-  given = @briefed.get(tool) else return false
-  day(number) < (day(given).plus_months(@course.months[tool]) else panic("near 2026"))
+  @briefing_on(tool, number) is :current(_)
 }
 
 fn Model.level(self, topic: Topic, number: Int) -> Level {
@@ -231,6 +257,15 @@ fn Model.missing_hours(self, topic: Topic) -> List<Int> {
 
 fn Model.is_workshop_day(self, number: Int) -> Bool {
   number >= @started and number % 7 < 5 and not @school_days.has(number)
+}
+
+fn Model.workshop_days_left(self) -> Int {
+  var count = 0
+  for number in 0..@exam {
+    if number > @today and @is_workshop_day(number) { count += 1 }
+  }
+
+  count
 }
 
 fn Model.missing_weeks(self) -> List<Int> {
@@ -308,6 +343,50 @@ test "levels and hours match the model" (seed: u64, first: Story, others: List<S
   }
 }
 
+test "what holds a skill back matches the model" (seed: u64, first: Story, others: List<Story>) {
+  replayed = run(seed, [first] + others.first_items(2))
+  for model in replayed.models {
+    for cleared in replayed.clearances(model) {
+      topic = topic_of(cleared.skill)
+      lesson = model.course.lessons[topic]
+      left = cleared.practice_left
+      expect hundredths([left.watching, left.supervised]) == model.missing_hours(topic)[..2]
+      expect cleared.open_setback == model.open_setback(topic)
+      expect cleared.missing_skills
+        == lesson.requires
+          .filter(earlier => not model.has_mastered(earlier))
+          .map(earlier => Name(earlier.name))
+      expect cleared.missing_briefings
+        == lesson.tools
+          .filter(tool => not model.is_briefed(tool, model.today))
+          .map(tool => Name(tool.name))
+    }
+  }
+}
+
+test "machines match the model" (seed: u64, first: Story, others: List<Story>, ahead: u8) {
+  replayed = run(seed, [first] + others.first_items(2))
+  plan = replayed.shop.plan
+  topics = plan.skills.map(skill => topic_of(skill.name))
+  for model in replayed.models {
+    number = model.today + Int(ahead)
+    expect clearance.for_machines(plan, replayed.record_of(model), day(number))
+      == Tool.all.map(tool => {
+        users = topics.filter(topic => model.course.lessons[topic].tools.has(tool))
+        best = users.map(topic => model.level(topic, number)).max_by(level => Int(level))
+          else panic("each tool is used")
+        MachineClearance {
+          machine: tool.name,
+          level: best,
+          skills: users
+            .filter(topic => model.level(topic, number) == best)
+            .map(topic => Name(topic.name)),
+          briefing: model.briefing_on(tool, number),
+        }
+      })
+  }
+}
+
 test "jobs match the model" (
   seed: u64,
   first: Story,
@@ -329,7 +408,10 @@ test "jobs match the model" (
         else panic("everyone is listed")
       match candidate.availability {
         :at_school => expect model.school_days.has(number)
-        :available(level, _) => {
+        :available(level, held_back_by) => {
+          expect Set.of(held_back_by.map(skill => skill.skill)) == Set.of(
+            staffed.job.skills.filter(name => model.level(topic_of(name), number) != :alone)
+          )
           expect not model.school_days.has(number)
           expect Int(level)
             == staffed.job.skills.map(name => Int(model.level(topic_of(name), number))).min()
@@ -355,6 +437,17 @@ test "the exam's blockers match the model" (seed: u64, first: Story, others: Lis
 
     expect outlook.unsigned_weeks == model.unsigned_weeks().map(week => day(week * 7))
     expect outlook.missing_weeks == model.missing_weeks().map(week => day(week * 7))
+    for missing in outlook.missing_practice {
+      expect missing.open_setback == model.open_setback(topic_of(missing.skill))
+    }
+
+    unbriefed = Tool.all.filter(tool => not model.is_briefed(tool, max(model.exam, model.today)))
+    expect outlook.missing_briefings == unbriefed.map(tool => Name(tool.name))
+    expect outlook.workshop_days == model.workshop_days_left()
+    expect outlook.is_ready()
+      == (practice.size + unbriefed.size + model.unsigned_weeks().size + model.missing_weeks().size
+        == 0)
+    if outlook.is_ready() { expect Topic.all.all(topic => model.has_mastered(topic)) }
   }
 }
 
