@@ -39,3 +39,13 @@ test "a job that can't be judged is refused" {
   expect ask([], 7) fails :no_skills("shelf")
   expect ask(["marking", "riping"], 7) fails :unknown_skill("shelf", "riping")
 }
+
+test "any list of jobs is read back whole" (wanted: List<Job>) {
+  expect from_json(json.encode(wanted)) == wanted
+}
+
+test "a misspelled field of a job is refused" {
+  expect from_json(
+    `[{"name": "shelf", "skills": ["marking"], "skill": "ripping"}]`
+  ) fails json.Error { .. }
+}

@@ -19,6 +19,23 @@ test "each kind of event is read" {
     == :report(Report { week: day(0), entries: [entry(1, "ripping", :alone, 1.5)] })
 }
 
+// The proofs begin at the events, so nothing but this would notice a line or an entry that's
+// dropped.
+test "any journal is read back whole and in order, even if lines repeat" (
+  events: List<Event>,
+  repeats: Bool,
+) {
+  written = if repeats { events.flat_map(event => [event, event]) } else { events }
+  lines = written.map(event => json.encode(Line {
+    date: event.date,
+    apprentice: event.apprentice,
+    kind: Flat { value: event.kind },
+  }))
+
+  expect from_json_lines(lines.join("\n"))
+    == List.filled_by(written.size, at => Event { ..written[at], line: at + 1 })
+}
+
 test "blank lines are skipped, but counted" {
   source = "\r\n" + start + `"event": "briefing", "machine": "saw"}` + "\r\n \n"
   expect from_json_lines(source) == [

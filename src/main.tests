@@ -100,6 +100,19 @@ test "bad input exits with 1, and a missing file with 2" with scenarios {
   })
 }
 
+test "a refused event or job is named, and nothing is answered" with scenarios {
+  with_tool(() => {
+    mistyped = `{"date":"2026-09-22","apprentice":"Jorg","event":"mishap","skill":"ripping"}`
+    write_file("mistyped", example_journal.utf8_lossy() + mistyped)
+    expect run_command("status plan mistyped --as-of 2026-09-28")
+      == failed(1, "journal: line 16: Jorg, 2026-09-22: nobody of that name is enrolled by then")
+
+    write_file("lathe", `[{"name": "legs", "skills": ["ripping", "turning"]}]`)
+    expect run_command("jobs plan journal lathe --as-of 2026-09-28")
+      == failed(1, `jobs: "legs" needs the unknown skill "turning"`)
+  })
+}
+
 // Changes one byte of a file, or cuts the file off there.
 fn damaged(source: [u8], position: u16, new_byte: u8?) -> Text {
   var bytes = copy source
