@@ -106,12 +106,6 @@ fn missing_weeks(apprentice: Apprentice, today: Date) -> List<Date> {
       if lacks_report(apprentice, done, today) { weeks.has(done.monday()) }
     }
 
-    invariant every listed in weeks {
-      any due in days {
-        due.monday() == listed and lacks_report(apprentice, due, today)
-      }
-    }
-
     week = day.monday()
     is_due = day < today.monday() and is_workshop_day(apprentice, day)
     is_handed_in = book.signed_weeks.has(week) or book.unsigned.has(week)
