@@ -13,13 +13,14 @@
 - **Who signs?** We take a signature in the journal to be the master's. Nothing checks who wrote it.
 
 ## Rules that must always hold
-1. Hours count only once their report is signed.
+1. Hours count only once their report is signed, and never for a day before that.
 2. Each hour goes to one skill, and is counted once.
 3. Nobody is cleared to work alone without the hours that the plan asks for, the prerequisite
    skills and a current briefing on every machine that the skill uses.
 4. A setback lowers clearance, and erases no recorded hours.
 5. Nobody gets a job while away at school, or with less supervision than any of its skills needs.
 6. Nobody is called ready for the exam while practice, a briefing or a signed report is missing.
+7. Nothing that the master wrote in the plan is lost, and nor is a mishap or a school block.
 
 ## Other rules
 - Events are replayed by date, and those of one date in the journal's order. So a briefing on the
@@ -39,5 +40,5 @@
 - A workshop day is a Monday to Friday that isn't spent at school. Holidays aren't known, so a week
   off needs a signed report with no entries.
 - Once the exam date has passed, briefings are judged for today, and reports stay due.
-- A job must name a skill, and its day can't be before today. Nor can the day of any other answer.
+- A job must name a skill.
 - An answer for a later day supposes that nothing more is recorded until then.

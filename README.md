@@ -82,24 +82,47 @@ replay's `today`. To ask about one, pass the events through `journal.look_back`,
 
 ## What's proved, and what's tested
 Proved, for every call that returns:
-- Only a signature adds hours, and signing adds exactly that week's report. No day is signed twice,
-  and a skill's total is the sum of the signed entries that name it.
-- No event erases a signed hour, or changes another apprentice's record.
-- A skill is cleared for working alone exactly when its hours are signed, its setbacks are made up
-  for, its prerequisites are mastered and its briefings are current. Without those briefings it's
-  only watched. A machine is cleared for working alone only if a skill that uses it is.
-- Recording a mishap leaves its skill at a lower stage or at watching, and cancels the briefing on
-  its machine.
-- No job is offered on a school day, to be done alone unless all its skills may be, or to be done
-  hands-on without its briefings.
-- An apprentice is ready for the exam exactly when each skill has its hours, each briefing lasts,
-  and no report is unsigned or listed as missing.
+- **The plan.** A checked plan has exactly the skills and machines of its draft, each unchanged.
+- **Hours.** Only a signature adds hours, and signing adds exactly that week's report. No day is
+  signed twice, and a skill's total is the sum of the signed entries that name it.
+- **One event.** It changes just its own part of one apprentice's record, and erases no signed hour.
+  A mishap lowers its skill by exactly one stage, or leaves it at watching, and cancels just the
+  briefing on its machine.
+- **The replay.** Every enrollment, signature, mishap and school block is still on record at the
+  end. Each signed hour goes back to a report and a signature for that apprentice, and each
+  briefing, setback and school block to an event of theirs.
+- **Days.** `journal.look_back` keeps exactly the events up to and including its day. No skill,
+  machine, job or exam is judged for a day before the replay's own, and no later day is refused.
+- **Skills.** A skill is cleared for working alone exactly when its hours are signed, its setbacks
+  are made up for, its prerequisites are mastered and its briefings are current. Otherwise it's
+  supervised if it has those briefings and has been watched enough, and else it's only watched.
+- **Machines and jobs.** A machine has the level of the best skill that uses it, and a job that of
+  its weakest. Each job lists every apprentice, as at school exactly on their school days.
+- **The exam.** An apprentice is ready exactly when each skill has its hours, each briefing lasts,
+  no report is unsigned, and none is missing for a past week with a workshop day. Each skill,
+  machine and week that falls short is listed.
+
+src/proved.stet follows four harms from the library's input to its answer. Nobody works alone
+without the hours for each prerequisite in the master's draft, or after a mishap without signed
+recovery hours. Nobody touches a machine after a mishap on it without a briefing from that day or
+later. Nobody gets a job during a school block that's in the journal.
+
+The proofs start at a `plan.Draft` and a list of events, and stop at the library's answers. They
+would also hold if every plan or journal were refused.
 
 Checked on every call: a plan's skills have distinct names and come after their prerequisites, and
 no work that is already signed is dated after a mishap that is being recorded.
 
-Only tested: reading the files, refusing bad input, replaying by date, passing each event's details
-on to the record, the rest of the choice between watching and supervised work, which weeks need a
-report, the numbers of hours and days that are left, and all that is printed.
-Generated journals are compared with a slow model of the rules. A 10 MB journal, of 30 apprentices
-over 3.5 years, takes under a second and about 45 MB.
+Only tested:
+- Reading the files, the command's options (including that `--as-of` looks back), and all that is
+  printed.
+- Which plans and journals are accepted, and which are refused.
+- That the replay takes each event exactly once, and those of one date in the journal's order. So
+  it's only tested that a briefing or a corrected report is never skipped, and that two mishaps in
+  one skill on one day both count.
+- The numbers of hours and days that are left, the day on which a briefing is said to lapse, the
+  reasons given for a level, and that a machine lists all of its best skills.
+
+The library's answers are compared with a slow model of the rules, on generated plans and on
+shuffled journals of up to three apprentices. A 10 MB journal, of 30 apprentices over 3.5 years,
+takes under a second and about 45 MB.

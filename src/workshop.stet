@@ -56,7 +56,7 @@ pub ReplayError is Shown {
 pub fn replay(take plan: Plan, events: [Event], today: Date) -> Workshop {
   claim if succeeds { identical(result.plan, old plan) and result.today == today }
 
-  // No event is lost, whatever comes after it and wherever it stands in the journal.
+  // Each event leaves its mark, whatever comes after it and wherever it stands in the journal.
   claim if succeeds {
     every event in events { event.date <= today and result.has_on_record(event) }
   }
@@ -184,7 +184,8 @@ pub spec fn Workshop.has_on_record(self, event: Event) -> Bool {
   @apprentices.get(event.apprentice) is some(apprentice) and bears_mark(apprentice, event)
 }
 
-// The mark that an event leaves on a record for good.
+// The mark that an event leaves on a record for good. It's slight for a briefing, which a mishap
+// may cancel, and for a report, which another may replace.
 spec fn bears_mark(apprentice: Apprentice, event: Event) -> Bool {
   opaque
   book = apprentice.reports
