@@ -1,8 +1,67 @@
 #!/bin/sh
-# Uses the library from another project, as its users do. It runs in an empty folder.
+# Uses the library from another project, as its users do: README.md's example, and each of the other
+# calls that README.md offers. It runs in an empty folder.
 set -eu
 
 library=$(cd "$(dirname "$0")/.." && pwd)
 stet new caller tool empty
 cd caller
 stet add "$library" carpentry/workshop
+
+cp "$library"/example/* src
+sed -n '/^```stet$/,/^```$/p' "$library/README.md" | grep -v '^```' > src/readme.stet
+cat > src/main.stet <<'EOF'
+import time { Date }
+import carpentry/workshop
+import carpentry/workshop/clearance
+import carpentry/workshop/jobs
+import carpentry/workshop/journal { Enrollment, Event }
+import carpentry/workshop/plan { Draft, Plan }
+import ./readme
+
+const plan_json: [u8] = embed "plan.json"
+const journal_lines: [u8] = embed "journal.jsonl"
+const jobs_json: [u8] = embed "jobs.json"
+
+fn main() {
+  today = Date { year: 2026, month: 9, day: 28 }
+  readme.print_progress(plan_json.utf8_lossy(), journal_lines.utf8_lossy(), today)
+
+  parsed = Plan.from_json(plan_json)
+  built = Plan.new(Draft { machines: parsed.machines, skills: parsed.skills })
+
+  earlier = Date { ..today, day: 16 }
+  var events = journal.from_json_lines(journal_lines.utf8_lossy())
+  enrollment = Enrollment { exam: today }
+  events.push(Event { date: earlier, apprentice: "Ida", kind: :enrollment(enrollment) })
+  journal.look_back(edit events, earlier)
+  shop = workshop.replay(built, events, earlier)
+
+  for machine in clearance.for_machines(shop.plan, shop.apprentices["Lena"], earlier) {
+    Console.print("Lena, {machine.machine}: {machine.level}")
+  }
+
+  for candidate in jobs.staff(shop, jobs.from_json(jobs_json), today)[0].candidates {
+    if candidate.availability is :available(level, _) {
+      Console.print("{candidate.apprentice}, the shelves: {level}")
+    }
+  }
+}
+EOF
+
+stet run > out
+diff - out <<'EOF'
+Lena, marking out: alone
+Lena, ripping: alone
+Lena, planing: supervised
+Lena, dovetails: supervised
+Jörg, marking out: alone
+Jörg, ripping: supervised
+Jörg, planing: watching
+Jörg, dovetails: watching
+Lena, table saw: alone
+Lena, planer: supervised
+Lena, the shelves: alone
+Jörg, the shelves: watching
+Ida, the shelves: watching
+EOF
