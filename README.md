@@ -55,16 +55,18 @@ Only signed hours count.
   briefing current on the exam day, and a signed report for each past week with a workshop day.
 
 ## The library
-Start from src/workshop.stet. The library reads no files and no clock, and you can build a
-`plan.Draft` and a list of `journal.Event` in code in place of the JSON.
+The library is the modules in this folder, starting from workshop.stet, and src/ has the command. To
+use it in your own project, run `stet add THIS_FOLDER carpentry/workshop` there. It reads no files
+and no clock, and you can build a `plan.Draft` and a list of `journal.Event` in code in place of the
+JSON.
 
 ```stet
 import time { Date }
-import /src/clearance
-import /src/exam
-import /src/journal
-import /src/plan { Plan }
-import /src/workshop
+import carpentry/workshop
+import carpentry/workshop/clearance
+import carpentry/workshop/exam
+import carpentry/workshop/journal
+import carpentry/workshop/plan { Plan }
 
 pub fn print_progress(plan_json: Str, journal_lines: Str, today: Date) {
   shop = workshop.replay(Plan.from_json(plan_json), journal.from_json_lines(journal_lines), today)
@@ -102,7 +104,7 @@ Proved, for every call that returns:
   no report is unsigned, and none is missing for a past week with a workshop day. Each skill,
   machine and week that falls short is listed.
 
-src/proved.stet follows four harms from the library's input to its answer. Nobody works alone
+proved.stet follows four harms from the library's input to its answer. Nobody works alone
 without the hours for each prerequisite in the master's draft, or after a mishap without signed
 recovery hours. Nobody touches a machine after a mishap on it without a briefing from that day or
 later. Nobody gets a job during a school block that's in the journal.

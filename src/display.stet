@@ -1,13 +1,13 @@
 // Puts the library's answers into words for the command.
 import time { Date }
 import unicode
-import ./apprentice { Briefing }
-import ./clearance { MachineClearance, SkillClearance }
-import ./exam { MissingPractice, Outlook }
-import ./jobs { Candidate, Staffing }
-import ./plan { Hours, Name }
-import ./practice { Practice }
-import ./workshop { Workshop }
+import workshop { Workshop }
+import workshop/apprentice { Briefing }
+import workshop/clearance { MachineClearance, SkillClearance }
+import workshop/exam { MissingPractice, Outlook }
+import workshop/jobs { Candidate, Staffing }
+import workshop/plan { Hours, Name }
+import workshop/practice { Practice }
 
 const never_past = "a workshop's own day isn't in the past"
 

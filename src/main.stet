@@ -3,12 +3,12 @@ import cli
 import io
 import system
 import time { Date }
+import workshop { Workshop }
 import zone
+import workshop/jobs
+import workshop/journal
+import workshop/plan { Plan }
 import ./display
-import ./jobs
-import ./journal
-import ./plan { Plan }
-import ./workshop { Workshop }
 
 // Says what supervision carpentry apprentices need, and what still blocks their exam.
 data Options {

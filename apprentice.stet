@@ -1,4 +1,7 @@
 // What is on record about one apprentice, and how far that has brought them in each skill.
+
+pub module
+
 import json { Json }
 import time { Date }
 import ./plan { Hours, Machine, Name, Plan, PlannedHours, Skill }
@@ -25,7 +28,7 @@ pub PastDay is Shown {
 }
 
 // The record doesn't say when a report was signed, so an earlier day would get hours too soon.
-pub fn Apprentice.check_not_past(self, day: Date) {
+pub fn Apprentice.check_not_past(self, day: Date) fails PastDay {
   if day < @as_of { fail PastDay { day, as_of: @as_of } }
 }
 

@@ -1,4 +1,7 @@
 // Who may do a day's jobs, and under what supervision.
+
+pub module
+
 import json { Json }
 import time { Date }
 import ./apprentice { Apprentice }
@@ -30,11 +33,13 @@ pub JobError is Shown {
   }
 }
 
-pub fn from_json(source: [u8]) -> List<Job> { json.decode_strict<List<Job>>(source) }
+pub fn from_json(source: [u8]) -> List<Job> fails json.Error {
+  json.decode_strict<List<Job>>(source)
+}
 
 // Lists every apprentice for each job. The day can't be in the past, since the workshop then knows
 // of signatures that hadn't been given yet.
-pub fn staff(workshop: Workshop, jobs: [Job], day: Date) -> List<Staffing> {
+pub fn staff(workshop: Workshop, jobs: [Job], day: Date) -> List<Staffing> fails JobError {
   claim succeeds
     == (day >= workshop.today and every job in jobs {
       not job.skills.is_empty() and every skill in job.skills { workshop.plan.has_skill(skill) }

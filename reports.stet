@@ -1,5 +1,8 @@
 // One apprentice's book of weekly reports. Only this module can turn reported hours into signed
 // ones.
+
+pub module
+
 import json { Json }
 import time { Date }
 import ./plan { Hours, Name }
@@ -50,7 +53,7 @@ pub ReportError is Shown {
 pub fn ReportBook.new() -> ReportBook { ReportBook {} }
 
 // Files a report for signing, in place of any earlier draft for that week.
-pub fn ReportBook.hand_in(edit self, day_in_week: Date, entries: [Entry]) {
+pub fn ReportBook.hand_in(edit self, day_in_week: Date, entries: [Entry]) fails ReportError {
   claim @signed == old @signed and identical(@signed_weeks, old @signed_weeks)
   claim if fails { identical(self, old self) }
   claim if succeeds {
@@ -70,7 +73,7 @@ pub fn ReportBook.hand_in(edit self, day_in_week: Date, entries: [Entry]) {
 }
 
 // Makes a week's hours count. A signed report is final.
-pub fn ReportBook.sign(edit self, day_in_week: Date) {
+pub fn ReportBook.sign(edit self, day_in_week: Date) fails ReportError {
   claim succeeds == (old @unsigned).has(day_in_week.monday())
   claim if fails { identical(self, old self) }
   claim if succeeds {

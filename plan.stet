@@ -1,4 +1,7 @@
 // The master's training plan: the workshop's machines, and skills that build on one another.
+
+pub module
+
 import graph
 import json { Json }
 
@@ -52,7 +55,7 @@ pub PlanError is Shown {
 }
 
 // Checks a draft, and puts each skill after those that it requires.
-pub fn Plan.new(draft: Draft) -> Plan {
+pub fn Plan.new(draft: Draft) -> Plan fails PlanError {
   // All that the master wrote is kept, and only the order of the skills may change.
   claim if succeeds {
     result.machines == draft.machines and is_permutation(result.skills, draft.skills)
@@ -74,7 +77,9 @@ pub fn Plan.new(draft: Draft) -> Plan {
 }
 
 // Unknown fields are refused, since a misspelled "requires" would drop a prerequisite.
-pub fn Plan.from_json(source: [u8]) -> Plan { Plan.new(json.decode_strict<Draft>(source)) }
+pub fn Plan.from_json(source: [u8]) -> Plan fails json.Error | PlanError {
+  Plan.new(json.decode_strict<Draft>(source))
+}
 
 pub fn Plan.has_skill(self, name: Str) -> Bool { @skills.any(skill => skill.name == name) }
 

@@ -1,4 +1,7 @@
 // How signed hours lead from watching to supervised work to working alone.
+
+pub module
+
 import ./plan { Hours }
 import ./reports { Level, Tally }
 

@@ -1,6 +1,9 @@
 // What still blocks an apprentice's final exam.
+
+pub module
+
 import time { Date }
-import ./apprentice { Apprentice }
+import ./apprentice { Apprentice, PastDay }
 import ./plan { Hours, Name, Plan, Skill }
 import ./practice { Practice }
 import ./reports { signed_hours }
@@ -24,7 +27,7 @@ pub fn Outlook.is_ready(self) -> Bool {
 }
 
 // A past day is refused.
-pub fn outlook(plan: Plan, apprentice: Apprentice, today: Date) -> Outlook {
+pub fn outlook(plan: Plan, apprentice: Apprentice, today: Date) -> Outlook fails PastDay {
   claim succeeds == (today >= apprentice.as_of)
   claim if succeeds {
     result.is_ready()

@@ -1,4 +1,7 @@
 // Replays a journal against a plan. This is where a user of the library starts.
+
+pub module
+
 import time { Date }
 import ./apprentice { Apprentice }
 import ./journal { Event, Kind }
@@ -53,7 +56,7 @@ pub ReplayError is Shown {
 
 // Replays the events by date, and those of one date in the order given. One refused event fails the
 // whole replay, since going on without it could clear someone wrongly.
-pub fn replay(take plan: Plan, events: [Event], today: Date) -> Workshop {
+pub fn replay(take plan: Plan, events: [Event], today: Date) -> Workshop fails ReplayError {
   claim if succeeds { identical(result.plan, old plan) and result.today == today }
 
   // Each event leaves its mark, whatever comes after it and wherever it stands in the journal.

@@ -1,6 +1,9 @@
 // The supervision that an apprentice needs on a given day, for each skill and machine, and why.
+
+pub module
+
 import time { Date }
-import ./apprentice { Apprentice, Briefing }
+import ./apprentice { Apprentice, Briefing, PastDay }
 import ./plan { Machine, Name, Plan, Skill }
 import ./practice { Practice }
 import ./reports { Level, Tally }
@@ -19,7 +22,8 @@ pub data SkillClearance {
 pub data MachineClearance { machine: Name, level: Level, skills: List<Name>, briefing: Briefing }
 
 // Returns a clearance for each of the plan's skills, in the plan's order. A past day is refused.
-pub fn for_skills(plan: Plan, apprentice: Apprentice, day: Date) -> List<SkillClearance> {
+pub fn for_skills(plan: Plan, apprentice: Apprentice, day: Date) -> List<SkillClearance>
+    fails PastDay {
   claim succeeds == (day >= apprentice.as_of)
   claim if succeeds { result.size == plan.skills.size }
   claim if succeeds {
@@ -46,7 +50,8 @@ pub fn for_skills(plan: Plan, apprentice: Apprentice, day: Date) -> List<SkillCl
 }
 
 // Returns a clearance for each of the plan's machines, in the plan's order. A past day is refused.
-pub fn for_machines(plan: Plan, apprentice: Apprentice, day: Date) -> List<MachineClearance> {
+pub fn for_machines(plan: Plan, apprentice: Apprentice, day: Date) -> List<MachineClearance>
+    fails PastDay {
   claim succeeds == (day >= apprentice.as_of)
   claim if succeeds { result.size == plan.machines.size }
   claim if succeeds {

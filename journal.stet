@@ -1,4 +1,7 @@
 // The events that are replayed, and their form in a file, which has one JSON object on each line.
+
+pub module
+
 import format { Flat }
 import json { Json }
 import time { Date }
@@ -48,7 +51,7 @@ pub fn look_back(edit events: List<Event>, last_day: Date) {
 }
 
 // Blank lines are skipped. A damaged line fails the whole journal, since it may have been a mishap.
-pub fn from_json_lines(source: Str) -> List<Event> {
+pub fn from_json_lines(source: Str) -> List<Event> fails SyntaxError {
   var events = List<Event>()
   for index, text in source.lines() {
     if text.is_blank() { continue }
