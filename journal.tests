@@ -72,3 +72,14 @@ test "looking back keeps that day's events, and the journal's order" {
   look_back(edit events, day(5))
   expect events == [mishap(5, "ripping"), briefing(5, "saw"), briefing(4, "planer")]
 }
+
+test "a misspelled field is blamed on its own line" {
+  right = start + `"event": "mishap", "skill": "ripping", "machine": "saw"}`
+  source = [right, right, right.replace("machine", "machin")].join("\n")
+  expect refusal_of(source) == `line 3: "machin": machin isn't allowed here. Did you mean machine?`
+}
+
+fn refusal_of(source: Str) -> Text {
+  _ = from_json_lines(source) catch e { return e.text() }
+  panic("the journal was accepted")
+}
