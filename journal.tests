@@ -4,6 +4,14 @@ const start = `{"date": "2026-09-11", "apprentice": "Lena", `
 
 fn kind_of(rest: Str) -> Kind { from_json_lines("{start}{rest}}")[0].kind }
 
+fn line_of(event: Event) -> Text {
+  json.encode(Line {
+    date: event.date,
+    apprentice: event.apprentice,
+    kind: Flat { value: event.kind },
+  })
+}
+
 test "each kind of event is read" {
   expect kind_of(`"event": "enrollment", "exam": "2026-11-16"`)
     == :enrollment(Enrollment { exam: day(70) })
@@ -26,13 +34,7 @@ test "any journal is read back whole and in order, even if lines repeat" (
   repeats: Bool,
 ) {
   written = if repeats { events.flat_map(event => [event, event]) } else { events }
-  lines = written.map(event => json.encode(Line {
-    date: event.date,
-    apprentice: event.apprentice,
-    kind: Flat { value: event.kind },
-  }))
-
-  expect from_json_lines(lines.join("\n"))
+  expect from_json_lines(written.map(line_of).join("\n"))
     == List.filled_by(written.size, at => Event { ..written[at], line: at + 1 })
 }
 
@@ -82,4 +84,35 @@ test "a misspelled field is blamed on its own line" {
 fn refusal_of(source: Str) -> Text {
   _ = from_json_lines(source) catch e { return e.text() }
   panic("the journal was accepted")
+}
+
+type Slip = cut_off(at: u16) | lost_character(at: u16) | extra_field
+
+fn spoiled(line: Str, slip: Slip) -> Text {
+  var characters = line.char_list()
+  match slip {
+    :cut_off(at) => characters.truncate(Int(at) % characters.size)
+    :lost_character(at) => _ = characters.remove(Int(at) % characters.size)
+    :extra_field => return line.trim_suffix("}") + `, "signed by": "Uwe"}`
+  }
+
+  characters.map(character => "{character}").join("")
+}
+
+test "a refusal points to the line with the slip, and to no other" (
+  earlier: List<Event>,
+  victim: Event,
+  later: List<Event>,
+  slip: Slip,
+) {
+  lines = earlier.map(line_of) + [spoiled(line_of(victim), slip)] + later.map(line_of)
+  _ = from_json_lines(lines.join("\n")) catch e {
+    expect e.text().starts_with("line {earlier.size + 1}: ")
+    expect e.text().count("line ") == 1
+    if slip is :extra_field { expect e.text().contains("signed by") }
+    return
+  }
+
+  // The other slips may leave a line that can still be read.
+  expect slip is not :extra_field
 }
