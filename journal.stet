@@ -56,7 +56,8 @@ pub fn from_json_lines(source: Str) -> List<Event> fails SyntaxError {
   for index, text in source.lines() {
     if text.is_blank() { continue }
     line = json.decode_strict<Line>(text) catch e {
-      fail SyntaxError { line: index + 1, reason: "{e}" }
+      // The decoder is given one line at a time, and so takes each of them for line 1.
+      fail SyntaxError { line: index + 1, reason: e.public_message().replace("line 1: ", "") }
     }
 
     events.push(Event {
