@@ -42,7 +42,9 @@ pub fn from_json(source: [u8]) -> List<Job> fails json.Error {
 pub fn staff(workshop: Workshop, jobs: [Job], day: Date) -> List<Staffing> fails JobError {
   claim succeeds
     == (day >= workshop.today and every job in jobs {
-      not job.skills.is_empty() and every skill in job.skills { workshop.plan.has_skill(skill) }
+      not job.skills.is_empty() and every name in job.skills {
+        any skill in workshop.plan.skills { skill.name == name }
+      }
     })
 
   claim if succeeds { result.size == jobs.size }
