@@ -6,7 +6,7 @@ import time { Date }
 import ./apprentice { Apprentice, Briefing, PastDay }
 import ./plan { Machine, Name, Plan, Skill }
 import ./practice { Practice }
-import ./reports { Level, Tally }
+import ./reports { Level, Tally, signed_hours }
 
 pub data SkillClearance {
   skill: Name,
@@ -44,6 +44,11 @@ pub fn for_skills(plan: Plan, apprentice: Apprentice, day: Date) -> List<SkillCl
     every at, skill in plan.skills { result[at].level == due_level(plan, apprentice, skill, day) }
   }
 
+  // Every signed hour is shown, whatever setbacks there have been.
+  claim if succeeds {
+    every at, skill in plan.skills { has_all_hours(result[at].hours, apprentice, skill) }
+  }
+
   apprentice.check_not_past(day)
   mastered = apprentice.mastered_skills(plan)
   plan.skills.map(skill => for_skill(plan, apprentice, skill, mastered, day))
@@ -79,6 +84,13 @@ pub spec fn due_level(plan: Plan, apprentice: Apprentice, skill: Skill, day: Dat
   if may_work_alone(plan, apprentice, skill, day) { return :alone }
   is_prepared = apprentice.has_watched_enough(skill) and has_briefings(plan, apprentice, skill, day)
   if is_prepared { :supervised } else { :watching }
+}
+
+spec fn has_all_hours(hours: Tally, apprentice: Apprentice, skill: Skill) -> Bool {
+  signed = apprentice.reports.signed
+  hours.watching == signed_hours(signed, skill.name, :watching, none)
+    and hours.supervised == signed_hours(signed, skill.name, :supervised, none)
+    and hours.alone == signed_hours(signed, skill.name, :alone, none)
 }
 
 spec fn is_best_use(
@@ -122,6 +134,7 @@ fn for_skill(
   day: Date,
 ) -> SkillClearance {
   claim result.skill == skill.name
+  claim has_all_hours(result.hours, apprentice, skill)
   claim result.level
     == if has_briefings(plan, apprentice, skill, day) {
       apprentice.stage(skill, mastered)
