@@ -1,6 +1,20 @@
 # Notes
 
 ## Open questions about the spec
+- **Should a report that's written below its signature be refused?** We go by dates alone. So a
+  correction that is added later, but dated before the signature, takes the signed report's place
+  without a warning, and its hours can clear someone to work alone. Refusing it would also refuse
+  some honest journals that are merged or typed in late.
+- **Should hours count that the apprentice wasn't cleared for?** We count all that is signed, even
+  on a school day. So supervised work without a briefing can make up for a mishap on that machine.
+- **Should a mishap cancel the briefings on all of its skill's machines?** We cancel just the one on
+  the machine that it names, even if the skill doesn't use it, and none if it names none.
+- **Should a briefing on the day of a mishap count?** It does if it's listed after the mishap, and
+  so does a briefing from that morning that was typed in late. We could ask for a later day.
+- **When does an apprentice leave?** No event says so. After the exam date they're still offered for
+  jobs, and their reports stay due.
+- **Are names that look alike the same?** We say no, so "Lena" and "Lena " can both be enrolled, and
+  a mishap of one doesn't lower the other. Refusing the second enrollment would prevent that.
 - **May an apprentice without a current briefing use a machine under supervision?** The spec only
   forbids working alone. We chose the safer answer: they may only watch.
 - **How far does a setback go, and how does it end?** A mishap lowers its skill by one stage, and
@@ -23,22 +37,23 @@
 7. Nothing that the master wrote in the plan is lost, and nor is a mishap or a school block.
 
 ## Other rules
-- Events are replayed by date, and those of one date in the journal's order. So a briefing on the
-  day of a mishap counts only if it's listed after the mishap.
+- Events are replayed by date, and those of one date in the journal's order. So if one accident is
+  recorded for a prerequisite and then for a skill that builds on it, that skill falls to watching.
+  In the other order it falls to supervised.
 - One bad line or event fails the whole run. So does an unknown field, or an event dated after
   today, which is the machine's local date.
 - Names must match exactly, and can't be blank or hold control characters.
 - A plan is refused if it has no skills, repeats a name, names something unknown, has a circle of
   prerequisites or has a machine that no skill uses. `recovery_hours` must be above 0.
-- A week runs from Monday to Sunday. A new report replaces an unsigned one, and a signed one is final.
+- A week runs from Monday to Sunday. A new report replaces an unsigned one, and one that is replayed
+  after the signature is refused.
 - A report can't hold work from another week, from before the enrollment or from after its own date,
   nor more than 24 hours for one day.
-- Signed hours count even if they fall on a school day, or went beyond the apprentice's clearance.
 - A briefing lapses on the same day of the month, or on the last day of a shorter month, and isn't
   current on that day. A lapsed briefing doesn't undo mastery, so skills that build on it stay.
 - A mishap in a skill that is only watched still asks for `recovery_hours` at each stage.
 - A workshop day is a Monday to Friday that isn't spent at school. Holidays aren't known, so a week
   off needs a signed report with no entries.
-- Once the exam date has passed, briefings are judged for today, and reports stay due.
+- Once the exam date has passed, briefings are judged for today.
 - A job must name a skill.
 - An answer for a later day supposes that nothing more is recorded until then.

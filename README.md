@@ -40,6 +40,9 @@ example/ has one of each. Hours may have two decimal places.
 | `mishap` | `skill`, and optionally a `machine` and a `note` |
 | `school` | `from` and `through`, which may lie ahead |
 
+Events are replayed by `date`, wherever their lines stand, and a signature covers the last report
+before it in that order. So give a corrected report the date on which it was really handed in.
+
 ## The rules
 Only signed hours count.
 - **Supervised** work takes `watching_hours` of watching. Supervised hours may stand in for those.
@@ -86,7 +89,8 @@ replay's `today`. To ask about one, pass the events through `journal.look_back`,
 Proved, for every call that returns:
 - **The plan.** A checked plan has exactly the skills and machines of its draft, each unchanged.
 - **Hours.** Only a signature adds hours, and signing adds exactly that week's report. No day is
-  signed twice, and a skill's total is the sum of the signed entries that name it.
+  signed twice, and the hours in a skill's clearance are the sum of the signed entries that name it,
+  even after a mishap.
 - **One event.** It changes just its own part of one apprentice's record, and erases no signed hour.
   A mishap lowers its skill by exactly one stage, or leaves it at watching, and cancels just the
   briefing on its machine.
@@ -99,7 +103,8 @@ Proved, for every call that returns:
   are made up for, its prerequisites are mastered and its briefings are current. Otherwise it's
   supervised if it has those briefings and has been watched enough, and else it's only watched.
 - **Machines and jobs.** A machine has the level of the best skill that uses it, and a job that of
-  its weakest. Each job lists every apprentice, as at school exactly on their school days.
+  its weakest. Each job lists every apprentice, as at school exactly on their school days. A job
+  with no skill, or with one that isn't in the plan, is refused.
 - **The exam.** An apprentice is ready exactly when each skill has its hours, each briefing lasts,
   no report is unsigned, and none is missing for a past week with a workshop day. Each skill,
   machine and week that falls short is listed.
@@ -110,7 +115,8 @@ recovery hours. Nobody touches a machine after a mishap on it without a briefing
 later. Nobody gets a job during a school block that's in the journal.
 
 The proofs start at a `plan.Draft` and a list of events, and stop at the library's answers. They
-would also hold if every plan or journal were refused.
+would also hold if every plan or journal were refused. They're about one replay of one journal, so
+they don't stop a backdated line from changing what was signed.
 
 Checked on every call: a plan's skills have distinct names and come after their prerequisites, and
 no work that is already signed is dated after a mishap that is being recorded.
