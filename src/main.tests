@@ -146,3 +146,101 @@ test "a reader that goes away ends the tool with 141" with scenarios {
     expect process.wait_for_exit(1m) == 141
   })
 }
+
+// The tests from here on follow Lena at one saw. She enrolls and is briefed on lines 1 and 2.
+
+const saw_plan = """
+  \{"machines": [\{"name": "saw", "briefing_months": 6}], "skills": [
+    \{"name": "ripping", "machines": ["saw"],
+     "watching_hours": 0, "supervised_hours": 8, "recovery_hours": 4, "exam_hours": 8},
+    \{"name": "grooving", "machines": ["saw"],
+     "watching_hours": 0, "supervised_hours": 8, "recovery_hours": 4, "exam_hours": 8}]}
+  """
+
+fn with_saw_journal(lines: [Text], scene: fn()) {
+  start: List<Text> = [lena_line(7, "enrollment", `"exam": "2027-06-14"`), briefing_line(7)]
+  with_tool(() => {
+    write_file("plan", saw_plan)
+    write_file("journal", (start + lines).join("\n"))
+    write_file("jobs", `[{"name": "Groove the sides", "skills": ["grooving"]}]`)
+    scene()
+  })
+}
+
+fn september(day: Int) -> Text { "\"2026-09-{day.zero_pad(2)}\"" }
+
+fn lena_line(day: Int, event: Str, fields: Str) -> Text {
+  "\{\"date\": {september(day)}, \"apprentice\": \"Lena\", \"event\": \"{event}\", {fields}}"
+}
+
+fn briefing_line(day: Int) -> Text { lena_line(day, "briefing", `"machine": "saw"`) }
+
+fn signature_line(day: Int) -> Text { lena_line(day, "signature", `"week": "2026-09-07"`) }
+
+fn report_line(day: Int, week: Int, entries: [Text]) -> Text {
+  lena_line(day, "report", "\"week\": {september(week)}, \"entries\": [{entries.join(", ")}]")
+}
+
+fn supervised(day: Int, skill: Str, hours: Int) -> Text {
+  "\{\"day\": {september(day)}, \"skill\": \"{skill}\", \"mode\": \"supervised\", \"hours\": {hours}}"
+}
+
+fn first_report() -> Text {
+  report_line(11, 7, [supervised(7, "ripping", 8), supervised(8, "grooving", 2)])
+}
+
+fn correction(day: Int, week: Int) -> Text {
+  report_line(day, week, [supervised(8, "grooving", 8)])
+}
+
+test "a correction below the signature is refused, whatever its date" with scenarios {
+  (command, day, week) = each(("jobs plan journal jobs", 11, 9), ("status plan journal", 10, 7))
+  reason = "the report for the week of 2026-09-07 is already signed"
+  with_saw_journal([first_report(), signature_line(14), correction(day, week)], () => {
+    expect run_command("{command} --as-of 2026-09-15")
+      == failed(1, "journal: line 5: Lena, 2026-09-{day}: {reason}")
+  })
+}
+
+test "a correction above the signature counts" with scenarios {
+  with_saw_journal([first_report(), correction(11, 9), signature_line(14)], () => {
+    expect run_command("status plan journal --as-of 2026-09-15") == printed("""
+      Lena on 2026-09-15
+        skill     level       watched  supervised  alone  needs
+        ripping   supervised  0 h      0 h         0 h    8 h supervised
+        grooving  alone       0 h      8 h         0 h
+
+        machine  level  for       briefing
+        saw      alone  grooving  lapses on 2027-03-07
+
+      """)
+  })
+}
+
+test "a week's only report may be typed in below its signature" with scenarios {
+  with_saw_journal([signature_line(14), first_report()], () => {
+    expect run_command("status plan journal --as-of 2026-09-15") == printed("""
+      Lena on 2026-09-15
+        skill     level       watched  supervised  alone  needs
+        ripping   alone       0 h      8 h         0 h
+        grooving  supervised  0 h      2 h         0 h    6 h supervised
+
+        machine  level  for      briefing
+        saw      alone  ripping  lapses on 2027-03-07
+
+      """)
+  })
+}
+
+test "a signature that --as-of leaves out refuses no report" with scenarios {
+  with_saw_journal([first_report(), signature_line(14), correction(11, 9)], () => {
+    expect run_command("exam plan journal --as-of 2026-09-13") == printed("""
+      Lena, exam on 2027-06-14: not ready, 195 workshop days left
+        ripping             8 h supervised
+        grooving            8 h supervised
+        saw                 a briefing that is current at the exam
+        week of 2026-09-07  the master's signature
+
+      """)
+  })
+}
