@@ -31,6 +31,24 @@ pub proof fn no_prerequisite_is_skipped(
   }
 }
 
+// Once a week is signed, no report for it gets in further down, whatever its date.
+pub proof fn no_signed_report_is_replaced(
+  plan: Plan,
+  events: [Event],
+  at: Size,
+  today: Date,
+  later_day: Date,
+) {
+  require at < events.size
+
+  claim if events[at].kind is :report(report)
+      and workshop.replay(plan, events[..at], today) returns shop
+      and shop.apprentices.get(events[at].apprentice) is some(apprentice)
+      and workshop.replay(plan, events, later_day) returns _ {
+    not apprentice.reports.signed_weeks.has(report.week.monday())
+  }
+}
+
 // After a mishap, nobody works alone at that skill until later supervised hours are signed.
 pub proof fn no_mishap_is_forgotten(
   plan: Plan,

@@ -67,6 +67,11 @@ pub fn replay(take plan: Plan, events: [Event], today: Date) -> Workshop fails R
   // Nothing gets on a record without an event that names that apprentice.
   claim if succeeds { result.is_backed_by(events) }
 
+  // Where a week has several reports, they all stand above its signature.
+  claim if succeeds {
+    every at in 0..events.size { not is_late_correction(events, at) }
+  }
+
   var workshop = Workshop { plan, today }
   by_date = events.sorted_by(event => event.date)
   for at, event in by_date {
@@ -224,10 +229,13 @@ spec fn has_sources(apprentice: Apprentice, events: [Event]) -> Bool {
   (every entry in book.signed {
     is_reported(entry, name, events) and is_signed(entry.day.monday(), name, events)
   })
-    and (every _, entries in book.unsigned {
-      every entry in entries { is_reported(entry, name, events) }
+    and (every week, entries in book.unsigned {
+      is_handed_in(week, name, events)
+        and every entry in entries { is_reported(entry, name, events) }
     })
-    and (every week in book.signed_weeks { is_signed(week, name, events) })
+    and (every week in book.signed_weeks {
+      is_handed_in(week, name, events) and is_signed(week, name, events)
+    })
     and (every machine, given in apprentice.briefings {
       any event in events {
         event.apprentice == name
@@ -253,6 +261,22 @@ spec fn is_reported(entry: Entry, name: Str, events: [Event]) -> Bool {
   any event in events {
     event.apprentice == name and event.kind is :report(report) and report.entries.has(entry)
   }
+}
+
+spec fn is_handed_in(week: Date, name: Str, events: [Event]) -> Bool {
+  any event in events { is_report_for(week, name, event) }
+}
+
+spec fn is_report_for(week: Date, name: Str, event: Event) -> Bool {
+  event.apprentice == name and event.kind is :report(report) and report.week.monday() == week
+}
+
+// Whether the event is one of several reports for a week, and stands below that week's signature.
+spec fn is_late_correction(events: [Event], at: Int) -> Bool {
+  name = events[at].apprentice
+  events[at].kind is :report(report)
+    and is_signed(report.week.monday(), name, events[..at])
+    and events.count(other => is_report_for(report.week.monday(), name, other)) > 1
 }
 
 spec fn is_signed(week: Date, name: Str, events: [Event]) -> Bool {

@@ -1,7 +1,10 @@
 import ./apprentice { PastDay }
 import ./clearance
 import ./exam
-import ./fixtures { briefing, day, enrollment, entry, mishap, report, signature, small_plan }
+import ./fixtures {
+  briefing, day, enrollment, entry, mishap, report, school, signature, small_plan,
+}
+import ./plan { Hours }
 import ./reports { Level }
 
 // Lena may plane alone from day 4.
@@ -82,4 +85,96 @@ test "an event that can't have happened fails the replay" {
   expect refusal_of(report(8, 7, [entry(9, "planing", :alone, 1)])) == :work_not_done_yet(day(9))
   expect refusal_of(report(8, 0, [])) == :report(:already_signed(day(0)))
   expect refusal_of(signature(3, 0)) == :report(:not_handed_in(day(0)))
+}
+
+// The rest draws journals from so few names, days and weeks that their lines often meet.
+
+type Person = lena | jonas
+type Week = Int where 0 <= it <= 1
+type Weekday = Int where 0 <= it <= 6
+type Delay = Int where 0 <= it <= 3
+type Tool = saw | planer
+
+type Deed =
+  | report(Week, Weekday, hours: Weekday)
+  | signature(Week, Weekday)
+  | briefing(Tool)
+  | mishap(Tool?)
+  | school
+
+data Line { person: Person, delay: Delay, deed: Deed }
+
+// Lines are dated from day 14 on, when both weeks are over.
+fn Line.event(self) -> Event {
+  date = 14 + @delay
+  unnamed = match @deed {
+    :report(week, weekday, 0) => report(date, week * 7 + weekday, [])
+    :report(week, weekday, hours) =>
+      report(date, week * 7 + weekday, [entry(week * 7, "planing", :supervised, Hours(hours))])
+    :signature(week, weekday) => signature(date, week * 7 + weekday)
+    :briefing(tool) => briefing(date, tool.name)
+    :mishap(some(tool)) => mishap(date, "planing", tool.name)
+    :mishap(none) => mishap(date, "planing")
+    :school => school(date, date, date)
+  }
+
+  Event { ..unnamed, apprentice: @person.name }
+}
+
+fn enrollments() -> List<Event> {
+  Person.all.map(person => Event { ..enrollment(0), apprentice: person.name })
+}
+
+fn replayed(events: [Event]) -> Workshop? {
+  replay(small_plan(), events, day(21)) catch _ { none }
+}
+
+fn error_of(events: [Event]) -> ReplayError? {
+  _ = replay(small_plan(), events, day(21)) catch e { return e }
+  none
+}
+
+test "no line added to the end replaces or removes hours that were signed" (lines: List<Line>) {
+  var events = enrollments(), before = replay(small_plan(), events, day(21))
+  for line in lines {
+    after = replayed(events + [line.event()]) else continue
+    for name, apprentice in before.apprentices {
+      for week in apprentice.reports.signed_weeks {
+        expect after.apprentices[name].reports.signed.filter(done => done.day.monday() == week)
+          == apprentice.reports.signed.filter(done => done.day.monday() == week)
+      }
+    }
+
+    events.push(line.event())
+    before = after
+  }
+}
+
+// Whether this is one of several reports for a week, and stands below that week's signature.
+fn is_misplaced(lines: [Line], at: Int) -> Bool {
+  :report(week, _, _) = lines[at].deed else return false
+  person = lines[at].person
+  lines.count(line => line.person == person and line.deed is :report(its, _, _) and its == week) > 1
+    and lines[..at].any(line => {
+      line.person == person and line.deed is :signature(its, _) and its == week
+    })
+}
+
+test "the first misplaced report is refused, and otherwise just the dates decide" (
+  lines: List<Line>,
+) {
+  var written = List<Event>()
+  for at, line in lines {
+    written.push(Event { ..line.event(), line: at + 1 })
+    events = enrollments() + written
+    misplaced = List.filled_by(at + 1, place => is_misplaced(lines[..at + 1], place)).find(true)
+    if misplaced is some(first) and written[first].kind is :report(late) {
+      expect error_of(events) == ReplayError {
+        event: written[first],
+        reason: :report(:already_signed(late.week.monday())),
+      }
+    } else {
+      expect replayed(events) == replayed(events.sorted_by(event => event.date))
+    }
+  }
 }
