@@ -1,10 +1,6 @@
 # Notes
 
 ## Open questions about the spec
-- **Should a report that's written below its signature be refused?** We go by dates alone. So a
-  correction that is added later, but dated before the signature, takes the signed report's place
-  without a warning, and its hours can clear someone to work alone. Refusing it would also refuse
-  some honest journals that are merged or typed in late.
 - **Should hours count that the apprentice wasn't cleared for?** We count all that is signed, even
   on a school day. So supervised work without a briefing can make up for a mishap on that machine.
 - **Should a mishap cancel the briefings on all of its skill's machines?** We cancel just the one on
@@ -35,6 +31,7 @@
 5. Nobody gets a job while away at school, or with less supervision than any of its skills needs.
 6. Nobody is called ready for the exam while practice, a briefing or a signed report is missing.
 7. Nothing that the master wrote in the plan is lost, and nor is a mishap or a school block.
+8. No line added to the end of a journal replaces or removes hours that were already signed.
 
 ## Other rules
 - Events are replayed by date, and those of one date in the journal's order. So if one accident is
@@ -46,7 +43,8 @@
 - A plan is refused if it has no skills, repeats a name, names something unknown, has a circle of
   prerequisites or has a machine that no skill uses. `recovery_hours` must be above 0.
 - A week runs from Monday to Sunday. A new report replaces an unsigned one, and one that is replayed
-  after the signature is refused.
+  after the signature is refused, even if it stands above it.
+- A correction below a signature is named ahead of any other event that would be refused.
 - A report can't hold work from another week, from before the enrollment or from after its own date,
   nor more than 24 hours for one day.
 - A briefing lapses on the same day of the month, or on the last day of a shorter month, and isn't

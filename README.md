@@ -40,8 +40,14 @@ example/ has one of each. Hours may have two decimal places.
 | `mishap` | `skill`, and optionally a `machine` and a `note` |
 | `school` | `from` and `through`, which may lie ahead |
 
-Events are replayed by `date`, wherever their lines stand, and a signature covers the last report
-before it in that order. So give a corrected report the date on which it was really handed in.
+Events are replayed by `date`, and a signature covers the last report before it in that order. Where
+an apprentice has several reports for a week, they must all stand above that week's signature,
+whatever their dates. Otherwise the journal is refused, at the first report below the signature. A
+week's only report may stand below its signature if it's dated earlier, since paper gets typed in
+late. `--as-of` leaves out later events before any of this is checked.
+
+That guards against lines added at the end. Nothing can tell if a line was edited, or slipped in
+above a signature.
 
 ## The rules
 Only signed hours count.
@@ -61,7 +67,7 @@ Only signed hours count.
 The library is the modules in this folder, starting from workshop.stet, and src/ has the command. To
 use it in your own project, run `stet add THIS_FOLDER carpentry/workshop` there. It reads no files
 and no clock, and you can build a `plan.Draft` and a list of `journal.Event` in code in place of the
-JSON.
+JSON. The list's order is then the journal's.
 
 ```stet
 import time { Date }
@@ -97,6 +103,8 @@ Proved, for every call that returns:
 - **The replay.** Every enrollment, signature, mishap and school block is still on record at the
   end. Each signed hour goes back to a report and a signature for that apprentice, and each
   briefing, setback and school block to an event of theirs.
+- **Corrections.** No journal is accepted in which one of a week's several reports stands below its
+  signature.
 - **Days.** `journal.look_back` keeps exactly the events up to and including its day. No skill,
   machine, job or exam is judged for a day before the replay's own, and no later day is refused.
 - **Skills.** A skill is cleared for working alone exactly when its hours are signed, its setbacks
@@ -109,14 +117,14 @@ Proved, for every call that returns:
   no report is unsigned, and none is missing for a past week with a workshop day. Each skill,
   machine and week that falls short is listed.
 
-proved.stet follows four harms from the library's input to its answer. Nobody works alone
+proved.stet follows five harms from the library's input to its answer. Nobody works alone
 without the hours for each prerequisite in the master's draft, or after a mishap without signed
 recovery hours. Nobody touches a machine after a mishap on it without a briefing from that day or
-later. Nobody gets a job during a school block that's in the journal.
+later. Nobody gets a job during a school block that's in the journal. Once a week is signed, no
+report for it is accepted further down.
 
 The proofs start at a `plan.Draft` and a list of events, and stop at the library's answers. They
-would also hold if every plan or journal were refused. They're about one replay of one journal, so
-they don't stop a backdated line from changing what was signed.
+would also hold if every plan or journal were refused.
 
 Checked on every call: a plan's skills have distinct names and come after their prerequisites, and
 no work that is already signed is dated after a mishap that is being recorded.
@@ -124,7 +132,8 @@ no work that is already signed is dated after a mishap that is being recorded.
 Only tested:
 - Reading the files, the command's options (including that `--as-of` looks back), and all that is
   printed.
-- Which plans and journals are accepted, and which are refused.
+- Which other plans and journals are refused, which are accepted, and the line that is blamed.
+- That a line of any other kind, added at the end, leaves each signed week's hours as they were.
 - That the replay takes each event exactly once, and those of one date in the journal's order. So
   it's only tested that a briefing or a corrected report is never skipped, and that two mishaps in
   one skill on one day both count.

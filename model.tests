@@ -311,11 +311,39 @@ fn run(seed: u64, stories: [Story]) -> Run {
   Run { shop: workshop.replay(course.plan(), jumbled(edit rng, events), day(today)), models }
 }
 
-// Any order is the same journal, as long as each apprentice's events of one date stay in theirs.
+// Shuffles the events, and moves one up only where it has to stand above another.
 fn jumbled(edit rng: Rng, events: [Event]) -> List<Event> {
-  var places = copy events, waiting = events.group_by(next => (next.apprentice, next.date))
-  rng.shuffle(edit places)
-  places.map(place => waiting[(place.apprentice, place.date)].remove(0))
+  var order = List.filled_by(events.size, at => at), placed = Set<Int>()
+  rng.shuffle(edit order)
+  for at in order { place(at, events, order, edit placed) }
+  placed.map(at => events[at])
+}
+
+fn place(at: Int, events: [Event], order: [Int], edit placed: Set<Int>) {
+  if placed.has(at) { return }
+  for earlier in order {
+    if earlier < at and must_stay_above(events[earlier], events[at], events) {
+      place(earlier, events, order, edit placed)
+    }
+  }
+
+  placed.add(at)
+}
+
+// Any order is the same journal, as long as each apprentice's events of one date stay in theirs,
+// and a week's several reports stay above its signature.
+fn must_stay_above(first: Event, second: Event, events: [Event]) -> Bool {
+  if first.apprentice != second.apprentice { return false }
+  if first.date == second.date { return true }
+  :signature(signed) = second.kind else return false
+  reports_week(first, signed.week)
+    and events.count(
+      other => other.apprentice == first.apprentice and reports_week(other, signed.week)
+    ) > 1
+}
+
+fn reports_week(written: Event, monday: Date) -> Bool {
+  written.kind is :report(handed_in) and handed_in.week.monday() == monday
 }
 
 fn Run.record_of(self, model: Model) -> Apprentice { @shop.apprentices[model.name] }

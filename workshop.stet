@@ -72,6 +72,8 @@ pub fn replay(take plan: Plan, events: [Event], today: Date) -> Workshop fails R
     every at in 0..events.size { not is_late_correction(events, at) }
   }
 
+  check_corrections(events)
+
   var workshop = Workshop { plan, today }
   by_date = events.sorted_by(event => event.date)
   for at, event in by_date {
@@ -88,6 +90,44 @@ pub fn replay(take plan: Plan, events: [Event], today: Date) -> Workshop fails R
   }
 
   workshop
+}
+
+// A correction below a signature isn't what the master signed, even if it's dated earlier. A week's
+// only report may stand there, since paper gets typed in late.
+fn check_corrections(events: [Event]) fails ReplayError {
+  claim succeeds == every at in 0..events.size { not is_late_correction(events, at) }
+
+  var report_counts = Map<(Text, Date), Int>()
+  for at, event in events {
+    invariant every name: Text, week: Date {
+      (report_counts.get((name, week)) else 0)
+        == events[..at].count(other => is_report_for(week, name, other))
+    }
+
+    if event.kind is :report(report) {
+      report_counts.increment((event.apprentice, report.week.monday()))
+    }
+  }
+
+  var signed = Set<(Text, Date)>()
+  for at, event in events {
+    invariant every name: Text, week: Date {
+      signed.has((name, week)) == is_signed(week, name, events[..at])
+    }
+
+    invariant every done in 0..at { not is_late_correction(events, done) }
+
+    match event.kind {
+      :signature(signature) => signed.add((event.apprentice, signature.week.monday()))
+      :report(report) => {
+        week = report.week.monday()
+        if signed.has((event.apprentice, week)) and report_counts[(event.apprentice, week)] > 1 {
+          fail ReplayError { event, reason: :report(:already_signed(week)) }
+        }
+      }
+      else => {}
+    }
+  }
 }
 
 fn Workshop.record(edit self, event: Event) fails Refusal {

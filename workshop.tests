@@ -87,6 +87,19 @@ test "an event that can't have happened fails the replay" {
   expect refusal_of(signature(3, 0)) == :report(:not_handed_in(day(0)))
 }
 
+test "of several reports above the signature, the last by date counts" {
+  enough = report(5, 0, [entry(0, "planing", :supervised, 6)])
+  expect planing_level(trained()[..3] + [enough, report(4, 0, []), signature(7, 0)]) == :alone
+  expect planing_level(trained()[..3] + [report(6, 0, []), enough, signature(7, 0)]) == :watching
+}
+
+test "of several reports below the signature, the first in the journal is blamed" {
+  above = each(0, 1)
+  first = report(each(3, 4, 6), 2, [])
+  events = trained()[..3 + above] + [signature(4, 0), first, report(each(2, 5), 0, [])]
+  expect error_of(events) == ReplayError { event: first, reason: :report(:already_signed(day(0))) }
+}
+
 // The rest draws journals from so few names, days and weeks that their lines often meet.
 
 type Person = lena | jonas
