@@ -37,10 +37,11 @@ test "a mishap that's written down late takes its place by date" {
   expect planing_level(recovery + [mishap(9, "planing")]) == :supervised
 }
 
-test "a briefing on the day of a mishap counts if it's listed after it" {
+test "a briefing on the day of a mishap doesn't count, wherever it's listed" {
   accident = mishap(8, "planing", "planer")
-  expect planing_level(trained() + [accident, briefing(8, "planer")]) == :supervised
+  expect planing_level(trained() + [accident, briefing(8, "planer")]) == :watching
   expect planing_level(trained() + [briefing(8, "planer"), accident]) == :watching
+  expect planing_level(trained() + [accident, briefing(9, "planer")]) == :supervised
 }
 
 // Until day 4 the report wasn't signed, and Lena could only watch.

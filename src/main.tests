@@ -244,3 +244,38 @@ test "a signature that --as-of leaves out refuses no report" with scenarios {
       """)
   })
 }
+
+// Lena has the hours for both skills, and then a mishap while ripping on the 16th.
+fn mishap_and_briefing(machine_field: Str) -> List<Text> {
+  [
+    report_line(11, 7, [supervised(7, "ripping", 8), supervised(8, "grooving", 8)]),
+    signature_line(14),
+    lena_line(16, "mishap", `"skill": "ripping"` + machine_field),
+    briefing_line(16),
+  ]
+}
+
+test "a briefing doesn't count on the day of a mishap that names its machine" with scenarios {
+  (machine_field, answer) =
+    each((`, "machine": "saw"`, "watching  grooving needs briefing on saw"), ("", "alone"))
+
+  with_saw_journal(mishap_and_briefing(machine_field), () => {
+    expect run_command("jobs plan journal jobs --as-of 2026-09-16")
+      == printed("Jobs for 2026-09-17\n\nGroove the sides (grooving)\n  Lena  {answer}\n")
+  })
+}
+
+test "a briefing on the day after a mishap counts" with scenarios {
+  with_saw_journal(mishap_and_briefing(`, "machine": "saw"`) + [briefing_line(17)], () => {
+    expect run_command("status plan journal --as-of 2026-09-17") == printed("""
+      Lena on 2026-09-17
+        skill     level       watched  supervised  alone  needs
+        ripping   supervised  0 h      8 h         0 h    4 h supervised (mishap on 2026-09-16)
+        grooving  alone       0 h      8 h         0 h
+
+        machine  level  for       briefing
+        saw      alone  grooving  lapses on 2027-03-17
+
+      """)
+  })
+}
