@@ -92,7 +92,7 @@ type Step =
   | wait_long
 
 data Work { day: Int, topic: Topic, mode: Level, hours: Int }
-data Fall { day: Int, topic: Topic, is_to_watching: Bool }
+data Fall { day: Int, topic: Topic, tool: Tool?, is_to_watching: Bool }
 
 // One apprentice, who knows nothing of the others.
 type Model {
@@ -120,7 +120,9 @@ fn Model.perform(edit self, step: Step) {
     :sign_oldest => if @unsigned_weeks().first() is some(week) { @sign(week) }
     :brief(tool) => {
       @events.push(briefing(@today, tool.name))
-      @briefed[tool] = @today
+      if not @falls.any(fall => fall.day == @today and fall.tool == tool) {
+        @briefed[tool] = @today
+      }
     }
     :mishap(topic, tool) => {
       @events.push(
@@ -130,7 +132,7 @@ fn Model.perform(edit self, step: Step) {
           mishap(@today, topic.name)
         }
       )
-      @falls.push(Fall { day: @today, topic, is_to_watching: not @has_mastered(topic) })
+      @falls.push(Fall { day: @today, topic, tool, is_to_watching: not @has_mastered(topic) })
       if tool is some(used) { _ = @briefed.swap_remove(used) }
     }
     :school(delay, days) => {

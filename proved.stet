@@ -72,7 +72,7 @@ pub proof fn no_mishap_is_forgotten(
   }
 }
 
-// After a mishap on a machine, nobody touches it until they've been briefed again.
+// After a mishap on a machine, nobody touches it until they've been briefed on a later day.
 pub proof fn no_briefing_outlives_a_mishap(
   plan: Plan,
   events: [Event],
@@ -111,7 +111,7 @@ proof fn briefing_is_new(shop: Workshop, events: [Event], event: Event) {
 spec fn is_briefed_since(event: Event, machine: Str, events: [Event]) -> Bool {
   any later in events {
     later.apprentice == event.apprentice
-      and later.date >= event.date
+      and later.date > event.date
       and later.kind is :briefing(briefing)
       and briefing.machine == machine
   }

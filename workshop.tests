@@ -192,3 +192,22 @@ test "the first misplaced report is refused, and otherwise just the dates decide
     }
   }
 }
+
+test "a machine's briefing is the last one that's dated after each of one's mishaps on it" (
+  drawn: List<Line>,
+) {
+  lines = drawn.filter(line => line.deed is :briefing(_) | :mishap(_))
+  shop = replay(small_plan(), enrollments() + lines.map(line => line.event()), day(21))
+  for person in Person.all {
+    own = lines.filter(line => line.person == person)
+    for tool in Tool.all {
+      mishaps = own.filter(line => line.deed == :mishap(tool))
+      fresh = own.filter(line => {
+        line.deed == :briefing(tool) and mishaps.all(accident => accident.delay < line.delay)
+      })
+
+      expect shop.apprentices[person.name].briefings.get(tool.name)
+        == fresh.map(line => line.event().date).max()
+    }
+  }
+}
