@@ -5,8 +5,6 @@
   on a school day. So supervised work without a briefing can make up for a mishap on that machine.
 - **Should a mishap cancel the briefings on all of its skill's machines?** We cancel just the one on
   the machine that it names, even if the skill doesn't use it, and none if it names none.
-- **Should a briefing on the day of a mishap count?** It does if it's listed after the mishap, and
-  so does a briefing from that morning that was typed in late. We could ask for a later day.
 - **When does an apprentice leave?** No event says so. After the exam date they're still offered for
   jobs, and their reports stay due.
 - **Are names that look alike the same?** We say no, so "Lena" and "Lena " can both be enrolled, and
@@ -32,6 +30,8 @@
 6. Nobody is called ready for the exam while practice, a briefing or a signed report is missing.
 7. Nothing that the master wrote in the plan is lost, and nor is a mishap or a school block.
 8. No line added to the end of a journal replaces or removes hours that were already signed.
+9. After a mishap on a machine, that apprentice only watches at it until they have a briefing dated
+   on a later day.
 
 ## Other rules
 - Events are replayed by date, and those of one date in the journal's order. So if one accident is

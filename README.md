@@ -58,6 +58,9 @@ Only signed hours count.
 - **A mishap** lowers its skill by one stage, and cancels the briefing on the machine that it names.
   Each stage is won back by `recovery_hours` worked after that day. Until the skill is mastered
   again, those that build on it need supervision too.
+- **A briefing on the day of a mishap** of that apprentice that names that machine doesn't count,
+  wherever the two lines stand. It isn't refused: the answers are as if it weren't there, and it
+  takes a briefing on a later day. Briefings on other machines, or of other apprentices, still count.
 - **A machine** has the best level of any skill that uses it, and `status` says which that is.
 - **A job** has the level of its weakest skill, and nobody at school gets one.
 - **The exam** needs every skill mastered, `exam_hours` of supervised or lone work in each, every
@@ -119,8 +122,8 @@ Proved, for every call that returns:
 
 proved.stet follows five harms from the library's input to its answer. Nobody works alone
 without the hours for each prerequisite in the master's draft, or after a mishap without signed
-recovery hours. Nobody touches a machine after a mishap on it without a briefing from that day or
-later. Nobody gets a job during a school block that's in the journal. Once a week is signed, no
+recovery hours. Nobody touches a machine after a mishap on it without a briefing from a later
+day. Nobody gets a job during a school block that's in the journal. Once a week is signed, no
 report for it is accepted further down.
 
 The proofs start at a `plan.Draft` and a list of events, and stop at the library's answers. They
@@ -135,8 +138,8 @@ Only tested:
 - Which other plans and journals are refused, which are accepted, and the line that is blamed.
 - That a line of any other kind, added at the end, leaves each signed week's hours as they were.
 - That the replay takes each event exactly once, and those of one date in the journal's order. So
-  it's only tested that a briefing or a corrected report is never skipped, and that two mishaps in
-  one skill on one day both count.
+  it's only tested that a corrected report, or a briefing that counts, is never skipped, and that
+  two mishaps in one skill on one day both count.
 - The numbers of hours and days that are left, the day on which a briefing is said to lapse, the
   reasons given for a level, and that a machine lists all of its best skills.
 

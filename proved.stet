@@ -98,7 +98,7 @@ pub proof fn no_briefing_outlives_a_mishap(
 }
 
 proof fn briefing_is_new(shop: Workshop, events: [Event], event: Event) {
-  require shop.has_on_record(event), shop.is_backed_by(events)
+  require events.has(event), shop.has_on_record(event), shop.is_backed_by(events)
 
   claim if event.kind is :mishap(mishap)
       and mishap.machine is some(machine)

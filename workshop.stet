@@ -55,7 +55,9 @@ pub ReplayError is Shown {
 }
 
 // Replays the events by date, and those of one date in the order given. One refused event fails the
-// whole replay, since going on without it could clear someone wrongly.
+// whole replay, since going on without it could clear someone wrongly. A week's several reports
+// must all come before its signature in `events`, and a briefing doesn't count on the day of that
+// apprentice's mishap on its machine.
 pub fn replay(take plan: Plan, events: [Event], today: Date) -> Workshop fails ReplayError {
   claim if succeeds { identical(result.plan, old plan) and result.today == today }
 
@@ -75,7 +77,8 @@ pub fn replay(take plan: Plan, events: [Event], today: Date) -> Workshop fails R
   check_corrections(events)
 
   var workshop = Workshop { plan, today }
-  by_date = events.sorted_by(event => event.date)
+  var by_date = without_void_briefings(events)
+  by_date.sort_by(event => event.date)
   for at, event in by_date {
     invariant identical(workshop.plan, old plan) and workshop.today == today
     invariant every done in by_date[..at] { done.date <= today and workshop.has_on_record(done) }
@@ -83,10 +86,15 @@ pub fn replay(take plan: Plan, events: [Event], today: Date) -> Workshop fails R
 
     spec earlier = workshop
     workshop.record(event) catch reason { fail ReplayError { event, reason } }
-    prove events.has(event)
+    prove events.has(event) and not is_void_briefing(event, events)
     proof if earlier.apprentices.get(event.apprentice) is some(was) {
       stays_backed(was, workshop.apprentices[event.apprentice], event, workshop.plan, events)
     }
+  }
+
+  // A briefing that was left out shares its mark with the mishap of its day.
+  prove every event in events {
+    if is_void_briefing(event, events) { event.date <= today and workshop.has_on_record(event) }
   }
 
   workshop
@@ -128,6 +136,30 @@ fn check_corrections(events: [Event]) fails ReplayError {
       else => {}
     }
   }
+}
+
+// The journal has no times of day, so a briefing on the day of a mishap on its machine may have
+// come before it, and doesn't count.
+fn without_void_briefings(events: [Event]) -> List<Event> {
+  claim every event: Event {
+    result.has(event) == (events.has(event) and not is_void_briefing(event, events))
+  }
+
+  var mishaps = Set<(Text, Text, Date)>()
+  for at, event in events {
+    invariant every name: Text, machine: Text, day: Date {
+      mishaps.has((name, machine, day)) == has_mishap(name, machine, day, events[..at])
+    }
+
+    if event.kind is :mishap(mishap) and mishap.machine is some(machine) {
+      mishaps.add((event.apprentice, machine, event.date))
+    }
+  }
+
+  events.filter(event => {
+    :briefing(briefing) = event.kind else return true
+    not mishaps.has((event.apprentice, briefing.machine, event.date))
+  })
 }
 
 fn Workshop.record(edit self, event: Event) fails Refusal {
@@ -277,7 +309,7 @@ spec fn has_sources(apprentice: Apprentice, events: [Event]) -> Bool {
       is_handed_in(week, name, events) and is_signed(week, name, events)
     })
     and (every machine, given in apprentice.briefings {
-      any event in events {
+      not has_mishap(name, machine, given, events) and any event in events {
         event.apprentice == name
           and event.date == given
           and event.kind is :briefing(briefing)
@@ -327,6 +359,21 @@ spec fn is_signed(week: Date, name: Str, events: [Event]) -> Bool {
   }
 }
 
+spec fn is_void_briefing(event: Event, events: [Event]) -> Bool {
+  event.kind is :briefing(briefing)
+    and has_mishap(event.apprentice, briefing.machine, event.date, events)
+}
+
+spec fn has_mishap(name: Str, machine: Str, day: Date, events: [Event]) -> Bool {
+  any event in events {
+    event.apprentice == name
+      and event.date == day
+      and event.kind is :mishap(mishap)
+      and mishap.machine is some(named)
+      and named == machine
+  }
+}
+
 proof fn stays_backed(
   earlier: Apprentice,
   now: Apprentice,
@@ -334,7 +381,7 @@ proof fn stays_backed(
   plan: Plan,
   events: [Event],
 ) {
-  require events.has(event), event.apprentice == earlier.name
+  require events.has(event), not is_void_briefing(event, events), event.apprentice == earlier.name
   require has_sources(earlier, events), is_outcome(earlier, now, event, plan)
 
   claim has_sources(now, events)

@@ -44,6 +44,12 @@ test "a briefing on the day of a mishap doesn't count, wherever it's listed" {
   expect planing_level(trained() + [accident, briefing(9, "planer")]) == :supervised
 }
 
+test "a briefing that doesn't count isn't refused, even above the enrollment" {
+  events: List<Event> = [enrollment(0), mishap(0, "planing", "saw")]
+  expect replayed([briefing(0, "saw")] + events) == replay(small_plan(), events, day(21))
+  expect error_of([briefing(0, "planer")] + events)?.reason == :not_enrolled
+}
+
 // Until day 4 the report wasn't signed, and Lena could only watch.
 test "a day before the replay's own is refused, so no hour counts before it was signed" {
   shop = replay(small_plan(), trained(), day(21))
