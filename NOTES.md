@@ -1,24 +1,7 @@
 # Notes
 
 ## Open questions about the spec
-- **Should hours count that the apprentice wasn't cleared for?** We count all that is signed, even
-  on a school day. So supervised work without a briefing can make up for a mishap on that machine.
-- **Should a mishap cancel the briefings on all of its skill's machines?** We cancel just the one on
-  the machine that it names, even if the skill doesn't use it, and none if it names none.
-- **When does an apprentice leave?** No event says so. After the exam date they're still offered for
-  jobs, and their reports stay due.
-- **Are names that look alike the same?** We say no, so "Lena" and "Lena " can both be enrolled, and
-  a mishap of one doesn't lower the other. Refusing the second enrollment would prevent that.
-- **May an apprentice without a current briefing use a machine under supervision?** The spec only
-  forbids working alone. We chose the safer answer: they may only watch.
-- **How far does a setback go, and how does it end?** A mishap lowers its skill by one stage, and
-  each stage is won back by the skill's `recovery_hours`, worked after the day of the mishap.
-- **Is time at school a setback?** We say no. It keeps an apprentice off jobs, and briefings run
-  out meanwhile, but no stage is lost.
-- **What does the exam need?** We ask for every skill in the plan, current briefings and a complete
-  set of signed reports. A week spent wholly at school needs no report, though a chamber may ask
-  for one.
-- **Who signs?** We take a signature in the journal to be the master's. Nothing checks who wrote it.
+None.
 
 ## Rules that must always hold
 1. Hours count only once their report is signed, and never for a day before that.
@@ -34,12 +17,24 @@
    on a later day.
 
 ## Other rules
+- All signed hours count, even those that the apprentice wasn't cleared for, or worked on a school
+  day. So supervised work without a briefing can make up for a mishap on that machine.
+- A mishap cancels only the briefing on the machine that it names, even if its skill doesn't use
+  that machine, and none if it names none.
+- Without a current briefing, an apprentice may only watch.
+- A mishap costs one stage, which the skill's `recovery_hours` win back, worked after that day.
+  School costs none, though briefings run out meanwhile.
+- The exam needs every skill, briefing and report. A week spent wholly at school needs no report.
+- A signature is taken to be the master's. Nothing checks who wrote it.
+- No event ends an apprenticeship. After the exam date an apprentice is still offered for jobs, and
+  their reports stay due.
 - Events are replayed by date, and those of one date in the journal's order. So if one accident is
   recorded for a prerequisite and then for a skill that builds on it, that skill falls to watching.
   In the other order it falls to supervised.
 - One bad line or event fails the whole run. So does an unknown field, or an event dated after
   today, which is the machine's local date.
-- Names must match exactly, and can't be blank or hold control characters.
+- Names match exactly, so "Lena" and "Lena " are two apprentices. They can't be blank or hold
+  control characters.
 - A plan is refused if it has no skills, repeats a name, names something unknown, has a circle of
   prerequisites or has a machine that no skill uses. `recovery_hours` must be above 0.
 - A week runs from Monday to Sunday. A new report replaces an unsigned one, and one that is replayed
