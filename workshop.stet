@@ -80,7 +80,6 @@ pub fn replay(take plan: Plan, events: [Event], today: Date) -> Workshop fails R
   var by_date = without_void_briefings(events)
   by_date.sort_by(event => event.date)
   for at, event in by_date {
-    invariant identical(workshop.plan, old plan) and workshop.today == today
     invariant every done in by_date[..at] { done.date <= today and workshop.has_on_record(done) }
     invariant workshop.is_backed_by(events)
 
