@@ -58,9 +58,10 @@ Only signed hours count.
 - **A mishap** lowers its skill by one stage, and cancels the briefing on the machine that it names.
   Each stage is won back by `recovery_hours` worked after that day. Until the skill is mastered
   again, those that build on it need supervision too.
-- **A briefing on the day of a mishap** of that apprentice that names that machine doesn't count,
-  wherever the two lines stand. It isn't refused: the answers are as if it weren't there, and it
-  takes a briefing on a later day. Briefings on other machines, or of other apprentices, still count.
+- **A briefing on the day of a mishap** doesn't count if the mishap is that apprentice's and names
+  that machine, wherever the two lines stand. It isn't refused: the answers are as if it weren't
+  there, and it takes a briefing on a later day. Briefings on other machines, and those of other
+  apprentices, are untouched.
 - **A machine** has the best level of any skill that uses it, and `status` says which that is.
 - **A job** has the level of its weakest skill, and nobody at school gets one.
 - **The exam** needs every skill mastered, `exam_hours` of supervised or lone work in each, every
@@ -136,9 +137,9 @@ Only tested:
 - Reading the files, the command's options (including that `--as-of` looks back), and all that is
   printed.
 - Which other plans and journals are refused, which are accepted, and the line that is blamed.
-- That a line of any other kind, added at the end, leaves each signed week's hours as they were.
-- That the replay takes each event exactly once, and those of one date in the journal's order. So
-  it's only tested that a corrected report, or a briefing that counts, is never skipped, and that
+- That any other line added at the end leaves each signed week's hours as they were.
+- That the replay takes each event that counts exactly once, and those of one date in the journal's
+  order. So it's only tested that such a briefing or a corrected report is never skipped, and that
   two mishaps in one skill on one day both count.
 - The numbers of hours and days that are left, the day on which a briefing is said to lapse, the
   reasons given for a level, and that a machine lists all of its best skills.
