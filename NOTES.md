@@ -9,25 +9,30 @@ None.
 3. Nobody is cleared to work alone without the hours that the plan asks for, the prerequisite
    skills and a current briefing on every machine that the skill uses.
 4. A setback lowers clearance, and erases no recorded hours.
-5. Nobody gets a job while away at school, or with less supervision than any of its skills needs.
+5. Nobody gets a job while absent or at school, or with less supervision than any of its skills
+   needs.
 6. Nobody is called ready for the exam while practice, a briefing or a signed report is missing.
-7. Nothing that the master wrote in the plan is lost, and nor is a mishap or a school block.
+7. Nothing that the master wrote in the plan is lost, and nor is a mishap, a school block or an
+   absence.
 8. No line added to the end of a journal replaces or removes hours that were already signed.
 9. After a mishap on a machine, that apprentice only watches at it until they have a briefing dated
    on a later day.
+10. A roster never needs more supervisors than there are, overfills a job, or gives anyone two jobs.
+11. No other roster within the rules gives jobs to more apprentices.
 
 ## Other rules
-- All signed hours count, even those that the apprentice wasn't cleared for, or worked on a school
-  day. So supervised work without a briefing can make up for a mishap on that machine.
+- All signed hours count, even those that the apprentice wasn't cleared for, or worked on a day of
+  school or absence. So supervised work without a briefing can make up for a mishap on that machine.
 - A mishap cancels only the briefing on the machine that it names, even if its skill doesn't use
   that machine, and none if it names none.
 - Without a current briefing, an apprentice may only watch.
 - A mishap costs one stage, which the skill's `recovery_hours` win back, worked after that day.
-  School costs none, though briefings run out meanwhile.
-- The exam needs every skill, briefing and report. A week spent wholly at school needs no report.
+  School and absence cost none, though briefings run out meanwhile.
+- The exam needs every skill, briefing and report. A week spent wholly at school or absent
+  needs no report.
 - A signature is taken to be the master's. Nothing checks who wrote it.
-- No event ends an apprenticeship. After the exam date an apprentice is still offered for jobs, and
-  their reports stay due.
+- No event ends an apprenticeship. From the exam date on an apprentice is left off the roster, but
+  `jobs` still lists them, and their reports stay due.
 - Events are replayed by date, and those of one date in the journal's order. So if one accident is
   recorded for a prerequisite and then for a skill that builds on it, that skill falls to watching.
   In the other order it falls to supervised.
@@ -45,8 +50,15 @@ None.
 - A briefing lapses on the same day of the month, or on the last day of a shorter month, and isn't
   current on that day. A lapsed briefing doesn't undo mastery, so skills that build on it stay.
 - A mishap in a skill that is only watched still asks for `recovery_hours` at each stage.
-- A workshop day is a Monday to Friday that isn't spent at school. Holidays aren't known, so a week
-  off needs a signed report with no entries.
+- A workshop day is a Monday to Friday that isn't spent at school or absent. Public holidays aren't
+  known, so a week off needs an absence, or a signed report with no entries.
+- An absence can't end before it begins. It may lie in the past, and then excuses those weeks'
+  missing reports, but a report that was handed in still needs its signature.
 - Once the exam date has passed, briefings are judged for today.
-- A job must name a skill.
+- A job must name a skill. One that it names twice counts once toward its worth, and two jobs of one
+  name are two jobs.
+- A roster can be made for a Saturday or a Sunday, as `jobs` can be asked about one.
+- With `--on`, a roster's hours and days left are still today's. Levels, school, absence and whose
+  exam is over are judged for the roster's day.
+- A job that is worth no hours is still given, except to someone who would only watch it.
 - An answer for a later day supposes that nothing more is recorded until then.
