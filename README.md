@@ -39,6 +39,7 @@ example/ has one of each. Hours may have two decimal places.
 | `briefing` | `machine` |
 | `mishap` | `skill`, and optionally a `machine` and a `note` |
 | `school` | `from` and `through`, which may lie ahead |
+| `absence` | the same, for holiday or sickness |
 
 Events are replayed by `date`, and a signature covers the last report before it in that order. Where
 an apprentice has several reports for a week, they must all stand above that week's signature,
@@ -63,7 +64,9 @@ Only signed hours count.
   there, and it takes a briefing on a later day. Briefings on other machines, and those of other
   apprentices, are untouched.
 - **A machine** has the best level of any skill that uses it, and `status` says which that is.
-- **A job** has the level of its weakest skill, and nobody at school gets one.
+- **A job** has the level of its weakest skill, and nobody at school or absent gets one.
+- **An absence** counts as school does, for jobs, workshop days and due reports. On a day with both,
+  school is shown.
 - **The exam** needs every skill mastered, `exam_hours` of supervised or lone work in each, every
   briefing current on the exam day, and a signed report for each past week with a workshop day.
 

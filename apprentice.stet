@@ -17,6 +17,7 @@ pub data Apprentice {
   briefings: Map<Text, Date> = Map(),  // the latest on each machine
   setbacks: List<Setback> = [],
   school: List<SchoolBlock> = [],
+  absences: List<Absence> = [],
 }
 
 pub data PastDay { day: Date, as_of: Date }
@@ -39,9 +40,21 @@ pub data SchoolBlock { from: Date, through: Date }
 pub SchoolBlock is Json
 
 pub fn Apprentice.is_at_school(self, day: Date) -> Bool {
-  claim result == @is_away(day)
+  claim result == @has_school(day)
 
   @school.any(block => block.from <= day <= block.through)
+}
+
+// Whole days of holiday or sickness, including both ends.
+pub data Absence { from: Date, through: Date }
+  where from <= through, "an absence can't end before it begins"
+
+pub Absence is Json
+
+pub fn Apprentice.is_absent(self, day: Date) -> Bool {
+  claim result == @has_absence(day)
+
+  @absences.any(absence => absence.from <= day <= absence.through)
 }
 
 // After `day`, the apprentice has to work their way up again from the stage `to`.
@@ -177,8 +190,14 @@ pub fn Apprentice.stage(self, skill: Skill, mastered: Set<Text>) -> Level {
 
 // The rest states the rules for the claims, in terms of the signed entries.
 
-pub spec fn Apprentice.is_away(self, day: Date) -> Bool {
+pub spec fn Apprentice.is_away(self, day: Date) -> Bool { @has_school(day) or @has_absence(day) }
+
+pub spec fn Apprentice.has_school(self, day: Date) -> Bool {
   any block in @school { block.from <= day <= block.through }
+}
+
+pub spec fn Apprentice.has_absence(self, day: Date) -> Bool {
+  any absence in @absences { absence.from <= day <= absence.through }
 }
 
 pub spec fn Apprentice.has_mastered(self, skill: Skill, mastered: Set<Text>) -> Bool {

@@ -1,6 +1,6 @@
 // Values that several modules' tests share.
 import time { Date }
-import ./apprentice { Apprentice, SchoolBlock }
+import ./apprentice { Absence, Apprentice, SchoolBlock }
 import ./journal { Briefing, Enrollment, Event, Kind, Mishap, Report, Signature }
 import ./plan { Draft, Machine, Name, Plan, Skill }
 import ./reports { DailyHours, Entry, Level }
@@ -83,4 +83,8 @@ pub fn mishap(number: Int, name: Name, machine: Name? = none) -> Event {
 
 pub fn school(number: Int, from: Int, through: Int) -> Event {
   event(number, :school(SchoolBlock { from: day(from), through: day(through) }))
+}
+
+pub fn absence(number: Int, from: Int, through: Int) -> Event {
+  event(number, :absence(Absence { from: day(from), through: day(through) }))
 }

@@ -15,8 +15,12 @@ pub data Job { name: Name, skills: List<Name> }
 
 pub Job is Json
 
-// `held_back_by` has the job's skills at which the apprentice can't work alone.
-pub type Availability = at_school | available(level: Level, held_back_by: List<SkillClearance>)
+// A day of both school and absence is `at_school`. `held_back_by` has the job's skills at which the
+// apprentice can't work alone.
+pub type Availability =
+  | at_school
+  | absent
+  | available(level: Level, held_back_by: List<SkillClearance>)
 
 pub data Candidate { apprentice: Name, availability: Availability }
 pub data Staffing { job: Job, candidates: List<Candidate> }
@@ -95,6 +99,7 @@ fn availabilities(
   claim every at, job in jobs { is_allowed(result[at], plan, apprentice, job, day) }
 
   if apprentice.is_at_school(day) { return jobs.map(_ => Availability.at_school) }
+  if apprentice.is_absent(day) { return jobs.map(_ => Availability.absent) }
   clearances = clearance.for_skills(plan, apprentice, day) catch _ {
     panic("staff refuses a past day")
   }
@@ -123,10 +128,10 @@ spec fn is_allowed(
   job: Job,
   day: Date,
 ) -> Bool {
-  is_away = apprentice.is_away(day)
   match availability {
-    :at_school => is_away
-    :available(level, _) => not is_away
+    :at_school => apprentice.has_school(day)
+    :absent => apprentice.has_absence(day) and not apprentice.has_school(day)
+    :available(level, _) => not apprentice.is_away(day)
       and is_safe(level, plan, apprentice, job, day)
       and is_weakest(level, plan, apprentice, job, day)
   }

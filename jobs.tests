@@ -1,11 +1,15 @@
-import ./fixtures { briefing, day, enrollment, entry, report, school, signature, small_plan }
+import ./fixtures {
+  absence, briefing, day, enrollment, entry, report, school, signature, small_plan,
+}
 
-// On day 6 Lena may mark alone, rip under supervision, and watch planing. School is days 14 to 18.
+// On day 6 Lena may mark alone, rip under supervision, and watch planing. School is days 14 to 18,
+// and she's absent on days 17 to 22.
 fn shop() -> Workshop {
   events = [
     enrollment(0),
     briefing(0, "saw"),
     school(0, 14, 18),
+    absence(0, 17, 22),
     report(4, 0, [entry(0, "marking", :supervised, 6), entry(1, "ripping", :watching, 2)]),
     signature(4, 0),
   ]
@@ -26,6 +30,11 @@ test "a job needs the supervision of its weakest skill" {
 test "nobody gets a job while at school" {
   number = each(13..=19)
   expect (ask(["marking"], number) is :at_school) == (14 <= number <= 18)
+}
+
+test "nobody gets a job while absent, and a day with school too is shown as school" {
+  number = each(13..=23)
+  expect (ask(["marking"], number) is :absent) == (19 <= number <= 22)
 }
 
 test "a briefing has to be current on the day of the job" {

@@ -5,7 +5,7 @@ pub module
 import format { Flat }
 import json { Json }
 import time { Date }
-import ./apprentice { SchoolBlock }
+import ./apprentice { Absence, SchoolBlock }
 import ./plan { Name }
 import ./reports { Entry }
 
@@ -19,6 +19,7 @@ pub type Kind =
   | briefing(Briefing)
   | mishap(Mishap)
   | school(SchoolBlock)
+  | absence(Absence)
 
 pub data Enrollment { exam: Date }
 

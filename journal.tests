@@ -21,6 +21,8 @@ test "each kind of event is read" {
   expect kind_of(`"event": "mishap", "skill": "ripping"`) == :mishap(Mishap { skill: "ripping" })
   expect kind_of(`"event": "school", "from": "2026-09-14", "through": "2026-09-14"`)
     == :school(SchoolBlock { from: day(7), through: day(7) })
+  expect kind_of(`"event": "absence", "from": "2026-09-14", "through": "2026-09-14"`)
+    == :absence(Absence { from: day(7), through: day(7) })
 
   entries = `[{"day": "2026-09-08", "skill": "ripping", "mode": "alone", "hours": 1.5}]`
   expect kind_of(`"event": "report", "week": "2026-09-07", "entries": ` + entries)
@@ -58,6 +60,8 @@ test "a misspelled, repeated, missing or impossible field is refused" {
     `"event": "accident", "skill": "ripping"`,
     `"event": "signature", "week": "2026-02-30"`,
     `"event": "school", "from": "2026-09-14", "through": "2026-09-13"`,
+    `"event": "absence", "from": "2026-09-14", "through": "2026-09-13"`,
+    `"event": "absence", "from": "2026-09-14"`,
     `"skill": "ripping"`,
   )
 

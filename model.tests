@@ -5,7 +5,7 @@ import time { Date }
 import ./apprentice { Apprentice, Briefing }
 import ./clearance { MachineClearance, SkillClearance }
 import ./exam
-import ./fixtures { briefing, day, entry, event, mishap, report, school, signature }
+import ./fixtures { absence, briefing, day, entry, event, mishap, report, school, signature }
 import ./jobs { Job }
 import ./journal { Enrollment, Event }
 import ./plan { Draft, Hours, Machine, Name, Plan, Skill }
@@ -88,6 +88,7 @@ type Step =
   | brief(Tool)
   | mishap(Topic, Tool?)
   | school(Few, Few)
+  | absence(Few, Few)  // may have begun a few days ago
   | wait(Few)
   | wait_long
 
@@ -107,6 +108,7 @@ type Model {
   briefed: Map<Tool, Int> = Map(),
   falls: List<Fall> = [],
   school_days: List<Int> = [],
+  absent_days: List<Int> = [],
 }
 
 fn Model.perform(edit self, step: Step) {
@@ -139,6 +141,11 @@ fn Model.perform(edit self, step: Step) {
       first = @today + delay
       @events.push(school(@today, first, first + days - 1))
       for number in first..first + days { @school_days.push(number) }
+    }
+    :absence(delay, days) => {
+      first = @today + delay - 4
+      @events.push(absence(@today, first, first + days - 1))
+      for number in first..first + days { @absent_days.push(number) }
     }
     :wait(days) => @today += days
     :wait_long => @today += 85
@@ -258,7 +265,7 @@ fn Model.missing_hours(self, topic: Topic) -> List<Int> {
 }
 
 fn Model.is_workshop_day(self, number: Int) -> Bool {
-  number >= @started and number % 7 < 5 and not @school_days.has(number)
+  number >= @started and number % 7 < 5 and not (@school_days + @absent_days).has(number)
 }
 
 fn Model.workshop_days_left(self) -> Int {
@@ -438,11 +445,12 @@ test "jobs match the model" (
         else panic("everyone is listed")
       match candidate.availability {
         :at_school => expect model.school_days.has(number)
+        :absent => expect model.absent_days.has(number) and not model.school_days.has(number)
         :available(level, held_back_by) => {
           expect Set.of(held_back_by.map(skill => skill.skill)) == Set.of(
             staffed.job.skills.filter(name => model.level(topic_of(name), number) != :alone)
           )
-          expect not model.school_days.has(number)
+          expect not model.school_days.has(number) and not model.absent_days.has(number)
           expect Int(level)
             == staffed.job.skills.map(name => Int(model.level(topic_of(name), number))).min()
         }

@@ -139,3 +139,28 @@ pub proof fn no_school_day_is_worked(
     }
   }
 }
+
+// Nor on a day that any of them has them absent.
+pub proof fn no_absence_is_worked(
+  plan: Plan,
+  events: [Event],
+  today: Date,
+  wanted: [Job],
+  day: Date,
+  event: Event,
+) {
+  require events.has(event)
+
+  claim if event.kind is :absence(absence)
+      and absence.from <= day <= absence.through
+      and workshop.replay(plan, events, today) returns shop
+      and jobs.staff(shop, wanted, day) returns staffed {
+    every job in staffed {
+      every candidate in job.candidates {
+        if candidate.apprentice == event.apprentice {
+          candidate.availability is not :available(_, _)
+        }
+      }
+    }
+  }
+}

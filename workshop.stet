@@ -244,6 +244,7 @@ fn apply(edit apprentice: Apprentice, event: Event, plan: Plan) fails Refusal {
       apprentice.record_mishap(plan, skill, mishap.machine, event.date)
     }
     :school(block) => apprentice.school.push(block)
+    :absence(absence) => apprentice.absences.push(absence)
   }
 }
 
@@ -282,6 +283,7 @@ spec fn bears_mark(apprentice: Apprentice, event: Event) -> Bool {
         has_no_briefing_before(apprentice, machine, event.date)
       }
     :school(block) => apprentice.school.has(block)
+    :absence(absence) => apprentice.absences.has(absence)
   }
 }
 
@@ -323,8 +325,11 @@ spec fn has_sources(apprentice: Apprentice, events: [Event]) -> Bool {
           and mishap.skill == setback.skill
       }
     })
-    and every block in apprentice.school {
+    and (every block in apprentice.school {
       any event in events { event.apprentice == name and event.kind == :school(block) }
+    })
+    and every absence in apprentice.absences {
+      any event in events { event.apprentice == name and event.kind == :absence(absence) }
     }
 }
 
@@ -402,6 +407,7 @@ spec fn is_newly_enrolled(apprentice: Apprentice, event: Event) -> Bool {
     and apprentice.briefings.is_empty()
     and apprentice.setbacks.is_empty()
     and apprentice.school.is_empty()
+    and apprentice.absences.is_empty()
 }
 
 // What each kind of event does to a record, which is otherwise left as it was.
@@ -437,5 +443,7 @@ spec fn is_outcome(earlier: Apprentice, now: Apprentice, event: Event, plan: Pla
       }
     :school(block) => identical(now, Apprentice { ..earlier, school: now.school })
       and now.school == earlier.school + [block]
+    :absence(absence) => identical(now, Apprentice { ..earlier, absences: now.absences })
+      and now.absences == earlier.absences + [absence]
   }
 }

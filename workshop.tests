@@ -2,7 +2,7 @@ import ./apprentice { PastDay }
 import ./clearance
 import ./exam
 import ./fixtures {
-  briefing, day, enrollment, entry, mishap, report, school, signature, small_plan,
+  absence, briefing, day, enrollment, entry, mishap, report, school, signature, small_plan,
 }
 import ./plan { Hours }
 import ./reports { Level }
@@ -121,6 +121,7 @@ type Deed =
   | briefing(Tool)
   | mishap(Tool?)
   | school
+  | absence
 
 data Line { person: Person, delay: Delay, deed: Deed }
 
@@ -136,6 +137,7 @@ fn Line.event(self) -> Event {
     :mishap(some(tool)) => mishap(date, "planing", tool.name)
     :mishap(none) => mishap(date, "planing")
     :school => school(date, date, date)
+    :absence => absence(date, date, date)
   }
 
   Event { ..unnamed, apprentice: @person.name }

@@ -90,8 +90,11 @@ fn exam_practice(missing: MissingPractice) -> Text {
 
 // A row for each skill that holds the candidate back, with the name and the level on the first.
 fn candidate_rows(candidate: Candidate) -> List<List<Text>> {
-  :available(level, held_back_by) =
-    candidate.availability else return [[candidate.apprentice, "at school"]]
+  (level, held_back_by) = match candidate.availability {
+    :at_school => return [[candidate.apprentice, "at school"]]
+    :absent => return [[candidate.apprentice, "absent"]]
+    :available(level, held_back_by) => (level, held_back_by)
+  }
 
   var rows: List<List<Text>> = [[candidate.apprentice, level.name]]
   for at, skill in held_back_by {

@@ -169,9 +169,11 @@ fn with_saw_journal(lines: [Text], scene: fn()) {
 
 fn september(day: Int) -> Text { "\"2026-09-{day.zero_pad(2)}\"" }
 
-fn lena_line(day: Int, event: Str, fields: Str) -> Text {
-  "\{\"date\": {september(day)}, \"apprentice\": \"Lena\", \"event\": \"{event}\", {fields}}"
+fn line_for(name: Str, day: Int, event: Str, fields: Str) -> Text {
+  "\{\"date\": {september(day)}, \"apprentice\": \"{name}\", \"event\": \"{event}\", {fields}}"
 }
+
+fn lena_line(day: Int, event: Str, fields: Str) -> Text { line_for("Lena", day, event, fields) }
 
 fn briefing_line(day: Int) -> Text { lena_line(day, "briefing", `"machine": "saw"`) }
 
@@ -181,9 +183,11 @@ fn report_line(day: Int, week: Int, entries: [Text]) -> Text {
   lena_line(day, "report", "\"week\": {september(week)}, \"entries\": [{entries.join(", ")}]")
 }
 
-fn supervised(day: Int, skill: Str, hours: Int) -> Text {
-  "\{\"day\": {september(day)}, \"skill\": \"{skill}\", \"mode\": \"supervised\", \"hours\": {hours}}"
+fn worked(day: Int, skill: Str, mode: Str, hours: Int) -> Text {
+  "\{\"day\": {september(day)}, \"skill\": \"{skill}\", \"mode\": \"{mode}\", \"hours\": {hours}}"
 }
+
+fn supervised(day: Int, skill: Str, hours: Int) -> Text { worked(day, skill, "supervised", hours) }
 
 fn first_report() -> Text {
   report_line(11, 7, [supervised(7, "ripping", 8), supervised(8, "grooving", 2)])
@@ -275,6 +279,97 @@ test "a briefing on the day after a mishap counts" with scenarios {
 
         machine  level  for       briefing
         saw      alone  grooving  lapses on 2027-03-17
+
+      """)
+  })
+}
+
+// The tests from here on share a workshop of three skills, in which everyone enrolls on the 7th.
+
+const three_skills = """
+  \{"machines": [\{"name": "saw", "briefing_months": 1}], "skills": [
+    \{"name": "marking out",
+     "watching_hours": 0, "supervised_hours": 4, "recovery_hours": 4, "exam_hours": 12},
+    \{"name": "ripping", "machines": ["saw"],
+     "watching_hours": 4, "supervised_hours": 8, "recovery_hours": 4, "exam_hours": 20},
+    \{"name": "sanding",
+     "watching_hours": 4, "supervised_hours": 4, "recovery_hours": 4, "exam_hours": 8}]}
+  """
+
+fn with_workshop(lines: [Text], jobs_json: Str, scene: fn()) {
+  with_tool(() => {
+    write_file("plan", three_skills)
+    write_file("journal", lines.join("\n"))
+    write_file("jobs", jobs_json)
+    scene()
+  })
+}
+
+fn enrolls(name: Str, exam: Str) -> Text { line_for(name, 7, "enrollment", "\"exam\": \"{exam}\"") }
+
+fn briefed(name: Str) -> Text { line_for(name, 7, "briefing", `"machine": "saw"`) }
+
+fn away(name: Str, event: Str, from: Str, through: Str) -> Text {
+  line_for(name, 14, event, "\"from\": \"{from}\", \"through\": \"{through}\"")
+}
+
+fn reports(name: Str, entries: [Text]) -> Text {
+  line_for(name, 11, "report", "\"week\": {september(7)}, \"entries\": [{entries.join(", ")}]")
+}
+
+fn is_signed(name: Str) -> Text { line_for(name, 14, "signature", `"week": "2026-09-07"`) }
+
+// Lena works alone at everything, and lacks 8 hours of marking out.
+fn skilled_lena(exam: Str) -> List<Text> {
+  [
+    enrolls("Lena", exam),
+    briefed("Lena"),
+    reports("Lena", [
+      supervised(7, "marking out", 4),
+      worked(8, "ripping", "watching", 4),
+      supervised(9, "ripping", 8),
+      supervised(10, "sanding", 8),
+      worked(11, "ripping", "alone", 8),
+      worked(7, "ripping", "alone", 4),
+    ]),
+    is_signed("Lena"),
+  ]
+}
+
+test "jobs shows an absence, or school on a day with both" with scenarios {
+  lines = skilled_lena("2026-10-16") + [
+    enrolls("Ali", "2027-06-14"),
+    away("Ali", "absence", "2026-09-14", "2026-09-22"),
+    enrolls("Tom", "2027-06-14"),
+    away("Tom", "absence", "2026-09-16", "2026-09-16"),
+    away("Tom", "school", "2026-09-14", "2026-09-18"),
+  ]
+
+  with_workshop(lines, `[{"name": "Mark the rails", "skills": ["marking out"]}]`, () => {
+    expect run_command("jobs plan journal jobs --as-of 2026-09-15") == printed("""
+      Jobs for 2026-09-16
+
+      Mark the rails (marking out)
+        Lena  alone
+        Ali   absent
+        Tom   at school
+
+      """)
+  })
+}
+
+test "absent days aren't workshop days, and need no report" with scenarios {
+  lines = skilled_lena("2026-10-06") + [
+    away("Lena", "school", "2026-09-14", "2026-09-15"),
+    away("Lena", "absence", "2026-09-16", "2026-09-24"),
+    away("Lena", "absence", "2026-10-01", "2026-10-02"),
+  ]
+
+  with_workshop(lines, "[]", () => {
+    expect run_command("exam plan journal --as-of 2026-09-28") == printed("""
+      Lena, exam on 2026-10-06: not ready, 3 workshop days left
+        marking out         8 h hands-on
+        week of 2026-09-21  the report
 
       """)
   })
