@@ -27,7 +27,8 @@ example/ has one of each. Hours may have two decimal places.
 **The plan** lists `machines`, each with a `name` and `briefing_months`, and `skills`. A skill has a
 `name`, the four numbers of hours below, and optionally the skills it `requires` and its `machines`.
 
-**The jobs** each have a `name` and `skills`.
+**The jobs** each have a `name`, `skills` and optionally `places`, which is how many apprentices the
+job takes: a whole number from 1, and 1 if left out.
 
 **The journal** has a JSON object on each line, with a `date`, an `apprentice` and an `event`:
 

@@ -10,8 +10,10 @@ import ./plan { Name, Plan }
 import ./reports { Level }
 import ./workshop { Workshop }
 
-// A job needs its skills, and through them their machines.
-pub data Job { name: Name, skills: List<Name> }
+pub type Places = Int where it >= 1
+
+// A job needs its skills, and through them their machines. It takes `places` apprentices.
+pub data Job { name: Name, skills: List<Name>, places: Places = 1 }
 
 pub Job is Json
 

@@ -58,3 +58,15 @@ test "a misspelled field of a job is refused" {
     `[{"name": "shelf", "skills": ["marking"], "skill": "ripping"}]`
   ) fails json.Error { .. }
 }
+
+fn places_in(field: Str) -> Int {
+  from_json(`[{"name": "shelf", "skills": ["marking"]` + field + "}]")[0].places
+}
+
+test "a job's places are a whole number from 1, and 1 if left out" {
+  expect places_in("") == 1
+  expect places_in(`, "places": 2`) == 2
+  expect places_in(
+    `, "places": ` + each("0", "-1", "1.5", `"2"`, "null", "true", "[2]")
+  ) fails json.Error { .. }
+}

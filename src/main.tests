@@ -345,17 +345,21 @@ test "jobs shows an absence, or school on a day with both" with scenarios {
     away("Tom", "school", "2026-09-14", "2026-09-18"),
   ]
 
-  with_workshop(lines, `[{"name": "Mark the rails", "skills": ["marking out"]}]`, () => {
-    expect run_command("jobs plan journal jobs --as-of 2026-09-15") == printed("""
-      Jobs for 2026-09-16
+  with_workshop(
+    lines,
+    `[{"name": "Mark the rails", "skills": ["marking out"], "places": 2}]`,
+    () => {
+      expect run_command("jobs plan journal jobs --as-of 2026-09-15") == printed("""
+        Jobs for 2026-09-16
 
-      Mark the rails (marking out)
-        Lena  alone
-        Ali   absent
-        Tom   at school
+        Mark the rails (marking out)
+          Lena  alone
+          Ali   absent
+          Tom   at school
 
-      """)
-  })
+        """)
+    },
+  )
 }
 
 test "absent days aren't workshop days, and need no report" with scenarios {
