@@ -1,0 +1,91 @@
+import random
+
+fn wish(job: Size, supervision: Supervision) -> Assignment { Assignment { job, supervision } }
+
+fn jobs_of(choices: [Assignment?]) -> List<Int?> {
+  choices.map(choice => choice.map(it => Int(it.job)))
+}
+
+expect choose([], [], 1) == []
+expect choose([[]], [], 1) == [none]
+
+test "the first to choose gives up a wish only if that places one more" {
+  first: List<Assignment> = [wish(0, :alone), wish(1, :alone)]
+  expect jobs_of(choose([first, [wish(0, :alone)]], [1, 1], 0)) == [1, 0]
+  expect jobs_of(choose([first, [wish(0, :alone)]], [2, 1], 0)) == [0, 0]
+  expect jobs_of(choose([first, first, first], [1, 1], 0)) == [0, 1, none]
+}
+
+test "one to one gives way to two who can share a supervisor, but not to one" {
+  first: List<Assignment> = [wish(0, :one_to_one)]
+  other: List<Assignment> = [wish(0, each(Supervision.supervised, :watching))]
+  expect jobs_of(choose([first, other], [9], 1)) == [0, none]
+  expect jobs_of(choose([first, other, other], [9], 1)) == [none, 0, 0]
+}
+
+test "a supervisor looks after three, and no fourth" {
+  wishes = List.filled_by(4, job => List.filled(1, wish(job, :supervised)))
+  expect jobs_of(choose(wishes, [1, 1, 1, 1], 1)) == [0, 1, 2, none]
+  expect supervisors_needed(choose(wishes, [1, 1, 1, 1], 1)) == 1
+  expect supervisors_needed(choose(wishes, [1, 1, 1, 1], 5)) == 2
+}
+
+test "the largest numbers of places and supervisors are taken" {
+  wishes = List.filled(2, List.filled(1, wish(0, :one_to_one)))
+  expect jobs_of(choose(wishes, [Int.max_value()], Int.max_value())) == [0, 0]
+}
+
+// The model lists every roster. It counts supervisors as the master does, and knows of no loads.
+
+fn counted_supervisors(choices: [Assignment?]) -> Int {
+  one_to_one = choices.count(choice => choice?.supervision == Supervision.one_to_one)
+  sharing = choices.count(choice => choice?.supervision is some(:supervised | :watching))
+  one_to_one + (sharing + 2) / 3
+}
+
+// They come in order of the first apprentice's wishes, then the second's, with no job last.
+fn all_rosters(
+  wishes: [List<Assignment>],
+  places: [Int],
+  supervisors: Int,
+) -> List<List<Assignment?>> {
+  var rosters: List<List<Assignment?>> = [[]]
+  for own in wishes {
+    var longer = List<List<Assignment?>>()
+    for roster in rosters {
+      for wanted in own {
+        with_it = roster + [some(wanted)]
+        if with_it.count(choice => choice?.job == wanted.job) <= places[wanted.job]
+            and counted_supervisors(with_it) <= supervisors {
+          longer.push(with_it)
+        }
+      }
+
+      longer.push(roster + [none])
+    }
+
+    rosters = longer
+  }
+
+  rosters
+}
+
+fn placed_in(roster: [Assignment?]) -> Int { roster.count(choice => choice is not none) }
+
+test "the choices are the first of the fullest rosters" (seed: u64) {
+  var rng = random.new(seed)
+  for _ in 0..10 {
+    places = List.filled_by(rng.between(1, 4), _ => rng.between(1, 3))
+    supervisors = rng.below(4)
+    wishes = List.filled_by(rng.between(1, 7), _ => {
+      wanted = rng.sample(List.filled_by(places.size, job => job), rng.between(0, places.size))
+      wanted.map(job => wish(job, Supervision.all[rng.below(4)]))
+    })
+
+    rosters = all_rosters(wishes, places, supervisors)
+    most = rosters.map(placed_in).max()
+    choices = choose(wishes, places, supervisors)
+    expect choices == rosters.first_where(roster => placed_in(roster) == most)
+    expect supervisors_needed(choices) == counted_supervisors(choices)
+  }
+}
