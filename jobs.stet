@@ -66,8 +66,7 @@ pub fn staff(workshop: Workshop, jobs: [Job], day: Date) -> List<Staffing> fails
     }
   }
 
-  if day < workshop.today { fail JobError.in_the_past(day) }
-  for job in jobs { check_job(job, workshop.plan) }
+  check_request(workshop, jobs, day)
 
   apprentices = workshop.apprentices.values()
   by_apprentice =
@@ -81,6 +80,11 @@ pub fn staff(workshop: Workshop, jobs: [Job], day: Date) -> List<Staffing> fails
   })
 }
 
+internal fn check_request(workshop: Workshop, jobs: [Job], day: Date) fails JobError {
+  if day < workshop.today { fail JobError.in_the_past(day) }
+  for job in jobs { check_job(job, workshop.plan) }
+}
+
 fn check_job(job: Job, plan: Plan) {
   if job.skills.is_empty() { fail JobError.no_skills(job.name) }
   for skill in job.skills {
@@ -89,7 +93,7 @@ fn check_job(job: Job, plan: Plan) {
 }
 
 // Returns one apprentice's availability for each job.
-fn availabilities(
+internal fn availabilities(
   plan: Plan,
   apprentice: Apprentice,
   jobs: [Job],

@@ -1,0 +1,93 @@
+import ./fixtures {
+  absence, briefing, day, entry, event, machine, report, school, signature, skill, small_plan,
+}
+import ./journal { Enrollment, Event }
+import ./plan { Draft, Hours, Skill }
+
+fn enrolled(name: Name, exam: Int, later: [Event] = []) -> List<Event> {
+  events = [event(0, :enrollment(Enrollment { exam: day(exam) }))] + later
+  events.map(own => Event { ..own, apprentice: name })
+}
+
+// Briefed on the saw, and has had 6 supervised hours in each of `mastered`, and 2 in `begun`.
+fn trained(mastered: [Name], begun: [Name]) -> List<Event> {
+  entries = mastered.map(name => entry(0, name, :supervised, 6))
+    + begun.map(name => entry(1, name, :supervised, 2))
+  [briefing(0, "saw"), report(4, 0, entries), signature(4, 0)]
+}
+
+// Today is Sunday, day 6, and the roster is for Monday.
+fn roster_of(events: [Event], skills: [List<Name>], plan: Plan = small_plan()) -> Roster {
+  wanted = skills.map(own => Job { name: "job", skills: own })
+  make(workshop.replay(plan, events, day(6)), wanted, day(7), 1)
+}
+
+fn duty_of(later: [Event], skills: [List<Name>]) -> Duty {
+  roster_of(enrolled("Lena", 70, later), skills).rows[0].duty
+}
+
+fn works(job: Size, supervision: Supervision) -> Duty { :works(Assignment { job, supervision }) }
+
+fn Roster.names(self) -> List<Name> { @rows.map(row => row.apprentice) }
+
+test "work is one to one only if a skill that holds it back uses a machine" {
+  expect duty_of(trained(["marking"], ["ripping"]), [["marking", "ripping"]])
+    == works(0, :one_to_one)
+  expect duty_of(trained(["marking", "ripping"], ["joinery"]), [["ripping", "joinery"]])
+    == works(0, :supervised)
+}
+
+test "a watcher gets a job only if there are hours left to watch" {
+  expect duty_of([], [["planing"]]) == works(0, :watching)
+  expect duty_of(trained([], ["planing"]), [["planing"]]) == :no_job
+}
+
+test "the job that's worth most is taken, and a skill that's named twice counts once" {
+  expect duty_of(trained(["marking"], ["joinery"]), [
+    ["marking", "marking", "marking"],
+    ["joinery"],
+  ]) == works(1, :supervised)
+}
+
+test "a tie goes to working alone, and then to the earlier job" {
+  events = trained(["marking", "joinery"], [])
+  expect duty_of(events, [["joinery"], ["marking"], ["marking"]]) == works(1, :alone)
+}
+
+test "whoever is away gets no job, and is shown as such even if there are none" {
+  skills: List<List<Name>> = each([], [["marking"]])
+  expect duty_of([absence(0, 7, 7)], skills) == :absent
+  expect duty_of([absence(0, 7, 7), school(0, 7, 7)], skills) == :at_school
+}
+
+test "anyone whose exam is on that day or earlier is left off" {
+  events = enrolled("Ali", 6) + enrolled("Mia", 7) + enrolled("Tom", 8)
+  expect roster_of(events, [["marking"]]).names() == ["Tom"]
+}
+
+test "no days left count as one, and a tie goes to the earlier enrollment" {
+  with_none = enrolled("Ali", 8, [absence(0, 7, 7)])
+  with_one = enrolled("Mia", 8)
+  with_two = enrolled("Tom", 9)
+  expect roster_of(with_two + with_none + with_one, []).names() == ["Ali", "Mia", "Tom"]
+  expect roster_of(with_two + with_one + with_none, []).names() == ["Mia", "Ali", "Tom"]
+}
+
+test "needs are added up and compared exactly, even with the largest hours" {
+  most = Hours.units(Int.max_value())
+  skills: List<Skill> = [
+    Skill { ..skill("a"), exam_hours: most },
+    Skill { ..skill("b"), exam_hours: most },
+  ]
+  a_moment: List<Event> = [report(4, 0, [entry(0, "a", :alone, 0.01)]), signature(4, 0)]
+  events = enrolled("Ali", 700, a_moment) + enrolled("Mia", 700)
+  made = roster_of(events, [["a", "b"]], Plan.new(Draft { skills }))
+  expect made.names() == ["Mia", "Ali"]
+  expect made.rows[0].need.hundredths == i128(Int.max_value()) * 2 + 400
+}
+
+test "a roster refuses what jobs does" {
+  expect roster_of([], [[]]) fails :no_skills("job")
+  expect roster_of([], [["riping"]]) fails :unknown_skill("job", "riping")
+  expect make(workshop.replay(small_plan(), [], day(6)), [], day(5), 1) fails :in_the_past(day(5))
+}
