@@ -1,15 +1,16 @@
 # Carpentry Apprentice Progress
 
 A Stet library with a small command. It replays a workshop's journal against the master's training
-plan, and says what supervision each apprentice needs, who may do tomorrow's jobs, and what still
-blocks the final exam. It only reads files.
+plan, and says what supervision each apprentice needs, who may do tomorrow's jobs, who goes to
+which, and what still blocks the final exam. It only reads files.
 
     stet build
     tmp/main status example/plan.json example/journal.jsonl --as-of 2026-09-28
     tmp/main exam   example/plan.json example/journal.jsonl --as-of 2026-09-28
     tmp/main jobs   example/plan.json example/journal.jsonl example/jobs.json --as-of 2026-09-28
+    tmp/main roster example/plan.json example/journal.jsonl example/jobs.json --as-of 2026-09-28
 
-The last of those begins:
+`jobs` begins:
 
     Jobs for 2026-09-29
 
@@ -17,9 +18,18 @@ The last of those begins:
       Lena  alone
       Jörg  supervised  ripping needs 8 h supervised (mishap on 2026-09-16)
 
-Leave out `--as-of` in daily use: it looks back to that day, and ignores later events. `jobs` takes
-`--on DATE` for a day other than tomorrow. The exit code is 1 for input that is refused, 2 for a
-wrong option or a file that can't be read, and 3 if the output was lost.
+And `roster` prints:
+
+    Roster for 2026-09-29
+      Jörg  90 h in 174 days    watching  Build a drawer
+      Lena  68.5 h in 184 days  alone     Cut the shelves
+    Supervisors needed: 1 of 1
+    Open places: none
+
+Leave out `--as-of` in daily use: it looks back to that day, and ignores later events. `jobs` and
+`roster` take `--on DATE` for a day other than tomorrow. `roster` takes `--supervisors N`, how many
+can supervise that day, which is 1 if left out. The exit code is 1 for input that is refused, 2 for
+a wrong option or a file that can't be read, and 3 if the output was lost.
 
 ## The files
 example/ has one of each. Hours may have two decimal places.
@@ -71,6 +81,20 @@ Only signed hours count.
 - **The exam** needs every skill mastered, `exam_hours` of supervised or lone work in each, every
   briefing current on the exam day, and a signed report for each past week with a workshop day.
 
+## The roster
+Each apprentice who's in gets one job at most, at the level that `jobs` gives, and takes one of its
+places, even to watch. Anyone whose exam is on that day or earlier is left off.
+- **Supervisors.** Working alone takes none. Supervised work is "one to one", and takes a whole one,
+  if the job has a skill that uses a machine and that the apprentice can't do alone. Each other
+  supervisor looks after up to three who are supervised or watching, on any jobs.
+- **A job's worth** to an apprentice is the sum of the hours that `exam` lists today for its skills.
+  If they'd only watch, just the watching hours count, and without any they can't have that job.
+- **Need** is all the hours that `exam` lists for them today, divided by their workshop days left,
+  or by 1 if none are left. Ties go in the order of `status`.
+- **Who goes where.** As many as possible get a job. Within that they choose in order of need, and
+  each gets the job that's worth most to them, of those that still let that many be placed. Ties go
+  to working alone, and then to the earlier job in the file.
+
 ## The library
 The library is the modules in this folder, starting from workshop.stet, and src/ has the command. To
 use it in your own project, run `stet add THIS_FOLDER carpentry/workshop` there. It reads no files
@@ -96,8 +120,9 @@ pub fn print_progress(plan_json: Str, journal_lines: Str, today: Date) {
   }
 }
 ```
-`clearance.for_machines` and `jobs.staff` give the other answers. All four refuse a day before the
-replay's `today`. To ask about one, pass the events through `journal.look_back`, and replay up to it.
+`clearance.for_machines`, `jobs.staff` and `roster.make` give the other answers. All five refuse a
+day before the replay's `today`. To ask about one, pass the events through `journal.look_back`, and
+replay up to it.
 
 ## What's proved, and what's tested
 Proved, for every call that returns:

@@ -5,9 +5,10 @@ import workshop { Workshop }
 import workshop/apprentice { Briefing }
 import workshop/clearance { MachineClearance, SkillClearance }
 import workshop/exam { MissingPractice, Outlook }
-import workshop/jobs { Candidate, Staffing }
+import workshop/jobs { Candidate, Job, Staffing }
 import workshop/plan { Hours, Name }
 import workshop/practice { Practice }
+import workshop/roster { Need, Roster, Row }
 
 const never_past = "a workshop's own day isn't in the past"
 
@@ -53,6 +54,19 @@ pub fn staffing(staffed: [Staffing], day: Date) -> Text {
   }
 
   output
+}
+
+// Shows who goes to which of the jobs, and what is left over.
+pub fn day_roster(made: Roster, wanted: [Job], day: Date, supervisors: Int) -> Text {
+  var open = List<Text>()
+  for at, places in made.open_places {
+    if places > 0 { open.push("{wanted[at].name} ({places})") }
+  }
+
+  "Roster for {day}\n"
+    + indented(made.rows.map(row => roster_row(row, wanted)))
+    + "Supervisors needed: {made.supervisors_needed} of {supervisors}\n"
+    + "Open places: {if open.is_empty() { "none" } else { open.join(", ") }}\n"
 }
 
 // Shows what still blocks each apprentice's exam.
@@ -103,6 +117,24 @@ fn candidate_rows(candidate: Candidate) -> List<List<Text>> {
   }
 
   rows
+}
+
+fn roster_row(row: Row, wanted: [Job]) -> List<Text> {
+  duty: List<Text> = match row.duty {
+    :at_school => ["at school"]
+    :absent => ["absent"]
+    :no_job => ["no job"]
+    :works(given) => [given.supervision.name.replace("_", " "), wanted[given.job].name]
+  }
+
+  [row.apprentice, hours_in_days(row.need)] + duty
+}
+
+// Writes the hours as `hours` does, though they may be more than it can take.
+fn hours_in_days(need: Need) -> Text {
+  fraction =
+    Hours.units(Int(need.hundredths % 100)).text().without_trailing_zeros().trim_prefix("0")
+  "{need.hundredths / 100}{fraction} h in {need.workshop_days.with_noun("day", "days")}"
 }
 
 fn skill_row(skill: SkillClearance) -> List<Text> {

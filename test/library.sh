@@ -17,6 +17,7 @@ import carpentry/workshop/clearance
 import carpentry/workshop/jobs
 import carpentry/workshop/journal { Enrollment, Event }
 import carpentry/workshop/plan { Draft, Plan }
+import carpentry/workshop/roster
 import ./readme
 
 const plan_json: [u8] = embed "plan.json"
@@ -46,6 +47,13 @@ fn main() {
       Console.print("{candidate.apprentice}, the shelves: {level}")
     }
   }
+
+  wanted = jobs.from_json(jobs_json)
+  for row in roster.make(shop, wanted, today, 1).rows {
+    if row.duty is :works(given) {
+      Console.print("{row.apprentice} goes to {wanted[given.job].name}: {given.supervision}")
+    }
+  }
 }
 EOF
 
@@ -64,4 +72,6 @@ Lena, planer: supervised
 Lena, the shelves: alone
 Jörg, the shelves: watching
 Ida, the shelves: watching
+Lena goes to Cut the shelves: alone
+Jörg goes to Build a drawer: watching
 EOF

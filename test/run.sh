@@ -27,6 +27,9 @@ diff "$tests/status.out" out
 expect_exit 0 "$PROGRAM" jobs plan.json journal.jsonl jobs.json --as-of 2026-09-28
 diff "$tests/jobs.out" out
 
+expect_exit 0 "$PROGRAM" roster plan.json journal.jsonl jobs.json --as-of 2026-09-28
+diff "$tests/roster.out" out
+
 expect_exit 0 "$PROGRAM" exam plan.json journal.jsonl --as-of 2026-09-28
 diff "$tests/exam.out" out
 
