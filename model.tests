@@ -10,6 +10,7 @@ import ./jobs { Job }
 import ./journal { Enrollment, Event }
 import ./plan { Draft, Hours, Machine, Name, Plan, Skill }
 import ./reports { Level }
+import ./roster { Assignment, Duty, Supervision }
 import ./workshop { Workshop }
 
 type Tool = saw | planer | router
@@ -486,6 +487,120 @@ test "the exam's blockers match the model" (seed: u64, first: Story, others: Lis
       == (practice.size + unbriefed.size + model.unsigned_weeks().size + model.missing_weeks().size
         == 0)
     if outlook.is_ready() { expect Topic.all.all(topic => model.has_mastered(topic)) }
+  }
+}
+
+fn Model.hours_for(self, topics: [Topic]) -> Int {
+  topics.sum(topic => @missing_hours(topic).sum())
+}
+
+// A job that an apprentice may have.
+data Opening { job: Size, supervision: Supervision, worth: Int }
+
+fn Model.opening(self, job: Size, topics: [Topic], number: Int) -> Opening? {
+  if @school_days.has(number) or @absent_days.has(number) { return none }
+  if topics.any(topic => @level(topic, number) == :watching) {
+    worth = topics.sum(topic => @missing_hours(topic)[0])
+    return if worth > 0 { Opening { job, supervision: :watching, worth } } else { none }
+  }
+
+  unlearned = topics.filter(topic => @level(topic, number) != :alone)
+  supervision: Supervision = if unlearned.is_empty() {
+    :alone
+  } else if unlearned.all(topic => @course.lessons[topic].tools.is_empty()) {
+    :supervised
+  } else {
+    :one_to_one
+  }
+
+  Opening { job, supervision, worth: @hours_for(topics) }
+}
+
+fn supervisors_for(picks: [Opening?]) -> Int {
+  sharing = picks.count(pick => pick?.supervision is some(:supervised | :watching))
+  picks.count(pick => pick?.supervision is some(:one_to_one)) + (sharing + 2) / 3
+}
+
+// The best roster has the highest rank.
+fn rank(picks: [Opening?]) -> List<Int> {
+  var marks: List<Int> = [picks.count(pick => pick is not none)]
+  for pick in picks {
+    marks += match pick {
+      some(opening) => [opening.worth, Int(opening.supervision == :alone), -opening.job]
+      none => [-1, 0, 0]
+    }
+  }
+
+  marks
+}
+
+// Lists every roster that keeps the rules, for apprentices who are in order of need.
+fn all_rosters(
+  models: [Model],
+  wanted: [Job],
+  number: Int,
+  supervisors: Int,
+) -> List<List<Opening?>> {
+  var rosters: List<List<Opening?>> = [[]]
+  for model in models {
+    openings = List.filled_by(wanted.size, job => {
+      model.opening(job, Topic.all.filter(topic => wanted[job].skills.has(topic.name)), number)
+    })
+
+    options = openings.filter(opening => opening is not none) + [none]
+    rosters = rosters.flat_map(picks => options.map(option => picks + [option]))
+  }
+
+  rosters.filter(picks => {
+    supervisors_for(picks) <= supervisors and places_left(picks, wanted).all(left => left >= 0)
+  })
+}
+
+fn places_left(picks: [Opening?], wanted: [Job]) -> List<Int> {
+  List.filled_by(wanted.size, job => wanted[job].places - picks.count(pick => pick?.job == job))
+}
+
+// Someone who is briefed on every tool, and has had a little of each topic.
+fn partly_trained(edit rng: Rng) -> List<Step> {
+  Topic.all.map(topic => Step.train(topic, Shift.all[rng.below(Shift.all.size)]))
+    + Tool.all.map(tool => Step.brief(tool))
+}
+
+test "the roster matches the model" (seed: u64, first: Story, others: List<Story>) {
+  var rng = random.new(seed)
+  newcomers = List.filled_by(3, _ => Story { is_trained: false, steps: partly_trained(edit rng) })
+  replayed = run(seed, [first] + others.first_items(2) + newcomers)
+  number = replayed.models[0].today + rng.below(4)
+  supervisors = rng.below(3)
+  wanted = List.filled_by(rng.between(1, 3), _ => Job {
+    name: "job",
+    skills: rng.sample(Topic.all, rng.between(1, 2)).map(topic => Name(topic.name)),
+    places: rng.between(1, 3),
+  })
+
+  // The numbers are small enough for a float to tell any two needs apart.
+  models = replayed.models.filter(model => model.exam > number).sorted_by(model => {
+    need = F64(model.hours_for(Topic.all)) / F64(max(model.workshop_days_left(), 1))
+    (-need, replayed.shop.apprentices.keys().find(model.name) else panic("all are enrolled"))
+  })
+
+  best = all_rosters(models, wanted, number, supervisors).max_by(rank)
+    else panic("giving no jobs keeps the rules")
+
+  made = roster.make(replayed.shop, wanted, day(number), supervisors)
+  expect made.rows.map(row => row.apprentice) == models.map(model => model.name)
+  expect made.supervisors_needed == supervisors_for(best)
+  expect made.open_places == places_left(best, wanted)
+  for at, model in models {
+    row = made.rows[at]
+    expect row.need.hundredths == model.hours_for(Topic.all)
+    expect row.need.workshop_days == model.workshop_days_left()
+    expect row.duty == match best[at] {
+      some(opening) => Duty.works(Assignment { job: opening.job, supervision: opening.supervision })
+      none if model.school_days.has(number) => Duty.at_school
+      none if model.absent_days.has(number) => Duty.absent
+      none => Duty.no_job
+    }
   }
 }
 
