@@ -35,11 +35,24 @@ pub fn choose(wishes: [List<Assignment>], places: [Int], supervisors: Int) -> Li
   require wishes.all(own => own.all(wish => wish.job < places.size))
 
   // Nobody takes more than one supervisor.
-  var room = Room { places, load: min(supervisors, wishes.size) * supervisor_load }
-  var to_place = 0
-  while can_place(to_place + 1, wishes, room) { to_place += 1 }
+  room = Room { places, load: min(supervisors, wishes.size) * supervisor_load }
+  var most = 0
+  while can_place(most + 1, wishes, room) { most += 1 }
 
-  var choices = List<Assignment?>()
+  choices = take_turns(most, wishes, room)
+
+  // The flows aren't proved, so they have to show that nobody more could be placed.
+  one_more = choices.count(choice => choice is not none) + 1
+  if not prices_for(one_more, wishes, room).rule_out(one_more, wishes, room) {
+    panic("the search places as many as can be placed")
+  }
+
+  choices
+}
+
+// Each gets their first wish that still lets `count` be placed in all.
+fn take_turns(count: Int, wishes: [List<Assignment>], whole: Room) -> List<Assignment?> {
+  var choices = List<Assignment?>(), room = copy whole, to_place = count
   for at, own in wishes {
     choice = own.first_where(wish => {
       room.has_space_for(wish) and can_place(to_place - 1, wishes[at + 1..], room.after(wish))
@@ -94,3 +107,39 @@ fn least_load(count: Int, wishes: [List<Assignment>], room: Room) -> Int {
 }
 
 data Edge { from: Int, to: Int, capacity: Int = 1, load: Int = 0 }
+
+// Evidence that some number of apprentices can't be placed, which is the flow's dual. Say that each
+// one who is placed earns `reward`, pays their load and their job's rent, and keeps the profit. A
+// roster can't earn more than the load that there's room for, the rent of every place and
+// everyone's best profit together. That holds for any prices, so wrong ones can't mislead.
+data Prices { reward: Size, rents: List<Size> }
+
+fn Prices.rule_out(self, count: Int, wishes: [List<Assignment>], room: Room) -> Bool {
+  var bound = room.load + wishes.sum(own => @best_profit(own))
+  for job, places in room.places { bound += places * @rents[job] }
+  count * @reward > bound
+}
+
+fn Prices.best_profit(self, own: [Assignment]) -> Int {
+  var best = 0
+  for wish in own {
+    best = max(best, @reward - wish.supervision.load - @rents[wish.job])
+  }
+
+  best
+}
+
+// The reward is the load that the last of `count` adds, and a rent is what one more place would
+// save.
+fn prices_for(count: Int, wishes: [List<Assignment>], room: Room) -> Prices {
+  load = least_load(count, wishes, room)
+  Prices {
+    reward: load - least_load(count - 1, wishes, room),
+    rents: List.filled_by(room.places.size, job => {
+      if room.places[job] >= count { return 0 }
+      var roomier = copy room
+      roomier.places[job] += 1
+      load - least_load(count, wishes, roomier)
+    }),
+  }
+}

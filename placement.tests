@@ -35,6 +35,13 @@ test "the largest numbers of places and supervisors are taken" {
   expect jobs_of(choose(wishes, [Int.max_value()], Int.max_value())) == [0, 0]
 }
 
+test "prices rule out one too many, and no prices rule out a number that can be placed" {
+  wishes = List.filled(3, List.filled(1, wish(0, :supervised)))
+  room: Room = each(Room { places: [2], load: 3 }, Room { places: [3], load: 2 })
+  expect prices_for(3, wishes, room).rule_out(3, wishes, room)
+  expect not Prices { reward: each(0..6), rents: [each(0..6)] }.rule_out(2, wishes, room)
+}
+
 // The model lists every roster. It counts supervisors as the master does, and knows of no loads.
 
 fn counted_supervisors(choices: [Assignment?]) -> Int {
@@ -88,4 +95,19 @@ test "the choices are the first of the fullest rosters" (seed: u64) {
     expect choices == rosters.first_where(roster => placed_in(roster) == most)
     expect supervisors_needed(choices) == counted_supervisors(choices)
   }
+}
+
+// These are too large for the model, but `choose` panics unless it can show that its roster is
+// full.
+test "thirty apprentices with thirty jobs are placed" (seed: u64) {
+  var rng = random.new(seed)
+  most_wishes = rng.between(1, 30)
+  wishes = List.filled_by(30, _ => {
+    wanted = rng.sample(List.filled_by(30, job => job), rng.between(0, most_wishes))
+    wanted.map(job => wish(job, Supervision.all[rng.below(4)]))
+  })
+
+  supervisors = rng.below(8)
+  choices = choose(wishes, List.filled_by(30, _ => rng.between(1, 2)), supervisors)
+  expect counted_supervisors(choices) <= supervisors
 }
