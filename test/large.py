@@ -70,3 +70,4 @@ assert status.count(" 120 h ") == APPRENTICES * SKILLS
 assert status.count("mastery of") == SKILLS - 1
 assert run("jobs", "plan", "journal", "jobs").count(" alone\n") == (APPRENTICES - 1) * SKILLS
 assert run("exam", "plan", "journal").count(": ready\n") == APPRENTICES - 1
+assert run("roster", "plan", "journal", "jobs").count(" alone ") == APPRENTICES - 1
