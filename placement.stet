@@ -34,6 +34,13 @@ pub fn choose(wishes: [List<Assignment>], places: [Int], supervisors: Int) -> Li
   require supervisors >= 0, places.all(count => count >= 0)
   require wishes.all(own => own.all(wish => wish.job < places.size))
 
+  claim are_wished(result, wishes) and keeps_limits(result, places, supervisors)
+  claim every other: List<Assignment?> {
+    if are_wished(other, wishes) and keeps_limits(other, places, supervisors) {
+      placed(other) <= placed(result)
+    }
+  }
+
   // Nobody takes more than one supervisor.
   room = Room { places, load: min(supervisors, wishes.size) * supervisor_load }
   var most = 0
@@ -43,8 +50,19 @@ pub fn choose(wishes: [List<Assignment>], places: [Int], supervisors: Int) -> Li
 
   // The flows aren't proved, so they have to show that nobody more could be placed.
   one_more = choices.count(choice => choice is not none) + 1
-  if not prices_for(one_more, wishes, room).rule_out(one_more, wishes, room) {
+  prices = prices_for(one_more, wishes, room)
+  if not prices.rule_out(one_more, wishes, room) {
     panic("the search places as many as can be placed")
+  }
+
+  proof load_is_supervision(choices)
+  prove every other: List<Assignment?> {
+    if are_wished(other, wishes) and keeps_limits(other, places, supervisors) {
+      placed(other) < one_more
+    }
+  } by {
+    load_is_supervision(other)
+    is_ruled_out(other, prices, one_more, wishes, room)
   }
 
   choices
@@ -52,8 +70,19 @@ pub fn choose(wishes: [List<Assignment>], places: [Int], supervisors: Int) -> Li
 
 // Each gets their first wish that still lets `count` be placed in all.
 fn take_turns(count: Int, wishes: [List<Assignment>], whole: Room) -> List<Assignment?> {
+  proved require whole.load >= 0, every places in whole.places { places >= 0 }
+
+  claim are_wished(result, wishes) and fits(result, whole)
+
   var choices = List<Assignment?>(), room = copy whole, to_place = count
   for at, own in wishes {
+    invariant are_wished(choices, wishes[..at])
+    invariant 0 <= room.load == whole.load - total_load(choices)
+    invariant room.places.size == whole.places.size
+    invariant every job, places in whole.places {
+      0 <= room.places[job] == places - taken(choices, job)
+    }
+
     choice = own.first_where(wish => {
       room.has_space_for(wish) and can_place(to_place - 1, wishes[at + 1..], room.after(wish))
     })
@@ -69,6 +98,9 @@ fn take_turns(count: Int, wishes: [List<Assignment>], whole: Room) -> List<Assig
 }
 
 pub fn supervisors_needed(choices: [Assignment?]) -> Int {
+  claim result == supervisors_for(choices)
+
+  proof load_is_supervision(choices)
   choices.sum(choice => choice?.supervision.load else 0).ceil_div(supervisor_load)
 }
 
@@ -115,14 +147,33 @@ data Edge { from: Int, to: Int, capacity: Int = 1, load: Int = 0 }
 data Prices { reward: Size, rents: List<Size> }
 
 fn Prices.rule_out(self, count: Int, wishes: [List<Assignment>], room: Room) -> Bool {
-  var bound = room.load + wishes.sum(own => @best_profit(own))
-  for job, places in room.places { bound += places * @rents[job] }
+  require @rents.size == room.places.size
+
+  claim result == (count * @reward > room.load + @all_profits(wishes) + @all_rents(room.places))
+
+  var bound = room.load
+  for at, own in wishes {
+    invariant bound == room.load + @all_profits(wishes[..at])
+
+    bound += @best_profit(own)
+  }
+
+  for job, places in room.places {
+    invariant bound == room.load + @all_profits(wishes) + @all_rents(room.places[..job])
+
+    bound += places * @rents[job]
+  }
+
   count * @reward > bound
 }
 
 fn Prices.best_profit(self, own: [Assignment]) -> Int {
+  claim result == @most_profit(own)
+
   var best = 0
-  for wish in own {
+  for at, wish in own {
+    invariant best == @most_profit(own[..at])
+
     best = max(best, @reward - wish.supervision.load - @rents[wish.job])
   }
 
@@ -142,4 +193,124 @@ fn prices_for(count: Int, wishes: [List<Assignment>], room: Room) -> Prices {
       load - least_load(count, wishes, roomier)
     }),
   }
+}
+
+// The rest states the rules for the claims, and shows why prices rule a number out.
+
+pub spec fn are_wished(choices: [Assignment?], wishes: [List<Assignment>]) -> Bool {
+  choices.size == wishes.size and every at, choice in choices {
+    if choice is some(given) { wishes[at].has(given) }
+  }
+}
+
+pub spec fn keeps_limits(choices: [Assignment?], places: [Int], supervisors: Int) -> Bool {
+  supervisors_for(choices) <= supervisors
+    and every job, count in places { taken(choices, job) <= count }
+}
+
+pub spec fn placed(choices: [Assignment?]) -> Int { choices.count(choice => choice is not none) }
+
+pub spec fn taken(choices: [Assignment?], job: Int) -> Int {
+  choices.count(choice => choice is some(given) and given.job == job)
+}
+
+// One for each who is one to one, and one for every three, or fewer, who are supervised or watch.
+pub spec fn supervisors_for(choices: [Assignment?]) -> Int {
+  with_kind(choices, :one_to_one)
+    + (with_kind(choices, :supervised) + with_kind(choices, :watching) + 2) / 3
+}
+
+spec fn with_kind(choices: [Assignment?], kind: Supervision) -> Int {
+  choices.count(choice => choice is some(given) and given.supervision == kind)
+}
+
+spec fn total_load(choices: [Assignment?]) -> Int {
+  choices.sum(choice => choice?.supervision.load else 0)
+}
+
+spec fn fits(choices: [Assignment?], room: Room) -> Bool {
+  total_load(choices) <= room.load
+    and every job, count in room.places { taken(choices, job) <= count }
+}
+
+spec fn Prices.rent(self, job: Int) -> Int { @rents.get(job) else 0 }
+
+spec fn Prices.most_profit(self, own: [Assignment]) -> Int {
+  claim result >= 0
+  claim every wish in own { result >= @reward - wish.supervision.load - @rent(wish.job) }
+
+  last = own.last() else return 0
+  max(@most_profit(own[..own.size - 1]), @reward - last.supervision.load - @rent(last.job))
+}
+
+spec fn Prices.all_profits(self, wishes: [List<Assignment>]) -> Int {
+  wishes.sum(own => @most_profit(own))
+}
+
+spec fn Prices.all_rents(self, places: [Int]) -> Int {
+  last = places.last() else return 0
+  @all_rents(places[..places.size - 1]) + last * @rent(places.size - 1)
+}
+
+// The rent that the choices pay for the jobs before `end`.
+spec fn Prices.paid(self, choices: [Assignment?], end: Int) -> Int {
+  choices.sum(choice => if choice is some(given) and given.job < end {
+    @rent(given.job)
+  } else {
+    0
+  })
+}
+
+proof fn load_is_supervision(choices: [Assignment?]) {
+  claim total_load(choices)
+    == 3 * with_kind(choices, :one_to_one)
+      + with_kind(choices, :supervised)
+      + with_kind(choices, :watching)
+  claim 0 <= total_load(choices) <= 3 * choices.size
+}
+
+proof fn is_ruled_out(
+  choices: [Assignment?],
+  prices: Prices,
+  count: Int,
+  wishes: [List<Assignment>],
+  room: Room,
+) {
+  require are_wished(choices, wishes), fits(choices, room), prices.rents.size == room.places.size
+  require count * prices.reward
+    > room.load + prices.all_profits(wishes) + prices.all_rents(room.places)
+
+  claim placed(choices) < count
+
+  earnings_are_spent(choices, prices, wishes)
+  rents_are_bounded(choices, prices, room.places)
+}
+
+proof fn earnings_are_spent(choices: [Assignment?], prices: Prices, wishes: [List<Assignment>]) {
+  require are_wished(choices, wishes)
+
+  claim placed(choices) * prices.reward
+    <= total_load(choices) + prices.paid(choices, prices.rents.size) + prices.all_profits(wishes)
+
+  if not choices.is_empty() {
+    earnings_are_spent(choices[..choices.size - 1], prices, wishes[..wishes.size - 1])
+  }
+}
+
+proof fn rents_are_bounded(choices: [Assignment?], prices: Prices, places: [Int]) {
+  require every job, count in places { taken(choices, job) <= count }
+
+  claim prices.paid(choices, places.size) <= prices.all_rents(places)
+
+  if not places.is_empty() {
+    rents_are_bounded(choices, prices, places[..places.size - 1])
+    rent_of_one_job(choices, prices, places.size - 1)
+  }
+}
+
+proof fn rent_of_one_job(choices: [Assignment?], prices: Prices, job: Int) {
+  claim prices.paid(choices, job + 1)
+    == prices.paid(choices, job) + taken(choices, job) * prices.rent(job)
+
+  if not choices.is_empty() { rent_of_one_job(choices[..choices.size - 1], prices, job) }
 }
