@@ -50,6 +50,10 @@ pub fn outlook(plan: Plan, apprentice: Apprentice, today: Date) -> Outlook fails
   }
 
   claim if succeeds {
+    lists_all_watching(result.missing_practice, plan, apprentice)
+  }
+
+  claim if succeeds {
     result.missing_briefings
       == plan.machines
         .filter(machine => not apprentice.is_briefed(machine, max(today, apprentice.exam)))
@@ -83,6 +87,8 @@ pub fn outlook(plan: Plan, apprentice: Apprentice, today: Date) -> Outlook fails
 fn missing_practice(apprentice: Apprentice, skill: Skill) -> MissingPractice? {
   claim (result is none) == is_practiced(apprentice, skill)
   claim if result is some(missing) { missing.skill == skill.name }
+  claim (result is some(missing) and missing.practice.watching > 0)
+    != apprentice.has_watched_enough(skill)
 
   practice = apprentice.practice_left(skill)
   done = apprentice.reports.tally(skill.name)
@@ -129,6 +135,25 @@ spec fn is_practiced(apprentice: Apprentice, skill: Skill) -> Bool {
     and signed_hours(signed, skill.name, :supervised, none)
         + signed_hours(signed, skill.name, :alone, none)
       >= skill.exam_hours
+}
+
+// Hours of watching are listed for just the skills that haven't been watched enough.
+internal spec fn lists_all_watching(
+  missing: [MissingPractice],
+  plan: Plan,
+  apprentice: Apprentice,
+) -> Bool {
+  (every left in missing {
+    if left.practice.watching > 0 {
+      any skill in plan.skills {
+        skill.name == left.skill and not apprentice.has_watched_enough(skill)
+      }
+    }
+  })
+    and every skill in plan.skills {
+      apprentice.has_watched_enough(skill)
+        or any left in missing { left.skill == skill.name and left.practice.watching > 0 }
+    }
 }
 
 spec fn are_missing_weeks(weeks: [Date], apprentice: Apprentice, today: Date) -> Bool {

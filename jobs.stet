@@ -46,13 +46,7 @@ pub fn from_json(source: [u8]) -> List<Job> fails json.Error {
 // Lists every apprentice for each job. The day can't be in the past, since the workshop then knows
 // of signatures that hadn't been given yet.
 pub fn staff(workshop: Workshop, jobs: [Job], day: Date) -> List<Staffing> fails JobError {
-  claim succeeds
-    == (day >= workshop.today and every job in jobs {
-      not job.skills.is_empty() and every name in job.skills {
-        any skill in workshop.plan.skills { skill.name == name }
-      }
-    })
-
+  claim succeeds == can_be_judged(workshop, jobs, day)
   claim if succeeds { result.size == jobs.size }
   claim if succeeds {
     every at, job in jobs {
@@ -81,6 +75,8 @@ pub fn staff(workshop: Workshop, jobs: [Job], day: Date) -> List<Staffing> fails
 }
 
 internal fn check_request(workshop: Workshop, jobs: [Job], day: Date) fails JobError {
+  claim succeeds == can_be_judged(workshop, jobs, day)
+
   if day < workshop.today { fail JobError.in_the_past(day) }
   for job in jobs { check_job(job, workshop.plan) }
 }
@@ -110,6 +106,11 @@ internal fn availabilities(
     panic("staff refuses a past day")
   }
 
+  prove every skill in plan.skills {
+    (any cleared in clearances { cleared.skill == skill.name and cleared.level != :alone })
+      != may_work_alone(plan, apprentice, skill, day)
+  }
+
   jobs.map(job => availability_for(job, clearances))
 }
 
@@ -122,12 +123,26 @@ fn availability_for(job: Job, clearances: [SkillClearance]) -> Availability {
     and (level == :alone
       or any skill in clearances { job.skills.has(skill.skill) and skill.level == level })
 
+  claim result is :available(_, held) and every name: Name {
+    held.any(skill => skill.skill == name)
+      == (job.skills.has(name)
+        and any skill in clearances { skill.skill == name and skill.level != :alone })
+  }
+
   held_back_by = clearances.filter(skill => job.skills.has(skill.skill) and skill.level != :alone)
   level = held_back_by.map(skill => skill.level).min_by(each_level => Int(each_level)) else :alone
   :available(level, held_back_by)
 }
 
-spec fn is_allowed(
+pub spec fn can_be_judged(workshop: Workshop, jobs: [Job], day: Date) -> Bool {
+  day >= workshop.today and every job in jobs {
+    not job.skills.is_empty() and every name in job.skills {
+      any skill in workshop.plan.skills { skill.name == name }
+    }
+  }
+}
+
+internal spec fn is_allowed(
   availability: Availability,
   plan: Plan,
   apprentice: Apprentice,
@@ -137,9 +152,13 @@ spec fn is_allowed(
   match availability {
     :at_school => apprentice.has_school(day)
     :absent => apprentice.has_absence(day) and not apprentice.has_school(day)
-    :available(level, _) => not apprentice.is_away(day)
+    :available(level, held_back_by) => not apprentice.is_away(day)
       and is_safe(level, plan, apprentice, job, day)
       and is_weakest(level, plan, apprentice, job, day)
+      and every skill in plan.skills {
+        held_back_by.any(held => held.skill == skill.name)
+          == (job.skills.has(skill.name) and not may_work_alone(plan, apprentice, skill, day))
+      }
   }
 }
 

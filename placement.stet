@@ -104,6 +104,13 @@ pub fn supervisors_needed(choices: [Assignment?]) -> Int {
   choices.sum(choice => choice?.supervision.load else 0).ceil_div(supervisor_load)
 }
 
+pub fn places_left(choices: [Assignment?], places: [Int]) -> List<Int> {
+  claim result.size == places.size
+  claim every job, count in places { result[job] == count - taken(choices, job) }
+
+  List.filled_by(places.size, job => places[job] - choices.count(choice => choice?.job == job))
+}
+
 fn can_place(count: Int, wishes: [List<Assignment>], room: Room) -> Bool {
   least_load(count, wishes, room) <= room.load
 }

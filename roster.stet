@@ -4,10 +4,12 @@ pub module
 
 import time { Date }
 import ./apprentice { Apprentice }
+import ./clearance { due_level }
 import ./exam { MissingPractice }
 import ./jobs { Availability, Job, JobError }
-import ./placement
-import ./plan { Name, Plan }
+import ./placement { are_wished, keeps_limits, placed, supervisors_for, taken }
+import ./plan { Name, Plan, Skill }
+import ./reports { Level }
 import ./workshop { Workshop }
 
 pub type Supervision = placement.Supervision
@@ -29,25 +31,104 @@ pub data Roster { rows: List<Row>, supervisors_needed: Int, open_places: List<In
 // Anyone whose exam is on `day` or earlier is left off. It refuses what `jobs.staff` does.
 pub fn make(workshop: Workshop, wanted: [Job], day: Date, supervisors: Supervisors) -> Roster
     fails JobError {
+  claim succeeds == jobs.can_be_judged(workshop, wanted, day)
+  claim if succeeds {
+    lists_everyone_once(result.rows.map(row => row.apprentice), workshop, day)
+  }
+
+  claim if succeeds {
+    keeps_rules(result.choices(), result.rows, workshop, wanted, day, supervisors)
+  }
+
+  // No other way to hand out the jobs within the rules gives them to more apprentices.
+  claim if succeeds {
+    every other: List<Assignment?> {
+      if keeps_rules(other, result.rows, workshop, wanted, day, supervisors) {
+        placed(other) <= placed(result.choices())
+      }
+    }
+  }
+
+  claim if succeeds {
+    result.supervisors_needed == supervisors_for(result.choices())
+      and result.open_places.size == wanted.size
+      and every at, job in wanted {
+        result.open_places[at] == job.places - taken(result.choices(), at)
+      }
+  }
+
   jobs.check_request(workshop, wanted, day)
 
-  var applicants = workshop.apprentices.values()
-    .filter(apprentice => day < apprentice.exam)
-    .map(apprentice => applicant_for(workshop.plan, apprentice, wanted, day))
-  applicants.sort_with((a, b) => a.row.need.is_above(b.row.need))
-
+  applicants = in_order_of_need(workshop, wanted, day)
   wishes = applicants.map(applicant => applicant.wishes)
-  choices = placement.choose(wishes, wanted.map(job => Int(job.places)), supervisors)
-  Roster {
-    rows: List.filled_by(applicants.size, at => {
-      row = applicants[at].row
-      if choices[at] is some(granted) { Row { ..row, duty: :works(granted) } } else { row }
-    }),
+  places = wanted.map(job => Int(job.places))
+  choices = placement.choose(wishes, places, supervisors)
+  made = Roster {
+    rows: rows_for(applicants, choices),
     supervisors_needed: placement.supervisors_needed(choices),
-    open_places: List.filled_by(wanted.size, job => {
-      wanted[job].places - choices.count(choice => choice?.job == job)
-    }),
+    open_places: placement.places_left(choices, places),
   }
+
+  prove made.choices() == choices
+  prove every other: List<Assignment?> {
+    keeps_rules(other, made.rows, workshop, wanted, day, supervisors)
+      == (are_wished(other, wishes) and keeps_limits(other, places, supervisors))
+  }
+
+  made
+}
+
+fn in_order_of_need(workshop: Workshop, wanted: [Job], day: Date) -> List<Applicant> {
+  proved require day >= workshop.today
+
+  claim lists_everyone_once(result.map(applicant => applicant.row.apprentice), workshop, day)
+  claim every applicant in result { is_eligible(applicant, workshop, wanted, day) }
+
+  var applicants = List<Applicant>()
+  for _, apprentice in workshop.apprentices {
+    invariant every applicant in applicants { not _rest.has(applicant.row.apprentice) }
+    invariant every applicant in applicants { is_eligible(applicant, workshop, wanted, day) }
+    invariant applicants.all_distinct(applicant => applicant.row.apprentice)
+    invariant every name, other in workshop.apprentices {
+      if day < other.exam and not _rest.has(name) {
+        any applicant in applicants { applicant.row.apprentice == name }
+      }
+    }
+
+    if day < apprentice.exam {
+      applicants.push(applicant_for(workshop.plan, apprentice, wanted, day))
+    }
+  }
+
+  spec by_enrollment = applicants
+  applicants.sort_with((a, b) => a.row.need.is_above(b.row.need))
+  proof permutation_distinct(applicants, by_enrollment, applicant => applicant.row.apprentice)
+  proof permutation_all(
+    applicants,
+    by_enrollment,
+    applicant => is_eligible(applicant, workshop, wanted, day),
+  )
+  prove every applicant in applicants { is_eligible(applicant, workshop, wanted, day) }
+  prove every name, other in workshop.apprentices {
+    if day < other.exam {
+      any applicant in applicants { applicant.row.apprentice == name }
+    }
+  }
+
+  prove every at, applicant in applicants {
+    every earlier in 0..at {
+      applicants[earlier].row.apprentice != applicant.row.apprentice
+    }
+  }
+
+  applicants
+}
+
+fn rows_for(applicants: [Applicant], choices: [Assignment?]) -> List<Row> {
+  List.filled_by(applicants.size, at => {
+    row = applicants[at].row
+    if choices[at] is some(granted) { Row { ..row, duty: :works(granted) } } else { row }
+  })
 }
 
 // Compares the hours per day exactly. With no days left, they're all due on one.
@@ -61,26 +142,56 @@ data Applicant { row: Row, wishes: List<Assignment> }
 data Offer { assignment: Assignment, worth: i128 }
 
 fn applicant_for(plan: Plan, apprentice: Apprentice, wanted: [Job], day: Date) -> Applicant {
+  proved require day >= apprentice.as_of
+
+  claim result.row.apprentice == apprentice.name and result.row.duty is not :works(_)
+  claim are_all_allowed(result.wishes, plan, apprentice, wanted, day)
+
   outlook = exam.outlook(plan, apprentice, apprentice.as_of) catch _ {
     panic("a record's own day isn't in the past")
   }
 
   missing = outlook.missing_practice
+  need = Need { hundredths: missing.sum(all_hundredths), workshop_days: outlook.workshop_days }
+  Applicant {
+    row: Row { apprentice: apprentice.name, need, duty: duty_without_job(apprentice, day) },
+    wishes: wishes_of(plan, apprentice, missing, wanted, day),
+  }
+}
+
+fn wishes_of(
+  plan: Plan,
+  apprentice: Apprentice,
+  missing: [MissingPractice],
+  wanted: [Job],
+  day: Date,
+) -> List<Assignment> {
+  proved require day >= apprentice.as_of, exam.lists_all_watching(missing, plan, apprentice)
+
+  claim are_all_allowed(result, plan, apprentice, wanted, day)
+
   var offers = List<Offer>()
   for job, availability in jobs.availabilities(plan, apprentice, wanted, day) {
-    supervision = supervision_for(availability, plan) else continue
+    invariant every wish: Assignment {
+      offers.any(offer => offer.assignment == wish)
+        == (wish.job < job and may_have(wish, plan, apprentice, wanted, day))
+    }
+
+    due = supervision_for(availability, plan)
+    proof supervision_is_due(availability, plan, apprentice, wanted[job], day)
+    supervision = due else continue
     worth = worth_of(wanted[job], supervision, missing)
+    prove if supervision == :watching {
+      (worth > 0) == has_more_to_watch(plan, apprentice, wanted[job])
+    }
+
     if supervision != :watching or worth > 0 {
       offers.push(Offer { assignment: Assignment { job, supervision }, worth })
     }
   }
 
   offers.sort_by(offer => (-offer.worth, offer.assignment.supervision != :alone))
-  need = Need { hundredths: missing.sum(all_hundredths), workshop_days: outlook.workshop_days }
-  Applicant {
-    row: Row { apprentice: apprentice.name, need, duty: duty_without_job(apprentice, day) },
-    wishes: offers.map(offer => offer.assignment),
-  }
+  offers.map(offer => offer.assignment)
 }
 
 fn duty_without_job(apprentice: Apprentice, day: Date) -> Duty {
@@ -106,6 +217,11 @@ fn supervision_for(availability: Availability, plan: Plan) -> Supervision? {
 
 // In hundredths of an hour. Only the watching hours count for someone who would only watch.
 fn worth_of(job: Job, supervision: Supervision, missing: [MissingPractice]) -> i128 {
+  claim if supervision == :watching {
+    (result > 0)
+      == any left in missing { job.skills.has(left.skill) and left.practice.watching > 0 }
+  }
+
   missing.filter(left => job.skills.has(left.skill)).sum(left => {
     if supervision == :watching { i128(left.practice.watching.units) } else { all_hundredths(left) }
   })
@@ -113,4 +229,132 @@ fn worth_of(job: Job, supervision: Supervision, missing: [MissingPractice]) -> i
 
 fn all_hundredths(left: MissingPractice) -> i128 {
   i128(left.practice.watching.units) + left.practice.supervised.units + left.hands_on.units
+}
+
+// The rest states the rules for the claims.
+
+pub spec fn Roster.choices(self) -> [Assignment?] {
+  @rows.map(row => if row.duty is :works(given) { some(given) } else { none })
+}
+
+// There's one row for each apprentice whose exam is still to come, and no other.
+pub spec fn lists_everyone_once(names: [Name], workshop: Workshop, day: Date) -> Bool {
+  (every name in names {
+    workshop.apprentices.get(name) is some(apprentice) and day < apprentice.exam
+  })
+    and (every name, apprentice in workshop.apprentices {
+      if day < apprentice.exam {
+        any listed in names { listed == name }
+      }
+    })
+    and every at, name in names {
+      every earlier in 0..at { names[earlier] != name }
+    }
+}
+
+// `choices` has a job, or none, for the apprentice of each row.
+pub spec fn keeps_rules(
+  choices: [Assignment?],
+  rows: [Row],
+  workshop: Workshop,
+  wanted: [Job],
+  day: Date,
+  supervisors: Int,
+) -> Bool {
+  choices.size == rows.size
+    and keeps_limits(choices, wanted.map(job => Int(job.places)), supervisors)
+    and every at, choice in choices {
+      if choice is some(given) {
+        workshop.apprentices.get(rows[at].apprentice) is some(apprentice)
+          and may_have(given, workshop.plan, apprentice, wanted, day)
+      }
+    }
+}
+
+spec fn may_have(
+  given: Assignment,
+  plan: Plan,
+  apprentice: Apprentice,
+  wanted: [Job],
+  day: Date,
+) -> Bool {
+  wanted.get(given.job) is some(job)
+    and not apprentice.is_away(day)
+    and given.supervision == due_supervision(plan, apprentice, job, day)
+    and if given.supervision == :watching { has_more_to_watch(plan, apprentice, job) }
+}
+
+spec fn is_eligible(applicant: Applicant, workshop: Workshop, wanted: [Job], day: Date) -> Bool {
+  applicant.row.duty is not :works(_)
+    and workshop.apprentices.get(applicant.row.apprentice) is some(apprentice)
+    and day < apprentice.exam
+    and are_all_allowed(applicant.wishes, workshop.plan, apprentice, wanted, day)
+}
+
+// The wishes are just the assignments that the apprentice may have.
+spec fn are_all_allowed(
+  wishes: [Assignment],
+  plan: Plan,
+  apprentice: Apprentice,
+  wanted: [Job],
+  day: Date,
+) -> Bool {
+  opaque
+  every wish: Assignment {
+    wishes.has(wish) == may_have(wish, plan, apprentice, wanted, day)
+  }
+}
+
+spec fn has_more_to_watch(plan: Plan, apprentice: Apprentice, job: Job) -> Bool {
+  opaque
+  any skill in plan.skills {
+    job.skills.has(skill.name) and not apprentice.has_watched_enough(skill)
+  }
+}
+
+spec fn due_supervision(plan: Plan, apprentice: Apprentice, job: Job, day: Date) -> Supervision {
+  opaque
+  if any skill in plan.skills { holds_to(:watching, skill, plan, apprentice, job, day) } {
+    return :watching
+  }
+
+  if any skill in plan.skills {
+    holds_to(:supervised, skill, plan, apprentice, job, day) and not skill.machines.is_empty()
+  } {
+    return :one_to_one
+  }
+
+  if any skill in plan.skills { holds_to(:supervised, skill, plan, apprentice, job, day) } {
+    return :supervised
+  }
+
+  :alone
+}
+
+spec fn holds_to(
+  level: Level,
+  skill: Skill,
+  plan: Plan,
+  apprentice: Apprentice,
+  job: Job,
+  day: Date,
+) -> Bool {
+  job.skills.has(skill.name) and due_level(plan, apprentice, skill, day) == level
+}
+
+proof fn supervision_is_due(
+  availability: Availability,
+  plan: Plan,
+  apprentice: Apprentice,
+  job: Job,
+  day: Date,
+) {
+  require jobs.is_allowed(availability, plan, apprentice, job, day)
+
+  claim supervision_for(availability, plan)
+    == if apprentice.is_away(day) {
+      none
+    } else {
+      some(due_supervision(plan, apprentice, job, day))
+    }
 }
