@@ -1,11 +1,12 @@
 // The harm that must never happen, stated from the plan and the journal that go in to the answers
 // that come out. Each lemma makes the library's real calls.
 import time { Date }
-import ./clearance
+import ./clearance { has_briefings, may_work_alone }
 import ./jobs { Job }
 import ./journal { Event }
-import ./plan { Draft, Plan }
+import ./plan { Draft, Plan, Skill }
 import ./reports { signed_hours }
+import ./roster { Supervisors }
 import ./workshop { Workshop }
 
 // Nobody works alone at a skill before they have the hours for each prerequisite that the master
@@ -162,5 +163,63 @@ pub proof fn no_absence_is_worked(
         }
       }
     }
+  }
+}
+
+// No roster counts on someone whom any of the journal's events has at school or absent.
+pub proof fn no_one_away_is_rostered(
+  plan: Plan,
+  events: [Event],
+  today: Date,
+  wanted: [Job],
+  day: Date,
+  supervisors: Supervisors,
+  event: Event,
+) {
+  require events.has(event)
+
+  claim if keeps_away(event, day)
+      and workshop.replay(plan, events, today) returns shop
+      and roster.make(shop, wanted, day, supervisors) returns made {
+    every row in made.rows {
+      if row.apprentice == event.apprentice { row.duty is not :works(_) }
+    }
+  }
+}
+
+spec fn keeps_away(event: Event, day: Date) -> Bool {
+  match event.kind {
+    :school(block) => block.from <= day <= block.through
+    :absence(absence) => absence.from <= day <= absence.through
+    else => false
+  }
+}
+
+// On a roster, nobody is left alone at a skill that they aren't cleared for, or touches a machine
+// without a briefing, or without either that clearance or a supervisor to themselves.
+pub proof fn no_one_is_rostered_unsafely(
+  shop: Workshop,
+  wanted: [Job],
+  day: Date,
+  supervisors: Supervisors,
+  at: Size,
+  skill: Skill,
+) {
+  require shop.plan.skills.has(skill)
+
+  claim if roster.make(shop, wanted, day, supervisors) returns made
+      and made.rows.get(at) is some(row)
+      and row.duty is :works(given) {
+    shop.apprentices.get(row.apprentice) is some(apprentice)
+      and wanted.get(given.job) is some(job)
+      and if job.skills.has(skill.name) {
+        match given.supervision {
+          :alone => may_work_alone(shop.plan, apprentice, skill, day)
+          :supervised =>
+            skill.machines.is_empty() or may_work_alone(shop.plan, apprentice, skill, day)
+          :one_to_one => has_briefings(shop.plan, apprentice, skill, day)
+          :watching => true
+        }
+      }
   }
 }
