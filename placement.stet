@@ -76,7 +76,6 @@ fn take_turns(count: Int, wishes: [List<Assignment>], whole: Room) -> List<Assig
 
   var choices = List<Assignment?>(), room = copy whole, to_place = count
   for at, own in wishes {
-    invariant are_wished(choices, wishes[..at])
     invariant 0 <= room.load == whole.load - total_load(choices)
     invariant room.places.size == whole.places.size
     invariant every job, places in whole.places {
@@ -100,7 +99,6 @@ fn take_turns(count: Int, wishes: [List<Assignment>], whole: Room) -> List<Assig
 pub fn supervisors_needed(choices: [Assignment?]) -> Int {
   claim result == supervisors_for(choices)
 
-  proof load_is_supervision(choices)
   choices.sum(choice => choice?.supervision.load else 0).ceil_div(supervisor_load)
 }
 
@@ -178,9 +176,7 @@ fn Prices.best_profit(self, own: [Assignment]) -> Int {
   claim result == @most_profit(own)
 
   var best = 0
-  for at, wish in own {
-    invariant best == @most_profit(own[..at])
-
+  for wish in own {
     best = max(best, @reward - wish.supervision.load - @rents[wish.job])
   }
 

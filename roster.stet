@@ -87,27 +87,13 @@ fn in_order_of_need(workshop: Workshop, wanted: [Job], day: Date) -> List<Applic
   var applicants = List<Applicant>()
   for _, apprentice in workshop.apprentices {
     invariant every applicant in applicants { not _rest.has(applicant.row.apprentice) }
-    invariant every applicant in applicants { is_eligible(applicant, workshop, wanted, day) }
-    invariant applicants.all_distinct(applicant => applicant.row.apprentice)
-    invariant every name, other in workshop.apprentices {
-      if day < other.exam and not _rest.has(name) {
-        any applicant in applicants { applicant.row.apprentice == name }
-      }
-    }
 
     if day < apprentice.exam {
       applicants.push(applicant_for(workshop.plan, apprentice, wanted, day))
     }
   }
 
-  spec by_enrollment = applicants
   applicants.sort_with((a, b) => a.row.need.is_above(b.row.need))
-  proof permutation_distinct(applicants, by_enrollment, applicant => applicant.row.apprentice)
-  proof permutation_all(
-    applicants,
-    by_enrollment,
-    applicant => is_eligible(applicant, workshop, wanted, day),
-  )
   prove every applicant in applicants { is_eligible(applicant, workshop, wanted, day) }
   prove every name, other in workshop.apprentices {
     if day < other.exam {
