@@ -60,5 +60,6 @@ None.
 - A roster can be made for a Saturday or a Sunday, as `jobs` can be asked about one.
 - With `--on`, a roster's hours and days left are still today's. Levels, school, absence and whose
   exam is over are judged for the roster's day.
+- A roster writes its days as `exam` does, so a thousand is "1,000 days".
 - A job that is worth no hours is still given, except to someone who would only watch it.
 - An answer for a later day supposes that nothing more is recorded until then.

@@ -133,28 +133,37 @@ Proved, for every call that returns:
 - **One event.** It changes just its own part of one apprentice's record, and erases no signed hour.
   A mishap lowers its skill by exactly one stage, or leaves it at watching, and cancels just the
   briefing on its machine.
-- **The replay.** Every enrollment, signature, mishap and school block is still on record at the
-  end. Each signed hour goes back to a report and a signature for that apprentice, and each
-  briefing, setback and school block to an event of theirs.
+- **The replay.** Every enrollment, signature, mishap, school block and absence is still on record
+  at the end. Each signed hour goes back to a report and a signature for that apprentice, and each
+  briefing, setback, school block and absence to an event of theirs.
 - **Corrections.** No journal is accepted in which one of a week's several reports stands below its
   signature.
 - **Days.** `journal.look_back` keeps exactly the events up to and including its day. No skill,
-  machine, job or exam is judged for a day before the replay's own, and no later day is refused.
+  machine, job, roster or exam is judged for a day before the replay's own, and no later day is
+  refused.
 - **Skills.** A skill is cleared for working alone exactly when its hours are signed, its setbacks
   are made up for, its prerequisites are mastered and its briefings are current. Otherwise it's
   supervised if it has those briefings and has been watched enough, and else it's only watched.
 - **Machines and jobs.** A machine has the level of the best skill that uses it, and a job that of
-  its weakest. Each job lists every apprentice, as at school exactly on their school days. A job
-  with no skill, or with one that isn't in the plan, is refused.
+  its weakest. Each job lists every apprentice, as at school exactly on their school days, and as
+  absent exactly on their other days of absence. A job with no skill, or with one that isn't in the
+  plan, is refused.
+- **The roster.** It has one row, and so one job at most, for each apprentice whose exam is still to
+  come. It overfills no job, and needs no more supervisors than there are. Nobody gets a job while
+  away, or just to watch with no hours left to watch, and each has exactly the supervision that
+  their skills call for. The supervisors needed and the open places are counted correctly. It
+  refuses exactly the jobs and days that `jobs.staff` does.
 - **The exam.** An apprentice is ready exactly when each skill has its hours, each briefing lasts,
   no report is unsigned, and none is missing for a past week with a workshop day. Each skill,
   machine and week that falls short is listed.
 
-proved.stet follows five harms from the library's input to its answer. Nobody works alone
+proved.stet follows these harms from the library's input to its answer. Nobody works alone
 without the hours for each prerequisite in the master's draft, or after a mishap without signed
 recovery hours. Nobody touches a machine after a mishap on it without a briefing from a later
-day. Nobody gets a job during a school block that's in the journal. Once a week is signed, no
-report for it is accepted further down.
+day. Nobody is offered a job, or given one on a roster, during a school block or an absence that's
+in the journal. Nobody on a roster uses a machine without either the clearance to do that skill
+alone, or a briefing and a supervisor to themselves. Once a week is signed, no report for it is
+accepted further down.
 
 The proofs start at a `plan.Draft` and a list of events, and stop at the library's answers. They
 would also hold if every plan or journal were refused.
@@ -162,7 +171,14 @@ would also hold if every plan or journal were refused.
 Checked on every call: a plan's skills have distinct names and come after their prerequisites, and
 no work that is already signed is dated after a mishap that is being recorded.
 
+Also checked on every call: no other roster within the rules gives jobs to more apprentices. The
+search isn't proved, so it has to back its roster with evidence, or the call panics. It's proved
+that evidence which passes the check rules out every fuller roster.
+
 Only tested:
+- That the roster's search always passes that check.
+- Who gets which job, the order of the roster's rows, their hours and days, and whether a row with
+  no job says "at school", "absent" or "no job".
 - Reading the files, the command's options (including that `--as-of` looks back), and all that is
   printed.
 - Which other plans and journals are refused, which are accepted, and the line that is blamed.
@@ -174,5 +190,7 @@ Only tested:
   reasons given for a level, and that a machine lists all of its best skills.
 
 The library's answers are compared with a slow model of the rules, on generated plans and on
-shuffled journals of up to three apprentices. A 10 MB journal, of 30 apprentices over 3.5 years,
-takes under a second and about 45 MB.
+shuffled journals of up to three apprentices. For the roster there are up to six, and the model
+tries every roster. A 10 MB journal, of 30 apprentices over 3.5 years, takes under a second and
+about 45 MB. On the hardest days that we could devise, a roster takes 0.05 s for 30 apprentices and
+30 jobs, 3 s for 100 of each, and 40 s for 200.

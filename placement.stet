@@ -29,7 +29,7 @@ fn Room.after(self, wish: Assignment) -> Room {
 }
 
 // Places as many apprentices as possible. Within that they choose in the order of `wishes`, which
-// has a list for each, with the dearest wish first. Returns what each one gets.
+// has a list for each, starting with their first choice. Returns what each one gets.
 pub fn choose(wishes: [List<Assignment>], places: [Int], supervisors: Int) -> List<Assignment?> {
   require supervisors >= 0, places.all(count => count >= 0)
   require wishes.all(own => own.all(wish => wish.job < places.size))

@@ -78,6 +78,7 @@ pub fn make(workshop: Workshop, wanted: [Job], day: Date, supervisors: Superviso
   made
 }
 
+// Lists everyone whose exam is after `day`. Those of equal need stay in the order of enrollment.
 fn in_order_of_need(workshop: Workshop, wanted: [Job], day: Date) -> List<Applicant> {
   proved require day >= workshop.today
 
@@ -122,7 +123,7 @@ fn Need.is_above(self, other: Need) -> Bool {
   @hundredths * max(other.workshop_days, 1) > other.hundredths * max(@workshop_days, 1)
 }
 
-// `row` is the one that stands if no wish is granted. The dearest wish comes first.
+// `row` is the one that stands if no wish is granted. The wishes are in order of preference.
 data Applicant { row: Row, wishes: List<Assignment> }
 
 data Offer { assignment: Assignment, worth: i128 }
@@ -145,6 +146,8 @@ fn applicant_for(plan: Plan, apprentice: Apprentice, wanted: [Job], day: Date) -
   }
 }
 
+// Lists the jobs that the apprentice may have, by their worth. Ties go to working alone, and then
+// stay in the jobs' order.
 fn wishes_of(
   plan: Plan,
   apprentice: Apprentice,
