@@ -1,7 +1,14 @@
 # Notes
 
 ## Open questions about the spec
-None.
+A job's `for` can clash with rules 5 and 10, and the ticket doesn't say what happens then. The rules
+are kept, in these ways. Are they what the master wants?
+- **The named apprentice is absent or at school.** They get no job, their row says why, and the job
+  is treated as if it named nobody. No place is kept for them.
+- **Two jobs name the same apprentice, who's in that day.** `roster` refuses the file, and names
+  both jobs. It could give them the first, but nothing in the roster would show that it had chosen.
+- **The named apprentices alone need more supervisors than there are.** `roster` refuses the file,
+  and says who and how many. Letting need decide between them would break rule 12.
 
 ## Rules that must always hold
 1. Hours count only once their report is signed, and never for a day before that.
@@ -18,7 +25,10 @@ None.
 9. After a mishap on a machine, that apprentice only watches at it until they have a briefing dated
    on a later day.
 10. A roster never needs more supervisors than there are, overfills a job, or gives anyone two jobs.
-11. No other roster within the rules gives jobs to more apprentices.
+11. Once the named apprentices are placed, no other roster within the rules gives jobs to more of
+    the others.
+12. On a roster, whoever is in and is named by a job has that job. Nobody's greater need, and no job
+    of greater worth, takes them off it.
 
 ## Other rules
 - All signed hours count, even those that the apprentice wasn't cleared for, or worked on a day of
@@ -61,5 +71,8 @@ None.
 - With `--on`, a roster's hours and days left are still today's. Levels, school, absence and whose
   exam is over are judged for the roster's day.
 - A roster writes its days as `exam` does, so a thousand is "1,000 days".
-- A job that is worth no hours is still given, except to someone who would only watch it.
+- A job that is worth no hours is still given, except to someone who would only watch it and whom it
+  doesn't name.
+- `"for": null` names nobody. A blank name is refused as any unknown one is, and so is that of
+  someone whose enrollment `--as-of` leaves out.
 - An answer for a later day supposes that nothing more is recorded until then.
