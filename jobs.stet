@@ -12,10 +12,12 @@ import ./workshop { Workshop }
 
 pub type Places = Int where it >= 1
 
-// A job needs its skills, and through them their machines. It takes `places` apprentices.
-pub data Job { name: Name, skills: List<Name>, places: Places = 1 }
+// A job needs its skills, and through them their machines. It takes `places` apprentices, and may
+// name the `apprentice` that one of them is for. That's any text, so that even a blank one is
+// refused with the job's name.
+pub data Job { name: Name, skills: List<Name>, places: Places = 1, apprentice: Text? = none }
 
-pub Job is Json
+pub Job is Json { apprentice as "for" }
 
 // A day of both school and absence is `at_school`. `held_back_by` has the job's skills at which the
 // apprentice can't work alone.
@@ -27,7 +29,11 @@ pub type Availability =
 pub data Candidate { apprentice: Name, availability: Availability }
 pub data Staffing { job: Job, candidates: List<Candidate> }
 
-pub type JobError = in_the_past(Date) | no_skills(job: Text) | unknown_skill(job: Text, skill: Text)
+pub type JobError =
+  | in_the_past(Date)
+  | no_skills(job: Text)
+  | unknown_skill(job: Text, skill: Text)
+  | unknown_apprentice(job: Text, apprentice: Text)
 
 pub JobError is Shown {
   fn text(self) -> Text {
@@ -35,6 +41,7 @@ pub JobError is Shown {
       :in_the_past(day) => "{day} is in the past"
       :no_skills(job) => "\"{job}\" names no skill"
       :unknown_skill(job, skill) => "\"{job}\" needs the unknown skill \"{skill}\""
+      :unknown_apprentice(job, name) => "\"{job}\" is for \"{name}\", who isn't enrolled"
     }
   }
 }
@@ -78,13 +85,17 @@ internal fn check_request(workshop: Workshop, jobs: [Job], day: Date) fails JobE
   claim succeeds == can_be_judged(workshop, jobs, day)
 
   if day < workshop.today { fail JobError.in_the_past(day) }
-  for job in jobs { check_job(job, workshop.plan) }
+  for job in jobs { check_job(job, workshop) }
 }
 
-fn check_job(job: Job, plan: Plan) {
+fn check_job(job: Job, workshop: Workshop) {
   if job.skills.is_empty() { fail JobError.no_skills(job.name) }
   for skill in job.skills {
-    if not plan.has_skill(skill) { fail JobError.unknown_skill(job.name, skill) }
+    if not workshop.plan.has_skill(skill) { fail JobError.unknown_skill(job.name, skill) }
+  }
+
+  if job.apprentice is some(name) and not workshop.apprentices.has(name) {
+    fail JobError.unknown_apprentice(job.name, name)
   }
 }
 
@@ -136,9 +147,11 @@ fn availability_for(job: Job, clearances: [SkillClearance]) -> Availability {
 
 pub spec fn can_be_judged(workshop: Workshop, jobs: [Job], day: Date) -> Bool {
   day >= workshop.today and every job in jobs {
-    not job.skills.is_empty() and every name in job.skills {
-      any skill in workshop.plan.skills { skill.name == name }
-    }
+    not job.skills.is_empty()
+      and (if job.apprentice is some(name) { workshop.apprentices.has(name) })
+      and every name in job.skills {
+        any skill in workshop.plan.skills { skill.name == name }
+      }
   }
 }
 

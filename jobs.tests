@@ -70,3 +70,27 @@ test "a job's places are a whole number from 1, and 1 if left out" {
     `, "places": ` + each("0", "-1", "1.5", `"2"`, "null", "true", "[2]")
   ) fails json.Error { .. }
 }
+
+fn name_in(field: Str) -> Text? {
+  from_json(`[{"name": "shelf", "skills": ["marking"]` + field + "}]")[0].apprentice
+}
+
+test "a job is for one name, or for nobody" {
+  expect name_in(`, "for": "Lena"`) == "Lena"
+  expect name_in(each("", `, "for": null`)) is none
+  expect name_in(
+    each(`, "for": ["Lena"]`, `, "for": 1`, `, "apprentice": "Lena"`)
+  ) fails json.Error { .. }
+}
+
+test "a job can only be for someone who is enrolled under exactly that name" {
+  job = Job { name: "shelf", skills: ["marking"] }
+  expect staff(shop(), [Job { ..job, apprentice: "Lena" }], day(7))[0].candidates
+    == staff(shop(), [job], day(7))[0].candidates
+
+  name: Text = each("Lina", "lena", "Lena ", "", "Lena\n")
+  expect staff(shop(), [Job { ..job, apprentice: name }], day(7)) fails :unknown_apprentice(
+    "shelf",
+    name,
+  )
+}

@@ -554,3 +554,50 @@ test "--supervisors takes only a whole number from 0" with scenarios {
     expect refused.exit_code == 2 and refused.stderr.contains("--supervisors")
   })
 }
+
+// The tests from here on have Lena, Jörg and a beginner, Ali, and jobs that may name one of them.
+
+fn job(name: Str, skills: [Str], fields: Str) -> Text {
+  "\{\"name\": \"{name}\", \"skills\": [\"{skills.join(`", "`)}\"]{fields}}"
+}
+
+fn shelves(fields: Str = "") -> Text { job("Cut the shelves", ["marking out", "ripping"], fields) }
+
+fn rails(fields: Str = "") -> Text { job("Mark the rails", ["marking out"], fields) }
+
+fn doors(fields: Str = "") -> Text { job("Sand the doors", ["sanding"], fields) }
+
+fn is_for(name: Str) -> Text { ", \"for\": \"{name}\"" }
+
+fn with_three(wanted: [Text], scene: fn()) {
+  lines = skilled_lena("2026-10-16") + hurried_joerg() + [enrolls("Ali", "2027-06-14")]
+  with_workshop(lines, "[{wanted.join(", ")}]", scene)
+}
+
+test "a name changes nothing that jobs prints" with scenarios {
+  with_three([shelves(each("", is_for("Lena"))), doors(each("", is_for("Lena")))], () => {
+    expect run_command("jobs plan journal jobs --as-of 2026-09-15") == printed("""
+      Jobs for 2026-09-16
+
+      Cut the shelves (marking out, ripping)
+        Lena  alone
+        Jörg  supervised  ripping needs 6 h supervised
+        Ali   watching    marking out needs 4 h supervised
+                          ripping needs briefing on saw; 4 h watching, 8 h supervised
+
+      Sand the doors (sanding)
+        Lena  alone
+        Jörg  supervised  sanding needs 4 h supervised
+        Ali   watching    sanding needs 4 h watching, 4 h supervised
+
+      """)
+  })
+}
+
+test "both commands refuse a job for someone who isn't enrolled" with scenarios {
+  name = each("Lina", "")
+  with_three([rails(), shelves(is_for(name))], () => {
+    expect run_command("{each("jobs", "roster")} plan journal jobs --as-of 2026-09-15")
+      == failed(1, "jobs: \"Cut the shelves\" is for \"{name}\", who isn't enrolled")
+  })
+}
