@@ -28,21 +28,47 @@ fn Room.after(self, wish: Assignment) -> Room {
   Room { places, load: @load - wish.supervision.load }
 }
 
-// Places as many apprentices as possible. Within that they choose in the order of `wishes`, which
-// has a list for each, starting with their first choice. Returns what each one gets.
-pub fn choose(wishes: [List<Assignment>], places: [Int], supervisors: Int) -> List<Assignment?> {
-  require supervisors >= 0, places.all(count => count >= 0)
+// Returns what each apprentice gets. `named` has the job, if any, that each gets before anyone
+// chooses. As many as possible of the others are then placed. Within that they choose in the order
+// of `wishes`, which has a list for everyone, starting with their first choice.
+pub fn choose(
+  named: [Assignment?],
+  wishes: [List<Assignment>],
+  places: [Int],
+  supervisors: Int,
+) -> List<Assignment?> {
+  require named.size == wishes.size, supervisors_needed(named) <= supervisors
+  require places_left(named, places).all(count => count >= 0)
   require wishes.all(own => own.all(wish => wish.job < places.size))
 
-  claim are_wished(result, wishes) and keeps_limits(result, places, supervisors)
+  claim are_named_or_wished(result, named, wishes) and keeps_limits(result, places, supervisors)
   claim every other: List<Assignment?> {
-    if are_wished(other, wishes) and keeps_limits(other, places, supervisors) {
+    if are_named_or_wished(other, named, wishes) and keeps_limits(other, places, supervisors) {
       placed(other) <= placed(result)
     }
   }
 
   // Nobody takes more than one supervisor.
-  room = Room { places, load: min(supervisors, wishes.size) * supervisor_load }
+  proof load_is_supervision(named)
+  whole_load = min(supervisors, wishes.size) * supervisor_load
+  room = Room { places: places_left(named, places), load: whole_load - load_of(named) }
+  open_wishes = List.filled_by(wishes.size, at => {
+    if named[at] is none { wishes[at] } else { List<Assignment>() }
+  })
+
+  chosen = fill(open_wishes, room)
+  List.filled_by(named.size, at => named[at] else chosen[at])
+}
+
+// Grants a wish to as many as there is room for.
+fn fill(wishes: [List<Assignment>], room: Room) -> List<Assignment?> {
+  proved require room.load >= 0, every places in room.places { places >= 0 }
+
+  claim are_wished(result, wishes) and fits(result, room)
+  claim every other: List<Assignment?> {
+    if are_wished(other, wishes) and fits(other, room) { placed(other) <= placed(result) }
+  }
+
   var most = 0
   while can_place(most + 1, wishes, room) { most += 1 }
 
@@ -55,13 +81,9 @@ pub fn choose(wishes: [List<Assignment>], places: [Int], supervisors: Int) -> Li
     panic("the search places as many as can be placed")
   }
 
-  proof load_is_supervision(choices)
   prove every other: List<Assignment?> {
-    if are_wished(other, wishes) and keeps_limits(other, places, supervisors) {
-      placed(other) < one_more
-    }
+    if are_wished(other, wishes) and fits(other, room) { placed(other) < one_more }
   } by {
-    load_is_supervision(other)
     is_ruled_out(other, prices, one_more, wishes, room)
   }
 
@@ -99,8 +121,10 @@ fn take_turns(count: Int, wishes: [List<Assignment>], whole: Room) -> List<Assig
 pub fn supervisors_needed(choices: [Assignment?]) -> Int {
   claim result == supervisors_for(choices)
 
-  choices.sum(choice => choice?.supervision.load else 0).ceil_div(supervisor_load)
+  load_of(choices).ceil_div(supervisor_load)
 }
+
+fn load_of(choices: [Assignment?]) -> Int { choices.sum(choice => choice?.supervision.load else 0) }
 
 pub fn places_left(choices: [Assignment?], places: [Int]) -> List<Int> {
   claim result.size == places.size
@@ -200,7 +224,21 @@ fn prices_for(count: Int, wishes: [List<Assignment>], room: Room) -> Prices {
 
 // The rest states the rules for the claims, and shows why prices rule a number out.
 
-pub spec fn are_wished(choices: [Assignment?], wishes: [List<Assignment>]) -> Bool {
+pub spec fn are_named_or_wished(
+  choices: [Assignment?],
+  named: [Assignment?],
+  wishes: [List<Assignment>],
+) -> Bool {
+  choices.size == named.size == wishes.size and every at, choice in choices {
+    if named[at] is not none {
+      choice == named[at]
+    } else {
+      if choice is some(given) { wishes[at].has(given) }
+    }
+  }
+}
+
+spec fn are_wished(choices: [Assignment?], wishes: [List<Assignment>]) -> Bool {
   choices.size == wishes.size and every at, choice in choices {
     if choice is some(given) { wishes[at].has(given) }
   }

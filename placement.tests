@@ -6,33 +6,52 @@ fn jobs_of(choices: [Assignment?]) -> List<Int?> {
   choices.map(choice => choice.map(it => Int(it.job)))
 }
 
-expect choose([], [], 1) == []
-expect choose([[]], [], 1) == [none]
+// Nobody is named.
+fn choose_freely(wishes: [List<Assignment>], places: [Int], supervisors: Int) -> List<Assignment?> {
+  choose(List<Assignment?>.filled(wishes.size, none), wishes, places, supervisors)
+}
+
+expect choose_freely([], [], 1) == []
+expect choose_freely([[]], [], 1) == [none]
 
 test "the first to choose gives up a wish only if that places one more" {
   first: List<Assignment> = [wish(0, :alone), wish(1, :alone)]
-  expect jobs_of(choose([first, [wish(0, :alone)]], [1, 1], 0)) == [1, 0]
-  expect jobs_of(choose([first, [wish(0, :alone)]], [2, 1], 0)) == [0, 0]
-  expect jobs_of(choose([first, first, first], [1, 1], 0)) == [0, 1, none]
+  expect jobs_of(choose_freely([first, [wish(0, :alone)]], [1, 1], 0)) == [1, 0]
+  expect jobs_of(choose_freely([first, [wish(0, :alone)]], [2, 1], 0)) == [0, 0]
+  expect jobs_of(choose_freely([first, first, first], [1, 1], 0)) == [0, 1, none]
 }
 
 test "one to one gives way to two who can share a supervisor, but not to one" {
   first: List<Assignment> = [wish(0, :one_to_one)]
   other: List<Assignment> = [wish(0, each(Supervision.supervised, :watching))]
-  expect jobs_of(choose([first, other], [9], 1)) == [0, none]
-  expect jobs_of(choose([first, other, other], [9], 1)) == [none, 0, 0]
+  expect jobs_of(choose_freely([first, other], [9], 1)) == [0, none]
+  expect jobs_of(choose_freely([first, other, other], [9], 1)) == [none, 0, 0]
 }
 
 test "a supervisor looks after three, and no fourth" {
   wishes = List.filled_by(4, job => List.filled(1, wish(job, :supervised)))
-  expect jobs_of(choose(wishes, [1, 1, 1, 1], 1)) == [0, 1, 2, none]
-  expect supervisors_needed(choose(wishes, [1, 1, 1, 1], 1)) == 1
-  expect supervisors_needed(choose(wishes, [1, 1, 1, 1], 5)) == 2
+  expect jobs_of(choose_freely(wishes, [1, 1, 1, 1], 1)) == [0, 1, 2, none]
+  expect supervisors_needed(choose_freely(wishes, [1, 1, 1, 1], 1)) == 1
+  expect supervisors_needed(choose_freely(wishes, [1, 1, 1, 1], 5)) == 2
+}
+
+test "whoever is named keeps that job, whatever they wish and however few are then placed" {
+  first: List<Assignment> = [wish(0, :alone)]
+  last: List<Assignment> = [wish(1, :alone)]
+  expect jobs_of(choose([none, wish(0, :alone)], [first, last], [1, 1], 0)) == [none, 0]
+  expect jobs_of(choose([none, wish(0, :alone)], [first, last], [2, 1], 0)) == [0, 0]
+}
+
+test "the others share what the named leave of a supervisor" {
+  (kind, others) = each((Supervision.alone, 3), (:supervised, 2), (:watching, 2), (:one_to_one, 0))
+  wishes = List.filled(5, List.filled(1, wish(0, :supervised)))
+  choices = choose([none, none, none, none, wish(0, kind)], wishes, [9], 1)
+  expect choices[4] == wish(0, kind) and placed_in(choices[..4]) == others
 }
 
 test "the largest numbers of places and supervisors are taken" {
   wishes = List.filled(2, List.filled(1, wish(0, :one_to_one)))
-  expect jobs_of(choose(wishes, [Int.max_value()], Int.max_value())) == [0, 0]
+  expect jobs_of(choose_freely(wishes, [Int.max_value()], Int.max_value())) == [0, 0]
 }
 
 test "prices rule out one too many, and no prices rule out a number that can be placed" {
@@ -91,9 +110,32 @@ test "the choices are the first of the fullest rosters" (seed: u64) {
 
     rosters = all_rosters(wishes, places, supervisors)
     most = rosters.map(placed_in).max()
-    choices = choose(wishes, places, supervisors)
+    choices = choose_freely(wishes, places, supervisors)
     expect choices == rosters.first_where(roster => placed_in(roster) == most)
     expect supervisors_needed(choices) == counted_supervisors(choices)
+  }
+}
+
+test "the choices are the first of the fullest rosters that place the named" (seed: u64) {
+  var rng = random.new(seed)
+  for _ in 0..10 {
+    places = List.filled_by(rng.between(1, 4), _ => rng.between(1, 3))
+    supervisors = rng.below(4)
+    wishes = List.filled_by(rng.between(1, 6), _ => {
+      wanted = rng.sample(List.filled_by(places.size, job => job), rng.between(0, places.size))
+      wanted.map(job => wish(job, Supervision.all[rng.below(4)]))
+    })
+
+    // Any roster within the limits will do for those who are named.
+    rosters = all_rosters(wishes, places, supervisors)
+    named = rosters[rng.below(rosters.size)]
+    with_named = rosters.filter(roster => {
+      every at, given in named { given is none or roster[at] == given }
+    })
+
+    most = with_named.map(placed_in).max()
+    expect choose(named, wishes, places, supervisors)
+      == with_named.first_where(roster => placed_in(roster) == most)
   }
 }
 
@@ -108,6 +150,6 @@ test "thirty apprentices with thirty jobs are placed" (seed: u64) {
   })
 
   supervisors = rng.below(8)
-  choices = choose(wishes, List.filled_by(30, _ => rng.between(1, 2)), supervisors)
+  choices = choose_freely(wishes, List.filled_by(30, _ => rng.between(1, 2)), supervisors)
   expect counted_supervisors(choices) <= supervisors
 }

@@ -7,7 +7,7 @@ import ./apprentice { Apprentice }
 import ./clearance { due_level }
 import ./exam { MissingPractice }
 import ./jobs { Availability, Job, JobError }
-import ./placement { are_wished, keeps_limits, placed, supervisors_for, taken }
+import ./placement { are_named_or_wished, keeps_limits, placed, supervisors_for, taken }
 import ./plan { Name, Plan, Skill }
 import ./reports { Level }
 import ./workshop { Workshop }
@@ -62,7 +62,8 @@ pub fn make(workshop: Workshop, wanted: [Job], day: Date, supervisors: Superviso
   applicants = in_order_of_need(workshop, wanted, day)
   wishes = applicants.map(applicant => applicant.wishes)
   places = wanted.map(job => Int(job.places))
-  choices = placement.choose(wishes, places, supervisors)
+  named = List<Assignment?>.filled(applicants.size, none)
+  choices = placement.choose(named, wishes, places, supervisors)
   made = Roster {
     rows: rows_for(applicants, choices),
     supervisors_needed: placement.supervisors_needed(choices),
@@ -72,7 +73,7 @@ pub fn make(workshop: Workshop, wanted: [Job], day: Date, supervisors: Superviso
   prove made.choices() == choices
   prove every other: List<Assignment?> {
     keeps_rules(other, made.rows, workshop, wanted, day, supervisors)
-      == (are_wished(other, wishes) and keeps_limits(other, places, supervisors))
+      == (are_named_or_wished(other, named, wishes) and keeps_limits(other, places, supervisors))
   }
 
   made
