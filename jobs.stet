@@ -29,11 +29,14 @@ pub type Availability =
 pub data Candidate { apprentice: Name, availability: Availability }
 pub data Staffing { job: Job, candidates: List<Candidate> }
 
+// The last two only refuse a roster.
 pub type JobError =
   | in_the_past(Date)
   | no_skills(job: Text)
   | unknown_skill(job: Text, skill: Text)
   | unknown_apprentice(job: Text, apprentice: Text)
+  | named_twice(apprentice: Text, first_job: Text, second_job: Text)
+  | too_few_supervisors(apprentices: List<Text>, needed: Int, there: Int)
 
 pub JobError is Shown {
   fn text(self) -> Text {
@@ -42,6 +45,11 @@ pub JobError is Shown {
       :no_skills(job) => "\"{job}\" names no skill"
       :unknown_skill(job, skill) => "\"{job}\" needs the unknown skill \"{skill}\""
       :unknown_apprentice(job, name) => "\"{job}\" is for \"{name}\", who isn't enrolled"
+      :named_twice(name, first, second) => "\"{first}\" and \"{second}\" are both for \"{name}\""
+      :too_few_supervisors(names, needed, there) => {
+        supervisors = needed.with_noun("supervisor", "supervisors")
+        "placing {names.join(", ")} as named takes {supervisors}, and the roster has {there}"
+      }
     }
   }
 }

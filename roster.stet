@@ -27,11 +27,14 @@ pub data Row { apprentice: Name, need: Need, duty: Duty }
 // The rows are in order of need, and `open_places` has a number for each job.
 pub data Roster { rows: List<Row>, supervisors_needed: Int, open_places: List<Int> }
 
-// Gives jobs to as many apprentices as possible, and within that lets them choose in order of need.
-// Anyone whose exam is on `day` or earlier is left off. It refuses what `jobs.staff` does.
+// Gives each job to the apprentice that it names, if they're in. Then it gives jobs to as many of
+// the others as possible, and within that lets them choose in order of need. Anyone whose exam is
+// on `day` or earlier is left off. It refuses what `jobs.staff` does, and names that would give
+// someone two jobs or need too many supervisors.
 pub fn make(workshop: Workshop, wanted: [Job], day: Date, supervisors: Supervisors) -> Roster
     fails JobError {
-  claim succeeds == jobs.can_be_judged(workshop, wanted, day)
+  claim succeeds
+    == (jobs.can_be_judged(workshop, wanted, day) and names_fit(workshop, wanted, day, supervisors))
   claim if succeeds {
     lists_everyone_once(result.rows.map(row => row.apprentice), workshop, day)
   }
@@ -58,11 +61,12 @@ pub fn make(workshop: Workshop, wanted: [Job], day: Date, supervisors: Superviso
   }
 
   jobs.check_request(workshop, wanted, day)
+  reserved = reserve(workshop, wanted, day, supervisors)
 
   applicants = in_order_of_need(workshop, wanted, day)
   wishes = applicants.map(applicant => applicant.wishes)
   places = wanted.map(job => Int(job.places))
-  named = List<Assignment?>.filled(applicants.size, none)
+  named = applicants.map(applicant => reserved_for(applicant.row.apprentice, reserved, wanted))
   choices = placement.choose(named, wishes, places, supervisors)
   made = Roster {
     rows: rows_for(applicants, choices),
@@ -77,6 +81,51 @@ pub fn make(workshop: Workshop, wanted: [Job], day: Date, supervisors: Superviso
   }
 
   made
+}
+
+// Returns, for each job, the place that goes to the apprentice that it names. Where the names can't
+// all be kept, it's for the master to say which gives way, since a roster wouldn't show a guess.
+fn reserve(workshop: Workshop, wanted: [Job], day: Date, supervisors: Int) -> List<Assignment?>
+    fails JobError {
+  proved require day >= workshop.today
+
+  claim succeeds == names_fit(workshop, wanted, day, supervisors)
+  claim if succeeds { result == due_reservations(workshop, wanted, day) }
+
+  reserved = List.filled_by(wanted.size, at => reservation(workshop, wanted, at, day))
+  var supervised = List<Text>()
+  for at, job in wanted {
+    given = reserved[at] else continue
+    name = job.apprentice else panic("only a name reserves a place")
+    if wanted[..at].first_where(other => other.apprentice == name) is some(earlier) {
+      fail JobError.named_twice(name, earlier.name, job.name)
+    }
+
+    if given.supervision != :alone { supervised.push(name) }
+  }
+
+  needed = placement.supervisors_needed(reserved)
+  if needed > supervisors {
+    fail JobError.too_few_supervisors(supervised, needed, supervisors)
+  }
+
+  reserved
+}
+
+// Returns none if the job names nobody, or someone who is away or left off the roster.
+fn reservation(workshop: Workshop, wanted: [Job], at: Size, day: Date) -> Assignment? {
+  proved require day >= workshop.today, at < wanted.size
+
+  claim result == due_reservation(workshop, wanted, at, day)
+
+  apprentice = try workshop.apprentices.get(try wanted[at].apprentice)
+  if day >= apprentice.exam { return none }
+  availability = jobs.availabilities(workshop.plan, apprentice, [wanted[at]], day)[0]
+  Assignment { job: at, supervision: try supervision_for(availability, workshop.plan) }
+}
+
+fn reserved_for(name: Str, reserved: [Assignment?], wanted: [Job]) -> Assignment? {
+  reserved[try wanted.find_where(job => job.apprentice == name)]
 }
 
 // Lists everyone whose exam is after `day`. Those of equal need stay in the order of enrollment.
@@ -254,11 +303,54 @@ pub spec fn keeps_rules(
   choices.size == rows.size
     and keeps_limits(choices, wanted.map(job => Int(job.places)), supervisors)
     and every at, choice in choices {
-      if choice is some(given) {
-        workshop.apprentices.get(rows[at].apprentice) is some(apprentice)
-          and may_have(given, workshop.plan, apprentice, wanted, day)
+      workshop.apprentices.get(rows[at].apprentice) is some(apprentice)
+        and may_get(choice, workshop.plan, apprentice, wanted, day)
+    }
+}
+
+// Whoever is in and is named gets that job, whatever it's worth. Anyone else may go without.
+spec fn may_get(
+  choice: Assignment?,
+  plan: Plan,
+  apprentice: Apprentice,
+  wanted: [Job],
+  day: Date,
+) -> Bool {
+  if not apprentice.is_away(day) and any job in wanted { job.apprentice == apprentice.name } {
+    every at, job in wanted {
+      if job.apprentice == apprentice.name {
+        choice == Assignment { job: at, supervision: due_supervision(plan, apprentice, job, day) }
       }
     }
+  } else {
+    if choice is some(given) { may_have(given, plan, apprentice, wanted, day) }
+  }
+}
+
+// Nobody who's in is named twice, and there are enough supervisors for all who are named and in.
+pub spec fn names_fit(workshop: Workshop, wanted: [Job], day: Date, supervisors: Int) -> Bool {
+  supervisors_for(due_reservations(workshop, wanted, day)) <= supervisors
+    and every at, job in wanted {
+      if due_reservation(workshop, wanted, at, day) is not none {
+        every earlier in 0..at { wanted[earlier].apprentice != job.apprentice }
+      }
+    }
+}
+
+spec fn due_reservations(workshop: Workshop, wanted: [Job], day: Date) -> [Assignment?] {
+  range_list(0, wanted.size).map(at => due_reservation(workshop, wanted, at, day))
+}
+
+spec fn due_reservation(workshop: Workshop, wanted: [Job], at: Int, day: Date) -> Assignment? {
+  if wanted.get(at) is some(job)
+      and job.apprentice is some(name)
+      and workshop.apprentices.get(name) is some(apprentice)
+      and day < apprentice.exam
+      and not apprentice.is_away(day) {
+    Assignment { job: at, supervision: due_supervision(workshop.plan, apprentice, job, day) }
+  } else {
+    none
+  }
 }
 
 spec fn may_have(

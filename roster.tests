@@ -91,3 +91,39 @@ test "a roster refuses what jobs does" {
   expect roster_of([], [["riping"]]) fails :unknown_skill("job", "riping")
   expect make(workshop.replay(small_plan(), [], day(6)), [], day(5), 1) fails :in_the_past(day(5))
 }
+
+// Each name has a job of marking, which a beginner may only watch.
+fn roster_for(names: [Text], events: [Event], supervisors: Supervisors = 1) -> Roster {
+  wanted = names.map(name => Job { name: "job", skills: ["marking"], apprentice: name })
+  make(workshop.replay(small_plan(), events, day(6)), wanted, day(7), supervisors)
+}
+
+test "a job for someone who is away or past their exam names nobody, and so clashes with nothing" {
+  lena = each(
+    enrolled("Lena", 70, [absence(0, 7, 7)]),
+    enrolled("Lena", 70, [school(0, 7, 7)]),
+    enrolled("Lena", 7),
+  )
+
+  events = lena + enrolled("Ali", 70, trained(["marking"], []))
+  made = roster_for(["Lena", "Lena"], events, each(0, 1))
+  expect made == roster_of(events, [["marking"], ["marking"]])
+  expect made.open_places == [0, 1]
+}
+
+test "three who are named share a supervisor, and a fourth is refused" {
+  names: List<Text> = ["Ali", "Mia", "Tom", "Ida"]
+  events = names.flat_map(name => enrolled(name, 70))
+  expect roster_for(["Ida", "Tom", "Mia"], events).rows.map(row => row.duty)
+    == [:no_job, works(2, :watching), works(1, :watching), works(0, :watching)]
+  expect roster_for(names, events) fails :too_few_supervisors(names, 2, 1)
+  expect roster_for(["Ali"], events, 0) fails :too_few_supervisors(["Ali"], 1, 0)
+}
+
+test "someone who is named twice is refused as such, however many supervisors there are" {
+  expect roster_for(["Lena", "Lena"], enrolled("Lena", 70), each(0, 9)) fails :named_twice(
+    "Lena",
+    "job",
+    "job",
+  )
+}

@@ -569,6 +569,8 @@ fn doors(fields: Str = "") -> Text { job("Sand the doors", ["sanding"], fields) 
 
 fn is_for(name: Str) -> Text { ", \"for\": \"{name}\"" }
 
+const two_places = `, "places": 2`
+
 fn with_three(wanted: [Text], scene: fn()) {
   lines = skilled_lena("2026-10-16") + hurried_joerg() + [enrolls("Ali", "2027-06-14")]
   with_workshop(lines, "[{wanted.join(", ")}]", scene)
@@ -599,5 +601,104 @@ test "both commands refuse a job for someone who isn't enrolled" with scenarios 
   with_three([rails(), shelves(is_for(name))], () => {
     expect run_command("{each("jobs", "roster")} plan journal jobs --as-of 2026-09-15")
       == failed(1, "jobs: \"Cut the shelves\" is for \"{name}\", who isn't enrolled")
+  })
+}
+
+test "a job goes to the apprentice that it names, though a needier one wants it" with scenarios {
+  with_three([shelves(is_for("Lena")), rails()], () => {
+    expect run_command(roster_command) == printed("""
+      Roster for 2026-09-16
+        Jörg  34 h in 12 days   alone   Mark the rails
+        Lena  8 h in 22 days    alone   Cut the shelves
+        Ali   48 h in 193 days  no job
+      Supervisors needed: 0 of 1
+      Open places: none
+
+      """)
+  })
+}
+
+test "a named job's other places are open to all" with scenarios {
+  with_three([shelves(is_for("Lena") + two_places), rails()], () => {
+    expect run_command("{roster_command} --supervisors 2") == printed("""
+      Roster for 2026-09-16
+        Jörg  34 h in 12 days   one to one  Cut the shelves
+        Lena  8 h in 22 days    alone       Cut the shelves
+        Ali   48 h in 193 days  supervised  Mark the rails
+      Supervisors needed: 2 of 2
+      Open places: none
+
+      """)
+  })
+}
+
+test "the others get only the supervision that the named leave" with scenarios {
+  with_three([shelves(), rails(is_for("Ali"))], () => {
+    expect run_command(roster_command) == printed("""
+      Roster for 2026-09-16
+        Jörg  34 h in 12 days   no job
+        Lena  8 h in 22 days    alone       Cut the shelves
+        Ali   48 h in 193 days  supervised  Mark the rails
+      Supervisors needed: 1 of 1
+      Open places: none
+
+      """)
+  })
+}
+
+test "a name is kept even if fewer then have a job" with scenarios {
+  with_three([shelves(is_for("Jörg")), rails(), doors()], () => {
+    expect run_command(roster_command) == printed("""
+      Roster for 2026-09-16
+        Jörg  34 h in 12 days   one to one  Cut the shelves
+        Lena  8 h in 22 days    alone       Mark the rails
+        Ali   48 h in 193 days  no job
+      Supervisors needed: 1 of 1
+      Open places: Sand the doors (1)
+
+      """)
+  })
+}
+
+// Lena's briefing has lapsed by then.
+test "a named watcher needs no hours left to watch" with scenarios {
+  with_three([shelves(is_for("Lena")), doors(is_for("Ali") + two_places)], () => {
+    expect run_command("{roster_command} --on 2026-10-08") == printed("""
+      Roster for 2026-10-08
+        Lena  8 h in 22 days    watching  Cut the shelves
+        Ali   48 h in 193 days  watching  Sand the doors
+      Supervisors needed: 1 of 1
+      Open places: Sand the doors (1)
+
+      """)
+  })
+}
+
+test "a job for someone whose exam has come names nobody" with scenarios {
+  with_three([rails(is_for("Jörg")), doors()], () => {
+    expect run_command("{roster_command} --on 2026-10-02") == printed("""
+      Roster for 2026-10-02
+        Lena  8 h in 22 days    alone     Mark the rails
+        Ali   48 h in 193 days  watching  Sand the doors
+      Supervisors needed: 1 of 1
+      Open places: none
+
+      """)
+  })
+}
+
+test "roster refuses to give someone two jobs" with scenarios {
+  with_three([shelves(is_for("Lena")), rails(), doors(is_for("Lena"))], () => {
+    expect run_command(roster_command)
+      == failed(1, `jobs: "Cut the shelves" and "Sand the doors" are both for "Lena"`)
+  })
+}
+
+test "roster refuses names that need more supervisors than there are" with scenarios {
+  with_three([shelves(is_for("Jörg")), rails(is_for("Lena")), doors(is_for("Ali"))], () => {
+    expect run_command(roster_command)
+      == failed(1, "jobs: placing Jörg, Ali as named takes 2 supervisors, and the roster has 1")
+    expect run_command("{roster_command} --supervisors 2").stdout
+      .contains("Supervisors needed: 2 of 2")
   })
 }
