@@ -497,11 +497,11 @@ fn Model.hours_for(self, topics: [Topic]) -> Int {
 // A job that an apprentice may have.
 data Opening { job: Size, supervision: Supervision, worth: Int }
 
-fn Model.opening(self, job: Size, topics: [Topic], number: Int) -> Opening? {
+fn Model.opening(self, job: Size, topics: [Topic], number: Int, is_named: Bool) -> Opening? {
   if @school_days.has(number) or @absent_days.has(number) { return none }
   if topics.any(topic => @level(topic, number) == :watching) {
     worth = topics.sum(topic => @missing_hours(topic)[0])
-    return if worth > 0 { Opening { job, supervision: :watching, worth } } else { none }
+    return if worth > 0 or is_named { Opening { job, supervision: :watching, worth } } else { none }
   }
 
   unlearned = topics.filter(topic => @level(topic, number) != :alone)
@@ -544,10 +544,17 @@ fn all_rosters(
   var rosters: List<List<Opening?>> = [[]]
   for model in models {
     openings = List.filled_by(wanted.size, job => {
-      model.opening(job, Topic.all.filter(topic => wanted[job].skills.has(topic.name)), number)
+      topics = Topic.all.filter(topic => wanted[job].skills.has(topic.name))
+      model.opening(job, topics, number, wanted[job].apprentice == model.name)
     })
 
-    options = openings.filter(opening => opening is not none) + [none]
+    // Whoever is in has to have every job that names them.
+    own = openings.filter(
+      opening => opening is some(it) and wanted[it.job].apprentice == model.name
+    )
+    options = (openings.filter(opening => opening is not none) + [none]).filter(
+      option => own.all(named => option == named)
+    )
     rosters = rosters.flat_map(picks => options.map(option => picks + [option]))
   }
 
@@ -567,15 +574,29 @@ fn partly_trained(edit rng: Rng) -> List<Step> {
 }
 
 test "the roster matches the model" (seed: u64, first: Story, others: List<Story>) {
+  compare_rosters(seed, first, others, has_names: false)
+}
+
+test "the roster matches the model when jobs have names" (
+  seed: u64,
+  first: Story,
+  others: List<Story>,
+) {
+  compare_rosters(seed, first, others, has_names: true)
+}
+
+fn compare_rosters(seed: u64, first: Story, others: [Story], has_names: Bool) {
   var rng = random.new(seed)
   newcomers = List.filled_by(3, _ => Story { is_trained: false, steps: partly_trained(edit rng) })
   replayed = run(seed, [first] + others.first_items(2) + newcomers)
   number = replayed.models[0].today + rng.below(4)
   supervisors = rng.below(3)
+  names = replayed.models.map(model => "{model.name}")
   wanted = List.filled_by(rng.between(1, 3), _ => Job {
     name: "job",
     skills: rng.sample(Topic.all, rng.between(1, 2)).map(topic => Name(topic.name)),
     places: rng.between(1, 3),
+    apprentice: if has_names and rng.below(3) > 0 { rng.choice(names) } else { none },
   })
 
   // The numbers are small enough for a float to tell any two needs apart.
@@ -584,8 +605,12 @@ test "the roster matches the model" (seed: u64, first: Story, others: List<Story
     (-need, replayed.shop.apprentices.keys().find(model.name) else panic("all are enrolled"))
   })
 
-  best = all_rosters(models, wanted, number, supervisors).max_by(rank)
-    else panic("giving no jobs keeps the rules")
+  best = all_rosters(models, wanted, number, supervisors).max_by(rank) else {
+    expect has_names
+    expect roster.make(replayed.shop, wanted, day(number), supervisors) fails :named_twice(_, _, _)
+      | :too_few_supervisors(_, _, _)
+    return
+  }
 
   made = roster.make(replayed.shop, wanted, day(number), supervisors)
   expect made.rows.map(row => row.apprentice) == models.map(model => model.name)
