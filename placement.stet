@@ -57,7 +57,24 @@ pub fn choose(
   })
 
   chosen = fill(open_wishes, room)
-  List.filled_by(named.size, at => named[at] else chosen[at])
+  choices = List.filled_by(named.size, at => named[at] else chosen[at])
+
+  proof adds_up(choices, named, chosen)
+  proof load_is_supervision(choices)
+  prove every other: List<Assignment?> {
+    if are_named_or_wished(other, named, wishes) and keeps_limits(other, places, supervisors) {
+      placed(other) <= placed(choices)
+    }
+  } by {
+    if are_named_or_wished(other, named, wishes) and keeps_limits(other, places, supervisors) {
+      rest = without(named, other)
+      adds_up(other, named, rest)
+      load_is_supervision(other)
+      prove are_wished(rest, open_wishes) and fits(rest, room)
+    }
+  }
+
+  choices
 }
 
 // Grants a wish to as many as there is room for.
@@ -229,13 +246,17 @@ pub spec fn are_named_or_wished(
   named: [Assignment?],
   wishes: [List<Assignment>],
 ) -> Bool {
-  choices.size == named.size == wishes.size and every at, choice in choices {
-    if named[at] is not none {
-      choice == named[at]
-    } else {
-      if choice is some(given) { wishes[at].has(given) }
-    }
-  }
+  choices.size == named.size == wishes.size
+    and every at, choice in choices { is_named_or_wished(choice, named[at], wishes[at]) }
+}
+
+pub spec fn is_named_or_wished(
+  choice: Assignment?,
+  named: Assignment?,
+  wishes: [Assignment],
+) -> Bool {
+  if named is not none { return choice == named }
+  if choice is some(given) { wishes.has(given) }
 }
 
 spec fn are_wished(choices: [Assignment?], wishes: [List<Assignment>]) -> Bool {
@@ -308,6 +329,33 @@ proof fn load_is_supervision(choices: [Assignment?]) {
       + with_kind(choices, :supervised)
       + with_kind(choices, :watching)
   claim 0 <= total_load(choices) <= 3 * choices.size
+}
+
+spec fn without(named: [Assignment?], choices: [Assignment?]) -> [Assignment?] {
+  claim result.size == choices.size
+  claim every at, choice in choices {
+    result[at] == if named.get(at) is some(some(_)) { none } else { choice }
+  }
+
+  range_list(0, choices.size)
+    .map(at => if named.get(at) is some(some(_)) { none } else { choices[at] })
+}
+
+// What a roster takes is what the named take, and what the rest do.
+proof fn adds_up(whole: [Assignment?], named: [Assignment?], rest: [Assignment?]) {
+  require whole.size == named.size == rest.size
+  require every at, choice in whole {
+    if named[at] is none { choice == rest[at] } else { choice == named[at] and rest[at] is none }
+  }
+
+  claim placed(whole) == placed(named) + placed(rest)
+  claim total_load(whole) == total_load(named) + total_load(rest)
+  claim every job: Int { taken(whole, job) == taken(named, job) + taken(rest, job) }
+
+  if not whole.is_empty() {
+    last = whole.size - 1
+    adds_up(whole[..last], named[..last], rest[..last])
+  }
 }
 
 proof fn is_ruled_out(

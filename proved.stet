@@ -223,3 +223,24 @@ pub proof fn no_one_is_rostered_unsafely(
       }
   }
 }
+
+// Whoever is in finds their row on the job that names them, whatever anyone needs or it's worth.
+pub proof fn no_name_is_overruled(
+  shop: Workshop,
+  wanted: [Job],
+  day: Date,
+  supervisors: Supervisors,
+  job: Size,
+) {
+  require job < wanted.size
+
+  claim if roster.make(shop, wanted, day, supervisors) returns made
+      and wanted[job].apprentice is some(name) {
+    shop.apprentices.get(name) is some(apprentice)
+      and if day < apprentice.exam and not apprentice.is_away(day) {
+        any row in made.rows {
+          row.apprentice == name and row.duty is :works(given) and given.job == job
+        }
+      }
+  }
+}

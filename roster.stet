@@ -75,6 +75,13 @@ pub fn make(workshop: Workshop, wanted: [Job], day: Date, supervisors: Superviso
   }
 
   prove made.choices() == choices
+  prove every at, row in made.rows {
+    workshop.apprentices.get(row.apprentice) is some(apprentice)
+      and are_just_allowed(named[at], wishes[at], workshop.plan, apprentice, wanted, day)
+  } by {
+    name_or_wishes_decide(applicants[at], named[at], reserved, workshop, wanted, day, supervisors)
+  }
+
   prove every other: List<Assignment?> {
     keeps_rules(other, made.rows, workshop, wanted, day, supervisors)
       == (are_named_or_wished(other, named, wishes) and keeps_limits(other, places, supervisors))
@@ -316,6 +323,15 @@ spec fn may_get(
   wanted: [Job],
   day: Date,
 ) -> Bool {
+  opaque
+
+  // A name changes neither who's in nor the supervision that they need.
+  claim if result and choice is some(given) {
+    not apprentice.is_away(day)
+      and wanted.get(given.job) is some(job)
+      and given.supervision == due_supervision(plan, apprentice, job, day)
+  }
+
   if not apprentice.is_away(day) and any job in wanted { job.apprentice == apprentice.name } {
     every at, job in wanted {
       if job.apprentice == apprentice.name {
@@ -387,6 +403,21 @@ spec fn are_all_allowed(
   }
 }
 
+// The apprentice may get just the `named` job, or if there's none, any wish or no job.
+spec fn are_just_allowed(
+  named: Assignment?,
+  wishes: [Assignment],
+  plan: Plan,
+  apprentice: Apprentice,
+  wanted: [Job],
+  day: Date,
+) -> Bool {
+  every choice: Assignment? {
+    may_get(choice, plan, apprentice, wanted, day)
+      == placement.is_named_or_wished(choice, named, wishes)
+  }
+}
+
 spec fn has_more_to_watch(plan: Plan, apprentice: Apprentice, job: Job) -> Bool {
   opaque
   any skill in plan.skills {
@@ -439,4 +470,22 @@ proof fn supervision_is_due(
     } else {
       some(due_supervision(plan, apprentice, job, day))
     }
+}
+
+proof fn name_or_wishes_decide(
+  applicant: Applicant,
+  named: Assignment?,
+  reserved: [Assignment?],
+  workshop: Workshop,
+  wanted: [Job],
+  day: Date,
+  supervisors: Int,
+) {
+  require is_eligible(applicant, workshop, wanted, day),
+    names_fit(workshop, wanted, day, supervisors)
+  require reserved == due_reservations(workshop, wanted, day)
+  require named == reserved_for(applicant.row.apprentice, reserved, wanted)
+
+  claim workshop.apprentices.get(applicant.row.apprentice) is some(apprentice)
+    and are_just_allowed(named, applicant.wishes, workshop.plan, apprentice, wanted, day)
 }
