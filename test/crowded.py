@@ -14,8 +14,9 @@ def processor_seconds():
     return usage.ru_utime + usage.ru_stime
 
 
-# Job n needs skill n. Earlier apprentices are needier, and earlier jobs are worth more.
-def write_files(has_learned, uses_saw):
+# Job n needs skill n. Earlier apprentices are needier, and earlier jobs are worth more. `named`
+# has the job that names an apprentice, by their numbers.
+def write_files(has_learned, uses_saw, named={}):
     skills = [
         {"name": f"skill {n}", "machines": ["saw"] if uses_saw(n) else [], "watching_hours": 0,
          "supervised_hours": 0.5, "recovery_hours": 1, "exam_hours": 100 - n}
@@ -24,7 +25,10 @@ def write_files(has_learned, uses_saw):
     with open("plan", "w") as file:
         json.dump({"machines": [{"name": "saw", "briefing_months": 6}], "skills": skills}, file)
     with open("jobs", "w") as file:
-        json.dump([{"name": f"job {n}", "skills": [f"skill {n}"]} for n in range(SIZE)], file)
+        jobs = [{"name": f"job {n}", "skills": [f"skill {n}"]} for n in range(SIZE)]
+        for number, job in named.items():
+            jobs[job]["for"] = f"apprentice {number}"
+        json.dump(jobs, file)
     with open("journal", "w") as file:
         for number in range(SIZE):
             entries = [
@@ -65,3 +69,9 @@ write_files(has_learned=lambda apprentice, skill: skill < SIZE - apprentice, use
 assert roster(0) == list(reversed(range(SIZE)))
 for supervisors in [1, 2, 5, 30]:
     assert len(roster(supervisors)) == SIZE
+
+# The last ten are named for jobs at the saw, which take ten supervisors. The others share the rest.
+named = {20 + n: n for n in range(10)}
+write_files(has_learned=lambda apprentice, skill: False, uses_saw=lambda skill: skill < 20, named=named)
+for supervisors, others in [(10, 0), (11, 3), (14, 10), (23, 19), (24, 20)]:
+    assert roster(supervisors)[others:] == list(range(10))

@@ -54,6 +54,11 @@ fn main() {
       Console.print("{row.apprentice} goes to {wanted[given.job].name}: {given.supervision}")
     }
   }
+
+  for_ida = jobs.Job { ..wanted[0], apprentice: "Ida" }
+  for row in roster.make(shop, [for_ida], earlier, 1).rows {
+    if row.duty is :works(given) { Console.print("{row.apprentice} is named: {given.supervision}") }
+  }
 }
 EOF
 
@@ -74,4 +79,5 @@ Jörg, the shelves: watching
 Ida, the shelves: watching
 Lena goes to Cut the shelves: alone
 Jörg goes to Build a drawer: watching
+Ida is named: watching
 EOF
