@@ -38,7 +38,12 @@ example/ has one of each. Hours may have two decimal places.
 `name`, the four numbers of hours below, and optionally the skills it `requires` and its `machines`.
 
 **The jobs** each have a `name`, `skills` and optionally `places`, which is how many apprentices the
-job takes: a whole number from 1, and 1 if left out.
+job takes: a whole number from 1, and 1 if left out. A job may also say who it's `for`:
+
+    {"name": "Fit the kitchen", "skills": ["marking out"], "places": 2, "for": "Lena"}
+
+That has to be exactly the name of an enrolled apprentice, or `jobs` and `roster` refuse the file.
+Otherwise it only matters to `roster`.
 
 **The journal** has a JSON object on each line, with a `date`, an `apprentice` and an `event`:
 
@@ -88,18 +93,25 @@ places, even to watch. Anyone whose exam is on that day or earlier is left off.
   if the job has a skill that uses a machine and that the apprentice can't do alone. Each other
   supervisor looks after up to three who are supervised or watching, on any jobs.
 - **A job's worth** to an apprentice is the sum of the hours that `exam` lists today for its skills.
-  If they'd only watch, just the watching hours count, and without any they can't have that job.
+  If they'd only watch, just the watching hours count, and without any they can't have that job,
+  unless it names them.
 - **Need** is all the hours that `exam` lists for them today, divided by their workshop days left,
   or by 1 if none are left. Ties go in the order of `status`.
-- **Who goes where.** As many as possible get a job. Within that they choose in order of need, and
-  each gets the job that's worth most to them, of those that still let that many be placed. Ties go
-  to working alone, and then to the earlier job in the file.
+- **Named jobs.** A job goes to the apprentice that it's `for` before anyone chooses, whatever it's
+  worth to them, and even if fewer then have a job. They take a place and supervision like anyone
+  else, and its other places are open to all. If they're at school, absent or left off, the job is
+  treated as if it named nobody.
+- **Names that can't all be kept.** `roster` refuses the file if two jobs name someone who's in, or
+  if those who are named need more supervisors than there are. The message says who.
+- **Who goes where.** As many of the others as possible get a job. Within that they choose in order
+  of need, and each gets the job that's worth most to them, of those that still let that many be
+  placed. Ties go to working alone, and then to the earlier job in the file.
 
 ## The library
 The library is the modules in this folder, starting from workshop.stet, and src/ has the command. To
 use it in your own project, run `stet add THIS_FOLDER carpentry/workshop` there. It reads no files
 and no clock, and you can build a `plan.Draft` and a list of `journal.Event` in code in place of the
-JSON. The list's order is then the journal's.
+JSON. The list's order is then the journal's. A job's `for` is the field `apprentice` of `jobs.Job`.
 
 ```stet
 import time { Date }
@@ -146,13 +158,14 @@ Proved, for every call that returns:
   supervised if it has those briefings and has been watched enough, and else it's only watched.
 - **Machines and jobs.** A machine has the level of the best skill that uses it, and a job that of
   its weakest. Each job lists every apprentice, as at school exactly on their school days, and as
-  absent exactly on their other days of absence. A job with no skill, or with one that isn't in the
-  plan, is refused.
+  absent exactly on their other days of absence. A job with no skill, with one that isn't in the
+  plan, or for someone who isn't enrolled, is refused.
 - **The roster.** It has one row, and so one job at most, for each apprentice whose exam is still to
   come. It overfills no job, and needs no more supervisors than there are. Nobody gets a job while
-  away, or just to watch with no hours left to watch, and each has exactly the supervision that
-  their skills call for. The supervisors needed and the open places are counted correctly. It
-  refuses exactly the jobs and days that `jobs.staff` does.
+  away, and each has exactly the supervision that their skills call for. Whoever is in and is named
+  by a job has that job. Nobody else gets one just to watch with no hours left to watch. The
+  supervisors needed and the open places are counted correctly. It refuses exactly the jobs and days
+  that `jobs.staff` does, and the names that can't all be kept.
 - **The exam.** An apprentice is ready exactly when each skill has its hours, each briefing lasts,
   no report is unsigned, and none is missing for a past week with a workshop day. Each skill,
   machine and week that falls short is listed.
@@ -162,8 +175,8 @@ without the hours for each prerequisite in the master's draft, or after a mishap
 recovery hours. Nobody touches a machine after a mishap on it without a briefing from a later
 day. Nobody is offered a job, or given one on a roster, during a school block or an absence that's
 in the journal. Nobody on a roster uses a machine without either the clearance to do that skill
-alone, or a briefing and a supervisor to themselves. Once a week is signed, no report for it is
-accepted further down.
+alone, or a briefing and a supervisor to themselves. Nobody who's in is taken off a job that names
+them. Once a week is signed, no report for it is accepted further down.
 
 The proofs start at a `plan.Draft` and a list of events, and stop at the library's answers. They
 would also hold if every plan or journal were refused.
@@ -171,14 +184,17 @@ would also hold if every plan or journal were refused.
 Checked on every call: a plan's skills have distinct names and come after their prerequisites, and
 no work that is already signed is dated after a mishap that is being recorded.
 
-Also checked on every call: no other roster within the rules gives jobs to more apprentices. The
-search isn't proved, so it has to back its roster with evidence, or the call panics. It's proved
-that evidence which passes the check rules out every fuller roster.
+Also checked on every call: once the named apprentices are placed, no other roster within the rules
+gives jobs to more of the others. The search isn't proved, so it has to back its roster with
+evidence, or the call panics. It's proved that evidence which passes the check rules out every
+fuller roster.
 
 Only tested:
-- That the roster's search always passes that check.
-- Who gets which job, the order of the roster's rows, their hours and days, and whether a row with
-  no job says "at school", "absent" or "no job".
+- That the roster's search always passes that check, and that names which are accepted never make
+  it panic.
+- Which job each of the others gets, the order of the roster's rows, their hours and days, and
+  whether a row with no job says "at school", "absent" or "no job".
+- Which jobs and apprentices a refusal names.
 - Reading the files, the command's options (including that `--as-of` looks back), and all that is
   printed.
 - Which other plans and journals are refused, which are accepted, and the line that is blamed.
