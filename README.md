@@ -137,22 +137,30 @@ day before the replay's `today`. To ask about one, pass the events through `jour
 replay up to it.
 
 ## What's proved, and what's tested
+The proofs start at a `plan.Draft` and a list of events, and stop at the library's answers. They
+can't tell if a journal has lost lines, and would also hold if every plan or journal were refused.
+
+The replay builds a record for each apprentice, and the rules for skills, jobs, the roster and the
+exam are proved of that record. It's only tested that the replay takes each event that counts
+exactly once, and those of one date in the journal's order. That includes that it never skips a
+briefing or a corrected report, and that two mishaps in one skill on one day both count.
+
 Proved, for every call that returns:
 - **The plan.** A checked plan has exactly the skills and machines of its draft, each unchanged.
 - **Hours.** Only a signature adds hours, and signing adds exactly that week's report. No day is
   signed twice, and the hours in a skill's clearance are the sum of the signed entries that name it,
   even after a mishap.
 - **One event.** It changes just its own part of one apprentice's record, and erases no signed hour.
-  A mishap lowers its skill by exactly one stage, or leaves it at watching, and cancels just the
-  briefing on its machine.
+  A mishap lowers its skill by exactly one stage, or leaves it at watching, going by the hours that
+  were signed by then. It cancels just the briefing on the machine that it names, if any.
 - **The replay.** Every enrollment, signature, mishap, school block and absence is still on record
-  at the end. Each signed hour goes back to a report and a signature for that apprentice, and each
-  briefing, setback, school block and absence to an event of theirs.
+  at the end. No hour counts without a report and a signature for that apprentice, and no briefing,
+  setback, school block or absence without an event of theirs.
 - **Corrections.** No journal is accepted in which one of a week's several reports stands below its
-  signature.
+  signature. So once a report is signed, no other for that week is accepted further down.
 - **Days.** `journal.look_back` keeps exactly the events up to and including its day. No skill,
-  machine, job, roster or exam is judged for a day before the replay's own, and no later day is
-  refused.
+  machine, job, roster or exam is judged for a day before the replay's `today`, and no other day
+  is refused.
 - **Skills.** A skill is cleared for working alone exactly when its hours are signed, its setbacks
   are made up for, its prerequisites are mastered and its briefings are current. Otherwise it's
   supervised if it has those briefings and has been watched enough, and else it's only watched.
@@ -162,46 +170,44 @@ Proved, for every call that returns:
   plan, or for someone who isn't enrolled, is refused.
 - **The roster.** It has one row, and so one job at most, for each apprentice whose exam is still to
   come. It overfills no job, and needs no more supervisors than there are. Nobody gets a job while
-  away, and each has exactly the supervision that their skills call for. Whoever is in and is named
-  by a job has that job. Nobody else gets one just to watch with no hours left to watch. The
-  supervisors needed and the open places are counted correctly. It refuses exactly the jobs and days
-  that `jobs.staff` does, and the names that can't all be kept.
-- **The exam.** An apprentice is ready exactly when each skill has its hours, each briefing lasts,
-  no report is unsigned, and none is missing for a past week with a workshop day. Each skill,
-  machine and week that falls short is listed.
+  away, and each has exactly the supervision that their skills call for. Only someone whom a job
+  names may watch it with no hours left to watch. The supervisors needed and the open places are
+  counted correctly.
+- **Named jobs.** A job goes to the apprentice that it names, unless they're away or their exam has
+  come. A roster is refused exactly when `jobs.staff` would refuse, or the names can't all be kept.
+- **The exam.** An apprentice is ready exactly when each skill has its hours, each briefing lasts
+  until the exam, no report is unsigned, and none is missing for a past week with a workshop day.
+  Each skill, machine and week that falls short is listed.
 
-proved.stet follows these harms from the library's input to its answer. Nobody works alone
-without the hours for each prerequisite in the master's draft, or after a mishap without signed
-recovery hours. Nobody touches a machine after a mishap on it without a briefing from a later
-day. Nobody is offered a job, or given one on a roster, during a school block or an absence that's
-in the journal. Nobody on a roster uses a machine without either the clearance to do that skill
-alone, or a briefing and a supervisor to themselves. Nobody who's in is taken off a job that names
-them. Once a week is signed, no report for it is accepted further down.
+proved.stet also proves that these harms never happen:
+- Nobody works alone at a skill without the hours for each prerequisite that the master wrote down.
+- After a mishap in a skill, that apprentice doesn't work alone at it until its recovery hours are
+  signed.
+- After a mishap that names a machine, that apprentice only watches at it until a briefing on a
+  later day. This doesn't cover a mishap that leaves out `machine`, which cancels no briefing.
+- Nobody is offered a job, or given one on a roster, during a school block or an absence that's in
+  the journal.
+- Nobody on a roster uses a machine unless they're cleared to do that skill alone, or have a
+  briefing and a supervisor to themselves.
 
-The proofs start at a `plan.Draft` and a list of events, and stop at the library's answers. They
-would also hold if every plan or journal were refused.
-
-Checked on every call: a plan's skills have distinct names and come after their prerequisites, and
-no work that is already signed is dated after a mishap that is being recorded.
-
-Also checked on every call: once the named apprentices are placed, no other roster within the rules
-gives jobs to more of the others. The search isn't proved, so it has to back its roster with
-evidence, or the call panics. It's proved that evidence which passes the check rules out every
-fuller roster.
+Checked on every call, which panics if the check fails:
+- Once the named apprentices are placed, no other roster within the rules gives jobs to more of the
+  others. The search isn't proved, but it's proved that a roster which passes the check is as full
+  as any.
+- A plan's skills have distinct names, and come after their prerequisites.
+- When a mishap is replayed, no later work has been signed yet, which could pass for recovery.
 
 Only tested:
-- That the roster's search always passes that check, and that names which are accepted never make
+- That the roster's search always passes its check, and that names which are accepted never make
   it panic.
-- Which job each of the others gets, the order of the roster's rows, their hours and days, and
+- Which jobs go to those who aren't named, the order of the roster's rows, their hours and days, and
   whether a row with no job says "at school", "absent" or "no job".
 - Which jobs and apprentices a refusal names.
 - Reading the files, the command's options (including that `--as-of` looks back), and all that is
   printed.
 - Which other plans and journals are refused, which are accepted, and the line that is blamed.
-- That any other line added at the end leaves each signed week's hours as they were.
-- That the replay takes each event that counts exactly once, and those of one date in the journal's
-  order. So it's only tested that such a briefing or a corrected report is never skipped, and that
-  two mishaps in one skill on one day both count.
+- That no line added at the end changes a signed week's hours. Only a late correction is proved to
+  be refused.
 - The numbers of hours and days that are left, the day on which a briefing is said to lapse, the
   reasons given for a level, and that a machine lists all of its best skills.
 
