@@ -39,3 +39,52 @@ None of these breaks a written rule, but each could hurt. They were seen with ex
 7. **The open questions about `for`** are as NOTES.md describes them. A job for someone who's absent
    is open to all, and the roster doesn't say that it was meant for them. Two jobs for one person,
    or too few supervisors for the named, give no roster for anyone.
+
+## 2027-01-07, second review, at 13ad6a4: no bug found
+
+### What was tried
+All of it went through the built command. The library wasn't called from another project again.
+- **Who gets which job on a large day.** For 1,000 days of 21 to 45 apprentices and up to 40 jobs,
+  with many ties and some names, a separate search started from what `jobs` and `exam` print. It gave
+  the same 909 rosters, row for row, and the same 91 refusals.
+- **Doing what `exam` asks.** For 2,000 apprentices with up to six mishaps each, signing just the
+  listed hours made them ready. With 0.01 h less of supervised or hands-on work, it never did. With
+  less watching it sometimes did, but only because supervised hours may stand in for watching.
+- **Changing one thing.** None of 12,000 lines added at the end changed a skill's signed hours, and
+  no added mishap raised a level. `--as-of` gave the same `exam` as leaving out the later lines, and
+  the order of the plan's skills changed no level.
+- **Following the roster** every day for a training year, in six small workshops. See point 1.
+- **Odd input:** other ways to write hours and dates, fields that belong to another event, an event
+  quoted in a note, a 5 MB note, UTF-16, a tail of zero bytes, a skill that requires itself, and
+  `-` or a folder for a file. Each was read correctly or refused.
+- **Size.** A 27 MB journal, of 120 apprentices over 30 years, took about a second at most. So did
+  1,000 skills, and 2,000 jobs. With 30 exams in the year 9999 and school each week, it took 10 s.
+
+### For the owner to decide
+These are in addition to the seven above. None breaks a written rule, and the most serious come
+first. They start from example/, with `--as-of 2026-09-28` unless another day is given.
+1. **The roster can keep everyone off a machine until the exam.** Take out Jörg's school block, keep
+   the briefings current, and offer "Plane the boards" (planing) and "Cut dovetails" (2 places) each
+   day, with one supervisor. One to one at the planer would leave the other without a job, so both
+   cut dovetails on all 185 days, long after that's worth nothing to them. Planing stays open, and
+   neither ever masters it. `for` gets around this, but the roster doesn't say that it's needed.
+2. **Hours that can't have been allowed make up for a mishap.** Sign Jörg's second report, and move
+   his new briefing from 2026-09-17 to the 28th. He may rip alone the next day, on 8 hours from a day
+   when he could only watch. So he may if he was absent on the 17th. You settled that all signed
+   hours count. Would you want a warning?
+3. **A second report for a week silently drops the first.** Lena hands in 8 hours of planing for the
+   week of 2026-09-21, and then a report with only Saturday's dovetails. Once the week is signed the
+   planing is gone, and with it her clearance to plane alone. If the week was signed first, the
+   Saturday is refused.
+4. **Changing the plan judges old mishaps anew.** Sign Jörg's second report, and he rips alone again.
+   Now raise marking out's `supervised_hours` to 13, and sign one more hour of it for him. He needs 8
+   more hours of supervised ripping, since his mishap now counts as a fall to watching.
+5. **A machine can't be retired or renamed in the plan alone.** If no skill uses the planer, the plan
+   is refused. If it's taken out or renamed, the journal is refused at its first briefing. That
+   pushes you to edit old lines, and an edit is never noticed: change Lena's signed 7.5 hours of
+   planing to 12, and she planes alone.
+6. **The roster doesn't say that a briefing has lapsed.** With `--as-of 2027-03-08`, two supervisors
+   and just the shelves, with 2 places, Lena has "no job" beside an open place. She only lacks a new
+   briefing on the saw, which `jobs` does show.
+7. **`--as-of` hides a mishap whose year is mistyped.** Date Jörg's in 2027, and he may cut the
+   shelves alone. Without `--as-of`, that journal is refused.
