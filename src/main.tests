@@ -259,13 +259,15 @@ fn mishap_and_briefing(machine_field: Str) -> List<Text> {
   ]
 }
 
-test "a briefing doesn't count on the day of a mishap that names its machine" with scenarios {
-  (machine_field, answer) =
-    each((`, "machine": "saw"`, "watching  grooving needs briefing on saw"), ("", "alone"))
+test "a briefing doesn't count on the day of a mishap at its machine" with scenarios {
+  with_saw_journal(mishap_and_briefing(each(`, "machine": "saw"`, "")), () => {
+    expect run_command("jobs plan journal jobs --as-of 2026-09-16") == printed("""
+      Jobs for 2026-09-17
 
-  with_saw_journal(mishap_and_briefing(machine_field), () => {
-    expect run_command("jobs plan journal jobs --as-of 2026-09-16")
-      == printed("Jobs for 2026-09-17\n\nGroove the sides (grooving)\n  Lena  {answer}\n")
+      Groove the sides (grooving)
+        Lena  watching  grooving needs briefing on saw
+
+      """)
   })
 }
 
@@ -700,5 +702,98 @@ test "roster refuses names that need more supervisors than there are" with scena
       == failed(1, "jobs: placing Jörg, Ali as named takes 2 supervisors, and the roster has 1")
     expect run_command("{roster_command} --supervisors 2").stdout
       .contains("Supervisors needed: 2 of 2")
+  })
+}
+
+// The tests from here on bring their own plan, or add to the files in example/.
+
+fn with_files(plan_json: Str, lines: [Text], wanted: [Text], scene: fn()) {
+  with_workshop(lines, "[{wanted.join(", ")}]", () => {
+    write_file("plan", plan_json)
+    scene()
+  })
+}
+
+fn example_and(lines: [Text]) -> List<Text> {
+  example_journal.utf8_lossy().lines().map(line => "{line}") + lines
+}
+
+fn plan_of(machines: [Str], skills: [Text]) -> Text {
+  listed = machines.map(name => "\{\"name\": \"{name}\", \"briefing_months\": 6}")
+  "\{\"machines\": [{listed.join(", ")}], \"skills\": [{skills.join(", ")}]}"
+}
+
+// It takes no hours unless they're given, and 4 to recover.
+fn skill(name: Str, fields: Str = "", watch: Int = 0, practice: Int = 0, exam: Int = 0) -> Text {
+  "\{\"name\": \"{name}\", \"watching_hours\": {watch}, \"supervised_hours\": {practice}, "
+    + "\"recovery_hours\": 4, \"exam_hours\": {exam}{fields}}"
+}
+
+fn at_machines(names: [Str]) -> Text { ", \"machines\": [\"{names.join(`", "`)}\"]" }
+
+fn grooves() -> Text { job("Groove the sides", ["grooving"], "") }
+
+test "nobody grooves alone the day after a kickback whose line names no machine" with scenarios {
+  grooving = skill("grooving", at_machines(["table saw"]))
+  plan_json = example_plan.utf8_lossy().replace(`40}`, "40}, {grooving}")
+  kickback = lena_line(28, "mishap", `"skill": "ripping", "note": "kickback"`)
+  with_files(plan_json, example_and([kickback]), [grooves()], () => {
+    expect run_command("jobs plan journal jobs --as-of 2026-09-28") == printed("""
+      Jobs for 2026-09-29
+
+      Groove the sides (grooving)
+        Lena  watching  grooving needs briefing on table saw
+        Jörg  alone
+
+      """)
+  })
+}
+
+test "a mishap cancels the briefing that it names, or else all of its skill's" with scenarios {
+  plan_json = plan_of(
+    ["saw", "planer"],
+    [
+      skill("sanding"),
+      skill("squaring up", at_machines(["saw", "planer"])),
+      skill("grooving", at_machines(["saw"])),
+      skill("jointing", at_machines(["planer"])),
+    ],
+  )
+
+  lines = ["Lena", "Jörg", "Ali"].flat_map(name => [
+    enrolls(name, "2027-06-14"),
+    briefed(name),
+    line_for(name, 7, "briefing", `"machine": "planer"`),
+  ])
+    + [
+      lena_line(14, "mishap", `"skill": "squaring up"`),
+      briefing_line(14),
+      lena_line(15, "briefing", `"machine": "planer"`),
+      line_for("Jörg", 14, "mishap", `"skill": "squaring up", "machine": "planer"`),
+      line_for("Ali", 14, "mishap", `"skill": "sanding", "note": "through the veneer"`),
+      line_for("Ali", 14, "mishap", `"skill": "sanding", "note": "and again after lunch"`),
+    ]
+
+  wanted = [grooves(), job("Joint the edges", ["jointing"], ""), doors()]
+  with_files(plan_json, lines, wanted, () => {
+    expect run_command("jobs plan journal jobs --as-of 2026-09-15") == printed("""
+      Jobs for 2026-09-16
+
+      Groove the sides (grooving)
+        Lena  watching  grooving needs briefing on saw
+        Jörg  alone
+        Ali   alone
+
+      Joint the edges (jointing)
+        Lena  alone
+        Jörg  watching  jointing needs briefing on planer
+        Ali   alone
+
+      Sand the doors (sanding)
+        Lena  alone
+        Jörg  alone
+        Ali   watching  sanding needs 4 h watching, 4 h supervised (mishap on 2026-09-14)
+
+      """)
   })
 }
