@@ -94,7 +94,7 @@ type Step =
   | wait_long
 
 data Work { day: Int, topic: Topic, mode: Level, hours: Int }
-data Fall { day: Int, topic: Topic, tool: Tool?, is_to_watching: Bool }
+data Fall { day: Int, topic: Topic, tools: List<Tool>, is_to_watching: Bool }
 
 // One apprentice, who knows nothing of the others.
 type Model {
@@ -123,7 +123,7 @@ fn Model.perform(edit self, step: Step) {
     :sign_oldest => if @unsigned_weeks().first() is some(week) { @sign(week) }
     :brief(tool) => {
       @events.push(briefing(@today, tool.name))
-      if not @falls.any(fall => fall.day == @today and fall.tool == tool) {
+      if not @falls.any(fall => fall.day == @today and fall.tools.has(tool)) {
         @briefed[tool] = @today
       }
     }
@@ -135,8 +135,9 @@ fn Model.perform(edit self, step: Step) {
           mishap(@today, topic.name)
         }
       )
-      @falls.push(Fall { day: @today, topic, tool, is_to_watching: not @has_mastered(topic) })
-      if tool is some(used) { _ = @briefed.swap_remove(used) }
+      tools: List<Tool> = if tool is some(used) { [used] } else { @course.lessons[topic].tools }
+      @falls.push(Fall { day: @today, topic, tools, is_to_watching: not @has_mastered(topic) })
+      for used in tools { _ = @briefed.swap_remove(used) }
     }
     :school(delay, days) => {
       first = @today + delay

@@ -3,8 +3,8 @@
 import time { Date }
 import ./clearance { has_briefings, may_work_alone }
 import ./jobs { Job }
-import ./journal { Event }
-import ./plan { Draft, Plan, Skill }
+import ./journal { Event, Mishap }
+import ./plan { Draft, Name, Plan, Skill }
 import ./reports { signed_hours }
 import ./roster { Supervisors }
 import ./workshop { Workshop }
@@ -73,18 +73,20 @@ pub proof fn no_mishap_is_forgotten(
   }
 }
 
-// After a mishap on a machine, nobody touches it until they've been briefed on a later day.
+// After a mishap, nobody touches a machine at which it may have happened until they've been briefed
+// on a later day.
 pub proof fn no_briefing_outlives_a_mishap(
   plan: Plan,
   events: [Event],
   today: Date,
   day: Date,
   event: Event,
+  machine: Name,
 ) {
   require events.has(event)
 
   claim if event.kind is :mishap(mishap)
-      and mishap.machine is some(machine)
+      and may_have_happened_at(machine, mishap, plan)
       and workshop.replay(plan, events, today) returns shop
       and shop.apprentices.get(event.apprentice) is some(apprentice)
       and clearance.for_skills(shop.plan, apprentice, day) returns cleared {
@@ -95,14 +97,22 @@ pub proof fn no_briefing_outlives_a_mishap(
     }
   }
 
-  if workshop.replay(plan, events, today) returns shop { briefing_is_new(shop, events, event) }
+  if workshop.replay(plan, events, today) returns shop {
+    briefing_is_new(shop, events, event, machine)
+  }
 }
 
-proof fn briefing_is_new(shop: Workshop, events: [Event], event: Event) {
+spec fn may_have_happened_at(machine: Name, mishap: Mishap, plan: Plan) -> Bool {
+  mishap.machine == machine
+    or (mishap.machine is none
+      and any skill in plan.skills { skill.name == mishap.skill and skill.machines.has(machine) })
+}
+
+proof fn briefing_is_new(shop: Workshop, events: [Event], event: Event, machine: Name) {
   require events.has(event), shop.has_on_record(event), shop.is_backed_by(events)
 
   claim if event.kind is :mishap(mishap)
-      and mishap.machine is some(machine)
+      and may_have_happened_at(machine, mishap, shop.plan)
       and shop.apprentices.get(event.apprentice) is some(apprentice)
       and apprentice.briefings.has(machine) {
     is_briefed_since(event, machine, events)

@@ -201,6 +201,7 @@ test "the first misplaced report is refused, and otherwise just the dates decide
   }
 }
 
+// The mishaps are in planing, which uses both machines.
 test "a machine's briefing is the last one that's dated after each of one's mishaps on it" (
   drawn: List<Line>,
 ) {
@@ -209,7 +210,7 @@ test "a machine's briefing is the last one that's dated after each of one's mish
   for person in Person.all {
     own = lines.filter(line => line.person == person)
     for tool in Tool.all {
-      mishaps = own.filter(line => line.deed == :mishap(tool))
+      mishaps = own.filter(line => line.deed == :mishap(tool) or line.deed == :mishap(none))
       fresh = own.filter(line => {
         line.deed == :briefing(tool) and mishaps.all(accident => accident.delay < line.delay)
       })
