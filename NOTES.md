@@ -22,8 +22,8 @@ are kept, in these ways. Are they what the master wants?
 7. Nothing that the master wrote in the plan is lost, and nor is a mishap, a school block or an
    absence.
 8. No line added to the end of a journal replaces or removes hours that were already signed.
-9. After a mishap on a machine, that apprentice only watches at it until they have a briefing dated
-   on a later day.
+9. After a mishap, that apprentice only watches at its machine, or at its skill's machines if it
+   names none, until they have a briefing dated on a later day.
 10. A roster never needs more supervisors than there are, overfills a job, or gives anyone two jobs.
 11. Once the named apprentices are placed, no other roster within the rules gives jobs to more of
     the others.
@@ -33,8 +33,9 @@ are kept, in these ways. Are they what the master wants?
 ## Other rules
 - All signed hours count, even those that the apprentice wasn't cleared for, or worked on a day of
   school or absence. So supervised work without a briefing can make up for a mishap on that machine.
-- A mishap cancels only the briefing on the machine that it names, even if its skill doesn't use
-  that machine, and none if it names none.
+- A mishap that names a machine cancels only that briefing, even if its skill doesn't use that
+  machine. One that names none goes by its skill's machines in today's plan, and not by those of its
+  prerequisites.
 - Without a current briefing, an apprentice may only watch.
 - A mishap costs one stage, which the skill's `recovery_hours` win back, worked after that day.
   School and absence cost none, though briefings run out meanwhile.

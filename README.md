@@ -73,8 +73,9 @@ Only signed hours count.
   mastered once it has both. Hours worked alone earn no stage.
 - **Without a current briefing** on each of a skill's machines, an apprentice may only watch it.
 - **A mishap** lowers its skill by one stage, and cancels the briefing on the machine that it names.
-  Each stage is won back by `recovery_hours` worked after that day. Until the skill is mastered
-  again, those that build on it need supervision too.
+  If it names none, it counts as naming every machine that its skill uses. Each stage is won back by
+  `recovery_hours` worked after that day. Until the skill is mastered again, those that build on it
+  need supervision too.
 - **A briefing on the day of a mishap** doesn't count if the mishap is that apprentice's and names
   that machine, wherever the two lines stand. It isn't refused: the answers are as if it weren't
   there, and it takes a briefing on a later day. Briefings on other machines, and those of other
@@ -152,7 +153,8 @@ Proved, for every call that returns:
   even after a mishap.
 - **One event.** It changes just its own part of one apprentice's record, and erases no signed hour.
   A mishap lowers its skill by exactly one stage, or leaves it at watching, going by the hours that
-  were signed by then. It cancels just the briefing on the machine that it names, if any.
+  were signed by then. It cancels just the briefing on the machine that it names, or if it names
+  none, those on its skill's machines.
 - **The replay.** Every enrollment, signature, mishap, school block and absence is still on record
   at the end. No hour counts without a report and a signature for that apprentice, and no briefing,
   setback, school block or absence without an event of theirs.
@@ -183,8 +185,8 @@ proved.stet also proves that these harms never happen:
 - Nobody works alone at a skill without the hours for each prerequisite that the master wrote down.
 - After a mishap in a skill, that apprentice doesn't work alone at it until its recovery hours are
   signed.
-- After a mishap that names a machine, that apprentice only watches at it until a briefing on a
-  later day. This doesn't cover a mishap that leaves out `machine`, which cancels no briefing.
+- After a mishap, that apprentice only watches at its machine, or at its skill's machines if it
+  names none, until a briefing on a later day.
 - Nobody is offered a job, or given one on a roster, during a school block or an absence that's in
   the journal.
 - Nobody on a roster uses a machine unless they're cleared to do that skill alone, or have a

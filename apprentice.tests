@@ -92,6 +92,14 @@ test "a mishap on a machine cancels just that briefing" {
   expect apprentice.briefings.keys() == ["planer"]
 }
 
+test "a mishap that names no machine cancels the briefings on just its skill's" {
+  var apprentice = lena()
+  apprentice.briefings = Map.of_pairs([("saw", day(0)), ("planer", day(0))])
+  (at, left) = each((0, "saw planer"), (1, "planer"), (3, ""))
+  apprentice.record_mishap(small_plan(), small_plan().skills[at], none, day(1))
+  expect apprentice.briefings.keys().join(" ") == left
+}
+
 test "the watching that a setback asks for frees a supervised hour that stood in for it" {
   var apprentice = lena()
   work(edit apprentice, [entry(0, "marking", :supervised, 1)])

@@ -4,8 +4,8 @@ pub module
 
 import time { Date }
 import ./apprentice { Apprentice }
-import ./journal { Event, Kind }
-import ./plan { Plan }
+import ./journal { Event, Kind, Mishap }
+import ./plan { Name, Plan }
 import ./reports { Entry, ReportError }
 
 // All that is known at the end of `today`. Apprentices are in the order of their enrollment.
@@ -57,7 +57,7 @@ pub ReplayError is Shown {
 // Replays the events by date, and those of one date in the order given. One refused event fails the
 // whole replay, since going on without it could clear someone wrongly. A week's several reports
 // must all come before its signature in `events`, and a briefing doesn't count on the day of that
-// apprentice's mishap on its machine.
+// apprentice's mishap on its machine. A mishap that names no machine is on all of its skill's.
 pub fn replay(take plan: Plan, events: [Event], today: Date) -> Workshop fails ReplayError {
   claim if succeeds { identical(result.plan, old plan) and result.today == today }
 
@@ -77,7 +77,7 @@ pub fn replay(take plan: Plan, events: [Event], today: Date) -> Workshop fails R
   check_corrections(events)
 
   var workshop = Workshop { plan, today }
-  var by_date = without_void_briefings(events)
+  var by_date = without_void_briefings(events, workshop.plan)
   by_date.sort_by(event => event.date)
   for at, event in by_date {
     invariant every done in by_date[..at] { done.date <= today and workshop.has_on_record(done) }
@@ -85,7 +85,7 @@ pub fn replay(take plan: Plan, events: [Event], today: Date) -> Workshop fails R
 
     spec earlier = workshop
     workshop.record(event) catch reason { fail ReplayError { event, reason } }
-    prove events.has(event) and not is_void_briefing(event, events)
+    prove events.has(event) and not is_void_briefing(event, events, workshop.plan)
     proof if earlier.apprentices.get(event.apprentice) is some(was) {
       stays_backed(was, workshop.apprentices[event.apprentice], event, workshop.plan, events)
     }
@@ -93,7 +93,9 @@ pub fn replay(take plan: Plan, events: [Event], today: Date) -> Workshop fails R
 
   // A briefing that was left out shares its mark with the mishap of its day.
   prove every event in events {
-    if is_void_briefing(event, events) { event.date <= today and workshop.has_on_record(event) }
+    if is_void_briefing(event, events, workshop.plan) {
+      event.date <= today and workshop.has_on_record(event)
+    }
   }
 
   workshop
@@ -139,19 +141,21 @@ fn check_corrections(events: [Event]) fails ReplayError {
 
 // The journal has no times of day, so a briefing on the day of a mishap on its machine may have
 // come before it, and doesn't count.
-fn without_void_briefings(events: [Event]) -> List<Event> {
+fn without_void_briefings(events: [Event], plan: Plan) -> List<Event> {
   claim every event: Event {
-    result.has(event) == (events.has(event) and not is_void_briefing(event, events))
+    result.has(event) == (events.has(event) and not is_void_briefing(event, events, plan))
   }
 
   var mishaps = Set<(Text, Text, Date)>()
   for at, event in events {
     invariant every name: Text, machine: Text, day: Date {
-      mishaps.has((name, machine, day)) == has_mishap(name, machine, day, events[..at])
+      mishaps.has((name, machine, day)) == has_mishap(name, machine, day, events[..at], plan)
     }
 
-    if event.kind is :mishap(mishap) and mishap.machine is some(machine) {
-      mishaps.add((event.apprentice, machine, event.date))
+    if event.kind is :mishap(mishap) {
+      for machine in machines_of(mishap, plan) {
+        mishaps.add((event.apprentice, machine, event.date))
+      }
     }
   }
 
@@ -159,6 +163,17 @@ fn without_void_briefings(events: [Event]) -> List<Event> {
     :briefing(briefing) = event.kind else return true
     not mishaps.has((event.apprentice, briefing.machine, event.date))
   })
+}
+
+// An unknown skill has none, and is refused when the mishap is replayed.
+fn machines_of(mishap: Mishap, plan: Plan) -> List<Name> {
+  claim every machine: Text {
+    result.any(listed => listed == machine) == is_on(machine, mishap, plan)
+  }
+
+  if mishap.machine is some(machine) { return [machine] }
+  skill = plan.skills.first_where(each_skill => each_skill.name == mishap.skill) else return []
+  skill.machines
 }
 
 fn Workshop.record(edit self, event: Event) fails Refusal {
@@ -221,7 +236,9 @@ fn apply(edit apprentice: Apprentice, event: Event, plan: Plan) fails Refusal {
   }
 
   claim every done: Event {
-    if done.date <= event.date and bears_mark(old apprentice, done) { bears_mark(apprentice, done) }
+    if done.date <= event.date and bears_mark(old apprentice, done, plan) {
+      bears_mark(apprentice, done, plan)
+    }
   }
 
   match event.kind {
@@ -261,12 +278,12 @@ fn check_machine(name: Str, plan: Plan) fails Refusal {
 // The rest states the rules for the claims.
 
 pub spec fn Workshop.has_on_record(self, event: Event) -> Bool {
-  @apprentices.get(event.apprentice) is some(apprentice) and bears_mark(apprentice, event)
+  @apprentices.get(event.apprentice) is some(apprentice) and bears_mark(apprentice, event, @plan)
 }
 
 // The mark that an event leaves on a record for good. It's slight for a briefing, which a mishap
 // may cancel, and for a report, which another may replace.
-spec fn bears_mark(apprentice: Apprentice, event: Event) -> Bool {
+spec fn bears_mark(apprentice: Apprentice, event: Event, plan: Plan) -> Bool {
   opaque
   book = apprentice.reports
   match event.kind {
@@ -279,8 +296,8 @@ spec fn bears_mark(apprentice: Apprentice, event: Event) -> Bool {
     :mishap(mishap) => (any setback in apprentice.setbacks {
       setback.skill == mishap.skill and setback.day == event.date
     })
-      and if mishap.machine is some(machine) {
-        has_no_briefing_before(apprentice, machine, event.date)
+      and every machine: Text {
+        if is_on(machine, mishap, plan) { has_no_briefing_before(apprentice, machine, event.date) }
       }
     :school(block) => apprentice.school.has(block)
     :absence(absence) => apprentice.absences.has(absence)
@@ -292,11 +309,11 @@ spec fn has_no_briefing_before(apprentice: Apprentice, machine: Str, day: Date) 
 }
 
 pub spec fn Workshop.is_backed_by(self, events: [Event]) -> Bool {
-  every _, apprentice in @apprentices { has_sources(apprentice, events) }
+  every _, apprentice in @apprentices { has_sources(apprentice, events, @plan) }
 }
 
 // Each part of the record goes back to events for this apprentice, and a signed hour to two.
-spec fn has_sources(apprentice: Apprentice, events: [Event]) -> Bool {
+spec fn has_sources(apprentice: Apprentice, events: [Event], plan: Plan) -> Bool {
   name = apprentice.name
   book = apprentice.reports
   (every entry in book.signed {
@@ -310,7 +327,7 @@ spec fn has_sources(apprentice: Apprentice, events: [Event]) -> Bool {
       is_handed_in(week, name, events) and is_signed(week, name, events)
     })
     and (every machine, given in apprentice.briefings {
-      not has_mishap(name, machine, given, events) and any event in events {
+      not has_mishap(name, machine, given, events, plan) and any event in events {
         event.apprentice == name
           and event.date == given
           and event.kind is :briefing(briefing)
@@ -363,18 +380,25 @@ spec fn is_signed(week: Date, name: Str, events: [Event]) -> Bool {
   }
 }
 
-spec fn is_void_briefing(event: Event, events: [Event]) -> Bool {
+spec fn is_void_briefing(event: Event, events: [Event], plan: Plan) -> Bool {
   event.kind is :briefing(briefing)
-    and has_mishap(event.apprentice, briefing.machine, event.date, events)
+    and has_mishap(event.apprentice, briefing.machine, event.date, events, plan)
 }
 
-spec fn has_mishap(name: Str, machine: Str, day: Date, events: [Event]) -> Bool {
+spec fn has_mishap(name: Str, machine: Str, day: Date, events: [Event], plan: Plan) -> Bool {
   any event in events {
     event.apprentice == name
       and event.date == day
       and event.kind is :mishap(mishap)
-      and mishap.machine is some(named)
-      and named == machine
+      and is_on(machine, mishap, plan)
+  }
+}
+
+// A mishap is on the machine that it names, or else on each that its skill uses.
+spec fn is_on(machine: Str, mishap: Mishap, plan: Plan) -> Bool {
+  if mishap.machine is some(named) { return named == machine }
+  any skill in plan.skills {
+    skill.name == mishap.skill and any used in skill.machines { used == machine }
   }
 }
 
@@ -385,10 +409,12 @@ proof fn stays_backed(
   plan: Plan,
   events: [Event],
 ) {
-  require events.has(event), not is_void_briefing(event, events), event.apprentice == earlier.name
-  require has_sources(earlier, events), is_outcome(earlier, now, event, plan)
+  require events.has(event),
+    not is_void_briefing(event, events, plan),
+    event.apprentice == earlier.name
+  require has_sources(earlier, events, plan), is_outcome(earlier, now, event, plan)
 
-  claim has_sources(now, events)
+  claim has_sources(now, events, plan)
 }
 
 spec fn keeps_hours(earlier: Apprentice, now: Apprentice, kind: Kind) -> Bool {
@@ -437,9 +463,10 @@ spec fn is_outcome(earlier: Apprentice, now: Apprentice, event: Event, plan: Pla
       setbacks: now.setbacks,
       briefings: now.briefings,
     })
-      and now.has_lost_briefing(earlier, mishap.machine)
       and any skill in plan.skills {
-        skill.name == mishap.skill and now.has_fallen_from(earlier, plan, skill, event.date)
+        skill.name == mishap.skill
+          and now.has_fallen_from(earlier, plan, skill, event.date)
+          and now.has_lost_briefings(earlier, skill, mishap.machine)
       }
     :school(block) => identical(now, Apprentice { ..earlier, school: now.school })
       and now.school == earlier.school + [block]

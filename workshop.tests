@@ -32,7 +32,13 @@ test "a report counts from its signature, and only for its apprentice" {
 }
 
 test "a mishap that's written down late takes its place by date" {
-  recovery = trained() + [report(11, 7, [entry(9, "planing", :supervised, 3)]), signature(11, 7)]
+  recovery = trained() + [
+    briefing(10, "saw"),
+    briefing(10, "planer"),
+    report(11, 7, [entry(9, "planing", :supervised, 3)]),
+    signature(11, 7),
+  ]
+
   expect planing_level(recovery + [mishap(8, "planing")]) == :alone
   expect planing_level(recovery + [mishap(9, "planing")]) == :supervised
 }
