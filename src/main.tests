@@ -510,6 +510,7 @@ test "a later day's roster heeds mishaps, unsigned reports, exams and school" wi
         Jörg  36 h in 22 days  no job
       Supervisors needed: 1 of 1
       Open places: Fit the plinth (1)
+      Held back: Jörg from Fit the plinth, for lack of a briefing on saw
 
       """)
   })
@@ -657,6 +658,7 @@ test "a name is kept even if fewer then have a job" with scenarios {
         Ali   48 h in 193 days  no job
       Supervisors needed: 1 of 1
       Open places: Sand the doors (1)
+      Held back: Ali from Sand the doors, for lack of a supervisor
 
       """)
   })
@@ -793,6 +795,91 @@ test "a mishap cancels the briefing that it names, or else all of its skill's" w
         Lena  alone
         Jörg  alone
         Ali   watching  sanding needs 4 h watching, 4 h supervised (mishap on 2026-09-14)
+
+      """)
+  })
+}
+
+test "a roster says whom it keeps off the planer for a job that's worth nothing" with scenarios {
+  plan_json = plan_of(
+    ["planer"],
+    [
+      skill("planing", at_machines(["planer"]), practice: 12, exam: 30),
+      skill("dovetails", `, "requires": ["planing"]`),
+    ],
+  )
+
+  lines = ["Lena", "Jörg"].flat_map(name => [
+    enrolls(name, "2027-06-14"),
+    line_for(name, 7, "briefing", `"machine": "planer"`),
+  ])
+
+  wanted = [
+    job("Plane the boards", ["planing"], ""),
+    job("Cut dovetails", ["dovetails"], two_places),
+  ]
+  with_files(plan_json, lines, wanted, () => {
+    expect run_command("roster plan journal jobs --as-of 2026-09-08") == printed("""
+      Roster for 2026-09-09
+        Lena  30 h in 198 days  supervised  Cut dovetails
+        Jörg  30 h in 198 days  supervised  Cut dovetails
+      Supervisors needed: 1 of 1
+      Open places: Plane the boards (1)
+      Held back: Lena from Plane the boards, for lack of a supervisor
+      Held back: Jörg from Plane the boards, for lack of a supervisor
+
+      """)
+  })
+}
+
+test "a roster says that a lapsed briefing keeps someone from an open place" with scenarios {
+  with_files(example_plan.utf8_lossy(), example_and([]), [shelves(two_places)], () => {
+    expect run_command("roster plan journal jobs --as-of 2027-03-08 --supervisors 2") == printed("""
+      Roster for 2027-03-09
+        Jörg  90 h in 69 days    one to one  Cut the shelves
+        Lena  68.5 h in 69 days  no job
+      Supervisors needed: 1 of 2
+      Open places: Cut the shelves (1)
+      Held back: Lena from Cut the shelves, for lack of a briefing on table saw
+
+      """)
+  })
+}
+
+test "the lines go by row and then by job, and leave out the named and the absent" with scenarios {
+  plan_json = plan_of(
+    ["saw", "planer"],
+    [
+      skill("sweeping"),
+      skill("sanding", watch: 4),
+      skill("squaring up", at_machines(["planer", "saw"]), practice: 8, exam: 8),
+      skill("grooving", at_machines(["saw"])),
+    ],
+  )
+
+  lines = ["Lena", "Jörg", "Ali", "Mia"].map(name => enrolls(name, "2026-10-16"))
+    + [line_for("Mia", 8, "absence", `"from": "2026-09-09", "through": "2026-09-09"`)]
+  wanted = [
+    grooves(),
+    job("Square the legs", ["squaring up"], ""),
+    job("Sweep up", ["sweeping"], two_places + is_for("Ali")),
+    doors(),
+  ]
+
+  with_files(plan_json, lines, wanted, () => {
+    expect run_command("roster plan journal jobs --as-of 2026-09-08 --supervisors 0") == printed("""
+      Roster for 2026-09-09
+        Mia   12 h in 26 days  absent
+        Lena  12 h in 27 days  alone   Sweep up
+        Jörg  12 h in 27 days  no job
+        Ali   12 h in 27 days  alone   Sweep up
+      Supervisors needed: 0 of 0
+      Open places: Groove the sides (1), Square the legs (1), Sand the doors (1)
+      Held back: Lena from Square the legs, for lack of a briefing on saw, planer
+      Held back: Lena from Sand the doors, for lack of a supervisor
+      Held back: Jörg from Groove the sides, for lack of a briefing on saw
+      Held back: Jörg from Square the legs, for lack of a briefing on saw, planer
+      Held back: Jörg from Sand the doors, for lack of a supervisor
 
       """)
   })
