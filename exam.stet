@@ -129,7 +129,7 @@ fn is_workshop_day(apprentice: Apprentice, day: Date) -> Bool {
   day.weekday() <= 5 and not apprentice.is_at_school(day) and not apprentice.is_absent(day)
 }
 
-spec fn is_practiced(apprentice: Apprentice, skill: Skill) -> Bool {
+internal spec fn is_practiced(apprentice: Apprentice, skill: Skill) -> Bool {
   signed = apprentice.reports.signed
   apprentice.has_the_hours(skill)
     and signed_hours(signed, skill.name, :supervised, none)

@@ -10,7 +10,7 @@ import ./jobs { Job }
 import ./journal { Enrollment, Event }
 import ./plan { Draft, Hours, Machine, Name, Plan, Skill }
 import ./reports { Level }
-import ./roster { Assignment, Duty, Supervision }
+import ./roster { Assignment, Duty, HeldBack, Supervision }
 import ./workshop { Workshop }
 
 type Tool = saw | planer | router
@@ -495,6 +495,8 @@ fn Model.hours_for(self, topics: [Topic]) -> Int {
   topics.sum(topic => @missing_hours(topic).sum())
 }
 
+fn topics_of(job: Job) -> List<Topic> { Topic.all.filter(topic => job.skills.has(topic.name)) }
+
 // A job that an apprentice may have.
 data Opening { job: Size, supervision: Supervision, worth: Int }
 
@@ -545,8 +547,7 @@ fn all_rosters(
   var rosters: List<List<Opening?>> = [[]]
   for model in models {
     openings = List.filled_by(wanted.size, job => {
-      topics = Topic.all.filter(topic => wanted[job].skills.has(topic.name))
-      model.opening(job, topics, number, wanted[job].apprentice == model.name)
+      model.opening(job, topics_of(wanted[job]), number, wanted[job].apprentice == model.name)
     })
 
     // Whoever is in has to have every job that names them.
@@ -566,6 +567,35 @@ fn all_rosters(
 
 fn places_left(picks: [Opening?], wanted: [Job]) -> List<Int> {
   List.filled_by(wanted.size, job => wanted[job].places - picks.count(pick => pick?.job == job))
+}
+
+fn Model.held_back(
+  self,
+  pick: Opening?,
+  wanted: [Job],
+  left: [Int],
+  number: Int,
+) -> List<HeldBack> {
+  if @school_days.has(number) or @absent_days.has(number) { return [] }
+  if pick is some(own) and (own.worth > 0 or wanted[own.job].apprentice == @name) { return [] }
+
+  var lines = List<HeldBack>()
+  for job, places in left {
+    topics = topics_of(wanted[job])
+    if places == 0 or (pick is not none and @hours_for(topics) == 0) { continue }
+    if @opening(job, topics, number, is_named: false) is none {
+      tools = Tool.all.filter(tool => {
+        topics.any(topic => @course.lessons[topic].tools.has(tool))
+          and not @is_briefed(tool, number)
+      })
+
+      lines.push(HeldBack { job, lack: :briefing(tools.map(tool => Name(tool.name))) })
+    } else {
+      lines.push(HeldBack { job, lack: :supervisor })
+    }
+  }
+
+  lines
 }
 
 // Someone who is briefed on every tool, and has had a little of each topic.
@@ -627,6 +657,8 @@ fn compare_rosters(seed: u64, first: Story, others: [Story], has_names: Bool) {
       none if model.absent_days.has(number) => Duty.absent
       none => Duty.no_job
     }
+
+    expect row.held_back == model.held_back(best[at], wanted, made.open_places, number)
   }
 }
 

@@ -22,7 +22,16 @@ pub data Need { hundredths: i128, workshop_days: Size }
 
 pub type Duty = at_school | absent | no_job | works(Assignment)
 
-pub data Row { apprentice: Name, need: Need, duty: Duty }
+// The `machines` are in the plan's order.
+pub type Lack = supervisor | briefing(machines: List<Name>)
+
+// What keeps an apprentice from an open place. `job` is a position in the list of jobs.
+pub data HeldBack { job: Size, lack: Lack }
+
+// `held_back` is in the jobs' order. For someone with no job, it has each job with an open place.
+// For someone whose job is worth no hours and doesn't name them, it has those of them in whose
+// skills the exam needs hours. For anyone else it's empty.
+pub data Row { apprentice: Name, need: Need, duty: Duty, held_back: List<HeldBack> = [] }
 
 // The rows are in order of need, and `open_places` has a number for each job.
 pub data Roster { rows: List<Row>, supervisors_needed: Int, open_places: List<Int> }
@@ -58,6 +67,14 @@ pub fn make(workshop: Workshop, wanted: [Job], day: Date, supervisors: Superviso
       and every at, job in wanted {
         result.open_places[at] == job.places - taken(result.choices(), at)
       }
+  }
+
+  // Nobody is kept from an open place without a word, and they lack what it says.
+  claim if succeeds {
+    every at, row in result.rows {
+      workshop.apprentices.get(row.apprentice) is some(apprentice)
+        and explains(row.held_back, at, result.choices(), workshop.plan, apprentice, wanted, day, supervisors)
+    }
   }
 
   jobs.check_request(workshop, wanted, day)
@@ -415,6 +432,67 @@ spec fn are_just_allowed(
   every choice: Assignment? {
     may_get(choice, plan, apprentice, wanted, day)
       == placement.is_named_or_wished(choice, named, wishes)
+  }
+}
+
+// `lines` are right for the apprentice who has `choices[at]`.
+spec fn explains(
+  lines: [HeldBack],
+  at: Int,
+  choices: [Assignment?],
+  plan: Plan,
+  apprentice: Apprentice,
+  wanted: [Job],
+  day: Date,
+  supervisors: Int,
+) -> Bool {
+  opaque
+  choices.get(at) is some(choice)
+    and (every position, job in wanted {
+      lines.any(line => line.job == position)
+        == (taken(choices, position) < job.places and misses_out(job, choice, plan, apprentice, wanted, day))
+    })
+    and every line in lines {
+      wanted.get(line.job) is some(job) and match line.lack {
+        :supervisor => {
+          wish = Assignment { job: line.job, supervision: due_supervision(plan, apprentice, job, day) }
+          may_have(wish, plan, apprentice, wanted, day)
+            and supervisors_for(choices[..at] + [some(wish)] + choices[at + 1..]) > supervisors
+        }
+        :briefing(machines) => not machines.is_empty()
+          and machines == unbriefed(plan, apprentice, job, day)
+          and not has_more_to_watch(plan, apprentice, job)
+      }
+    }
+}
+
+// Whether someone who was given `choice` is to be told why they don't have `job`.
+spec fn misses_out(
+  job: Job,
+  choice: Assignment?,
+  plan: Plan,
+  apprentice: Apprentice,
+  wanted: [Job],
+  day: Date,
+) -> Bool {
+  given = choice else return not apprentice.is_away(day)
+  wanted.get(given.job) is some(own)
+    and own.apprentice != apprentice.name
+    and not has_more_to_do(plan, apprentice, own)
+    and has_more_to_do(plan, apprentice, job)
+}
+
+spec fn unbriefed(plan: Plan, apprentice: Apprentice, job: Job, day: Date) -> [Name] {
+  plan.machines
+    .filter(machine => not apprentice.is_briefed(machine, day) and any skill in plan.skills {
+      job.skills.has(skill.name) and skill.machines.has(machine.name)
+    })
+    .map(machine => machine.name)
+}
+
+spec fn has_more_to_do(plan: Plan, apprentice: Apprentice, job: Job) -> Bool {
+  any skill in plan.skills {
+    job.skills.has(skill.name) and not exam.is_practiced(apprentice, skill)
   }
 }
 
