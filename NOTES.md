@@ -29,6 +29,7 @@ are kept, in these ways. Are they what the master wants?
     the others.
 12. On a roster, whoever is in and is named by a job has that job. Nobody's greater need, and no job
     of greater worth, takes them off it.
+13. Whoever a roster says is held back really lacks what their line says.
 
 ## Other rules
 - All signed hours count, even those that the apprentice wasn't cleared for, or worked on a day of
@@ -74,6 +75,8 @@ are kept, in these ways. Are they what the master wants?
 - A roster writes its days as `exam` does, so a thousand is "1,000 days".
 - A job that is worth no hours is still given, except to someone who would only watch it and whom it
   doesn't name.
+- A "Held back" line names one lack, and doesn't promise the job once that's mended. Someone who
+  lacks a briefing may then need a supervisor too, and a needier apprentice may take the place.
 - `"for": null` names nobody. A blank name is refused as any unknown one is, and so is that of
   someone whose enrollment `--as-of` leaves out.
 - An answer for a later day supposes that nothing more is recorded until then.

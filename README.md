@@ -108,11 +108,25 @@ places, even to watch. Anyone whose exam is on that day or earlier is left off.
   of need, and each gets the job that's worth most to them, of those that still let that many be
   placed. Ties go to working alone, and then to the earlier job in the file.
 
+After "Open places", the roster says who is kept from one, in the order of its rows and then of the
+jobs:
+
+    Held back: Lena from Plane the boards, for lack of a supervisor
+    Held back: Lena from Cut the shelves, for lack of a briefing on table saw
+
+- **Who gets a line.** Someone with "no job" gets one for each job with an open place. Someone whose
+  job is worth no hours, and doesn't name them, gets one for each of those in whose skills `exam`
+  lists hours today.
+- **What they lack.** If they'd only watch and have no watching hours left in that job, it's a
+  briefing, on each of its machines where they have no current one on the roster's day. Otherwise
+  it's a supervisor.
+
 ## The library
 The library is the modules in this folder, starting from workshop.stet, and src/ has the command. To
 use it in your own project, run `stet add THIS_FOLDER carpentry/workshop` there. It reads no files
 and no clock, and you can build a `plan.Draft` and a list of `journal.Event` in code in place of the
-JSON. The list's order is then the journal's. A job's `for` is the field `apprentice` of `jobs.Job`.
+JSON. The list's order is then the journal's. A job's `for` is the field `apprentice` of `jobs.Job`,
+and the "Held back" lines are the field `held_back` of each `roster.Row`.
 
 ```stet
 import time { Date }

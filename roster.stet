@@ -73,7 +73,16 @@ pub fn make(workshop: Workshop, wanted: [Job], day: Date, supervisors: Superviso
   claim if succeeds {
     every at, row in result.rows {
       workshop.apprentices.get(row.apprentice) is some(apprentice)
-        and explains(row.held_back, at, result.choices(), workshop.plan, apprentice, wanted, day, supervisors)
+        and explains(
+          row.held_back,
+          at,
+          result.choices(),
+          workshop.plan,
+          apprentice,
+          wanted,
+          day,
+          supervisors,
+        )
     }
   }
 
@@ -85,10 +94,20 @@ pub fn make(workshop: Workshop, wanted: [Job], day: Date, supervisors: Superviso
   places = wanted.map(job => Int(job.places))
   named = applicants.map(applicant => reserved_for(applicant.row.apprentice, reserved, wanted))
   choices = placement.choose(named, wishes, places, supervisors)
+  open_places = placement.places_left(choices, places)
   made = Roster {
-    rows: rows_for(applicants, choices),
+    rows: List.filled_by(applicants.size, at => {
+      applicant = applicants[at]
+      Row {
+        ..applicant.row,
+        duty: if choices[at] is some(granted) { :works(granted) } else { applicant.row.duty },
+        held_back: held_back(
+          applicant, at, choices, open_places, workshop, wanted, day, supervisors,
+        ),
+      }
+    }),
     supervisors_needed: placement.supervisors_needed(choices),
-    open_places: placement.places_left(choices, places),
+    open_places,
   }
 
   prove made.choices() == choices
@@ -185,11 +204,68 @@ fn in_order_of_need(workshop: Workshop, wanted: [Job], day: Date) -> List<Applic
   applicants
 }
 
-fn rows_for(applicants: [Applicant], choices: [Assignment?]) -> List<Row> {
-  List.filled_by(applicants.size, at => {
-    row = applicants[at].row
-    if choices[at] is some(granted) { Row { ..row, duty: :works(granted) } } else { row }
-  })
+// Says what keeps the applicant, who has `choices[at]`, from each open place that they miss out on.
+fn held_back(
+  applicant: Applicant,
+  at: Size,
+  choices: [Assignment?],
+  open_places: [Int],
+  workshop: Workshop,
+  wanted: [Job],
+  day: Date,
+  supervisors: Int,
+) -> List<HeldBack> {
+  apprentice = workshop.apprentices[applicant.row.apprentice]
+  var lines = List<HeldBack>()
+  for position, job in wanted {
+    if open_places[position] <= 0 or not applicant.misses(job, choices[at], wanted) { continue }
+    lack: Lack = if applicant.wishes.first_where(own => own.job == position) is some(wish) {
+      check_supervisor_is_lacking(choices, at, wish, supervisors)
+      :supervisor
+    } else {
+      :briefing(missing_briefings(workshop.plan, apprentice, job, day))
+    }
+
+    lines.push(HeldBack { job: position, lack })
+  }
+
+  lines
+}
+
+// Someone with no job misses any, and someone with one that's worth nothing misses those that the
+// exam needs. A job that doesn't name them is only watched if that's worth something.
+fn Applicant.misses(self, job: Job, choice: Assignment?, wanted: [Job]) -> Bool {
+  given = choice else return @row.duty is :no_job
+  own = wanted[given.job]
+  own.apprentice != @row.apprentice and not @has_hours_in(own) and @has_hours_in(job)
+}
+
+fn Applicant.has_hours_in(self, job: Job) -> Bool {
+  @missing.any(left => job.skills.has(left.skill))
+}
+
+// It isn't proved that the search grants the best wish that there's room for.
+fn check_supervisor_is_lacking(
+  choices: [Assignment?],
+  at: Size,
+  wish: Assignment,
+  supervisors: Int,
+) {
+  var moved = copy choices
+  moved[at] = wish
+  if placement.supervisors_needed(moved) <= supervisors {
+    panic("a better job with an open place is only passed over for lack of a supervisor")
+  }
+}
+
+fn missing_briefings(plan: Plan, apprentice: Apprentice, job: Job, day: Date) -> List<Name> {
+  skills = plan.skills.filter(skill => job.skills.has(skill.name))
+  plan.machines
+    .filter(machine => {
+      skills.any(skill => skill.machines.has(machine.name))
+        and apprentice.briefing(machine, day) is not :current(_)
+    })
+    .map(machine => machine.name)
 }
 
 // Compares the hours per day exactly. With no days left, they're all due on one.
@@ -197,8 +273,9 @@ fn Need.is_above(self, other: Need) -> Bool {
   @hundredths * max(other.workshop_days, 1) > other.hundredths * max(@workshop_days, 1)
 }
 
-// `row` is the one that stands if no wish is granted. The wishes are in order of preference.
-data Applicant { row: Row, wishes: List<Assignment> }
+// `row` is the one that stands if no wish is granted. The wishes are in order of preference, and
+// `missing` is what the exam lists today.
+data Applicant { row: Row, wishes: List<Assignment>, missing: List<MissingPractice> }
 
 data Offer { assignment: Assignment, worth: i128 }
 
@@ -217,6 +294,7 @@ fn applicant_for(plan: Plan, apprentice: Apprentice, wanted: [Job], day: Date) -
   Applicant {
     row: Row { apprentice: apprentice.name, need, duty: duty_without_job(apprentice, day) },
     wishes: wishes_of(plan, apprentice, missing, wanted, day),
+    missing,
   }
 }
 
@@ -450,12 +528,17 @@ spec fn explains(
   choices.get(at) is some(choice)
     and (every position, job in wanted {
       lines.any(line => line.job == position)
-        == (taken(choices, position) < job.places and misses_out(job, choice, plan, apprentice, wanted, day))
+        == (taken(choices, position) < job.places
+          and misses_out(job, choice, plan, apprentice, wanted, day))
     })
     and every line in lines {
       wanted.get(line.job) is some(job) and match line.lack {
         :supervisor => {
-          wish = Assignment { job: line.job, supervision: due_supervision(plan, apprentice, job, day) }
+          wish = Assignment {
+            job: line.job,
+            supervision: due_supervision(plan, apprentice, job, day),
+          }
+
           may_have(wish, plan, apprentice, wanted, day)
             and supervisors_for(choices[..at] + [some(wish)] + choices[at + 1..]) > supervisors
         }
@@ -484,9 +567,11 @@ spec fn misses_out(
 
 spec fn unbriefed(plan: Plan, apprentice: Apprentice, job: Job, day: Date) -> [Name] {
   plan.machines
-    .filter(machine => not apprentice.is_briefed(machine, day) and any skill in plan.skills {
-      job.skills.has(skill.name) and skill.machines.has(machine.name)
-    })
+    .filter(
+      machine => not apprentice.is_briefed(machine, day) and any skill in plan.skills {
+        job.skills.has(skill.name) and skill.machines.has(machine.name)
+      }
+    )
     .map(machine => machine.name)
 }
 

@@ -127,3 +127,16 @@ test "someone who is named twice is refused as such, however many supervisors th
     "job",
   )
 }
+
+test "the machines that are lacked are listed once, and judged for the roster's day" {
+  shop = workshop.replay(
+    small_plan(),
+    enrolled("Lena", 700, trained([], ["ripping", "planing"])),
+    day(6),
+  )
+  wanted: List<Job> = [Job { name: "job", skills: ["planing", "ripping"] }]
+  expect make(shop, wanted, day(180), 1).rows[0].held_back
+    == [HeldBack { job: 0, lack: :briefing(["planer"]) }]
+  expect make(shop, wanted, day(181), 1).rows[0].held_back
+    == [HeldBack { job: 0, lack: :briefing(["saw", "planer"]) }]
+}

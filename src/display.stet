@@ -8,7 +8,7 @@ import workshop/exam { MissingPractice, Outlook }
 import workshop/jobs { Candidate, Job, Staffing }
 import workshop/plan { Hours, Name }
 import workshop/practice { Practice }
-import workshop/roster { Need, Roster, Row }
+import workshop/roster { HeldBack, Need, Roster, Row }
 
 const never_past = "a workshop's own day isn't in the past"
 
@@ -56,7 +56,7 @@ pub fn staffing(staffed: [Staffing], day: Date) -> Text {
   output
 }
 
-// Shows who goes to which of the jobs, and what is left over.
+// Shows who goes to which of the jobs, what is left over, and who is held back from it.
 pub fn day_roster(made: Roster, wanted: [Job], day: Date, supervisors: Int) -> Text {
   var open = List<Text>()
   for at, places in made.open_places {
@@ -67,6 +67,7 @@ pub fn day_roster(made: Roster, wanted: [Job], day: Date, supervisors: Int) -> T
     + indented(made.rows.map(row => roster_row(row, wanted)))
     + "Supervisors needed: {made.supervisors_needed} of {supervisors}\n"
     + "Open places: {if open.is_empty() { "none" } else { open.join(", ") }}\n"
+    + made.rows.flat_map(row => row.held_back.map(held => held_line(row, held, wanted))).join("")
 }
 
 // Shows what still blocks each apprentice's exam.
@@ -128,6 +129,15 @@ fn roster_row(row: Row, wanted: [Job]) -> List<Text> {
   }
 
   [row.apprentice, hours_in_days(row.need)] + duty
+}
+
+fn held_line(row: Row, held: HeldBack, wanted: [Job]) -> Text {
+  lack = match held.lack {
+    :supervisor => "a supervisor"
+    :briefing(machines) => "a briefing on {listed(machines)}"
+  }
+
+  "Held back: {row.apprentice} from {wanted[held.job].name}, for lack of {lack}\n"
 }
 
 // Writes the hours as `hours` does, though they may be more than it can take.

@@ -54,9 +54,18 @@ def roster(supervisors):
     seconds = processor_seconds() - began
     print(f"{supervisors} supervisors: {seconds:.2f} s")
     assert seconds < 2
-    rows = output.splitlines()[1:-2]
+    lines = output.splitlines()
+    rows = [line for line in lines if line.startswith("  ")]
     assert len(rows) == SIZE
-    return [int(row.split()[-1]) for row in rows if not row.endswith("no job")]
+
+    # Everyone is briefed and every job is worth something, so just those with no job are held back.
+    idle = [" ".join(row.split()[:2]) for row in rows if row.endswith("no job")]
+    taken = [int(row.split()[-1]) for row in rows if not row.endswith("no job")]
+    assert lines[SIZE + 3:] == [
+        f"Held back: {name} from job {n}, for lack of a supervisor"
+        for name in idle for n in range(SIZE) if n not in taken
+    ]
+    return taken
 
 
 # Nobody works alone, and only the ten jobs that are worth least can share a supervisor.
