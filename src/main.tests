@@ -884,3 +884,38 @@ test "the lines go by row and then by job, and leave out the named and the absen
       """)
   })
 }
+
+fn in_june(day: Int, event: Str, fields: Str) -> Text {
+  lena_line(day, event, fields).replace(september(day), "\"2027-06-{day}\"")
+}
+
+test "someone who has to resit is on the roster again, until the last date given" with scenarios {
+  lines = example_and([
+    in_june(18, "reschedule", `"exam": "2027-12-13"`),
+    in_june(15, "reschedule", `"exam": "2027-11-15"`),
+    in_june(18, "briefing", `"machine": "table saw"`),
+  ])
+
+  with_files(example_plan.utf8_lossy(), lines, [shelves(is_for("Lena"))], () => {
+    expect run_command("roster plan journal jobs --as-of 2027-06-20") == printed("""
+      Roster for 2027-06-21
+        Lena  68.5 h in 125 days  alone  Cut the shelves
+      Supervisors needed: 0 of 1
+      Open places: none
+
+      """)
+
+    (as_of, exam) = each(("06-14", "06-14"), ("06-15", "11-15"), ("06-18", "12-13"))
+    expect run_command("exam plan journal --as-of 2027-{as_of}").stdout
+      .starts_with("Lena, exam on 2027-{exam}: ")
+  })
+}
+
+test "an exam can't be moved into the past" with scenarios {
+  lines = example_and([lena_line(28, "reschedule", `"exam": "2026-09-27"`)])
+  reason = "the exam on 2026-09-27 is before the day on which it was rescheduled"
+  with_files(example_plan.utf8_lossy(), lines, [shelves()], () => {
+    expect run_command("jobs plan journal jobs --as-of 2026-09-28")
+      == failed(1, "journal: line 16: Lena, 2026-09-28: {reason}")
+  })
+}
