@@ -1,7 +1,7 @@
 // Values that several modules' tests share.
 import time { Date }
 import ./apprentice { Absence, Apprentice, SchoolBlock }
-import ./journal { Briefing, Enrollment, Event, Kind, Mishap, Report, Signature }
+import ./journal { Briefing, Enrollment, Event, Kind, Mishap, Report, Reschedule, Signature }
 import ./plan { Draft, Machine, Name, Plan, Skill }
 import ./reports { DailyHours, Entry, Level }
 
@@ -64,6 +64,10 @@ pub fn event(number: Int, kind: Kind) -> Event {
 }
 
 pub fn enrollment(number: Int) -> Event { event(number, :enrollment(Enrollment { exam: day(70) })) }
+
+pub fn reschedule(number: Int, exam: Int) -> Event {
+  event(number, :reschedule(Reschedule { exam: day(exam) }))
+}
 
 pub fn report(number: Int, week: Int, entries: [Entry]) -> Event {
   event(number, :report(Report { week: day(week), entries }))

@@ -14,6 +14,7 @@ pub data Event { date: Date, apprentice: Name, kind: Kind, line: Int? = none }
 
 pub type Kind =
   | enrollment(Enrollment)
+  | reschedule(Reschedule)
   | report(Report)
   | signature(Signature)
   | briefing(Briefing)
@@ -22,6 +23,7 @@ pub type Kind =
   | absence(Absence)
 
 pub data Enrollment { exam: Date }
+pub data Reschedule { exam: Date }
 
 // `week` is any day of the week that is meant.
 pub data Report { week: Date, entries: List<Entry> }

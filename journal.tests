@@ -15,6 +15,8 @@ fn line_of(event: Event) -> Text {
 test "each kind of event is read" {
   expect kind_of(`"event": "enrollment", "exam": "2026-11-16"`)
     == :enrollment(Enrollment { exam: day(70) })
+  expect kind_of(`"event": "reschedule", "exam": "2026-11-16"`)
+    == :reschedule(Reschedule { exam: day(70) })
   expect kind_of(`"event": "signature", "week": "2026-09-07"`)
     == :signature(Signature { week: day(0) })
   expect kind_of(`"event": "briefing", "machine": "saw"`) == :briefing(Briefing { machine: "saw" })

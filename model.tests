@@ -5,7 +5,9 @@ import time { Date }
 import ./apprentice { Apprentice, Briefing }
 import ./clearance { MachineClearance, SkillClearance }
 import ./exam
-import ./fixtures { absence, briefing, day, entry, event, mishap, report, school, signature }
+import ./fixtures {
+  absence, briefing, day, entry, event, mishap, report, reschedule, school, signature,
+}
 import ./jobs { Job }
 import ./journal { Enrollment, Event }
 import ./plan { Draft, Hours, Machine, Name, Plan, Skill }
@@ -90,6 +92,7 @@ type Step =
   | mishap(Topic, Tool?)
   | school(Few, Few)
   | absence(Few, Few)  // may have begun a few days ago
+  | move_exam(u8)      // to that many days from now
   | wait(Few)
   | wait_long
 
@@ -148,6 +151,10 @@ fn Model.perform(edit self, step: Step) {
       first = @today + delay - 4
       @events.push(absence(@today, first, first + days - 1))
       for number in first..first + days { @absent_days.push(number) }
+    }
+    :move_exam(days) => {
+      @exam = @today + Int(days)
+      @events.push(reschedule(@today, @exam))
     }
     :wait(days) => @today += days
     :wait_long => @today += 85
@@ -465,6 +472,7 @@ test "the exam's blockers match the model" (seed: u64, first: Story, others: Lis
   replayed = run(seed, [first] + others.first_items(2))
   plan = replayed.shop.plan
   for model in replayed.models {
+    expect replayed.record_of(model).exam == day(model.exam)
     outlook = exam.outlook(plan, replayed.record_of(model), replayed.shop.today)
     practice = plan.skills
       .map(skill => (skill.name, model.missing_hours(topic_of(skill.name))))
@@ -680,4 +688,19 @@ test "a mishap lowers its skill, raises none, keeps every hour and touches nobod
     expect Int(later[at].level) <= Int(was.level)
     if was.skill == topic.name and was.level != :watching { expect later[at].level != was.level }
   }
+}
+
+test "moving an exam changes no hours, levels or briefings, and nobody else's exam" (
+  seed: u64,
+  story: Story,
+  bystander: Story,
+) {
+  steps = story.steps.filter(step => step is not :move_exam(_))
+  moved = run(seed, [story, bystander])
+  unmoved = run(seed, [Story { ..story, steps }, bystander])
+  expect moved.record_of(moved.models[1]) == unmoved.record_of(unmoved.models[1])
+
+  model = moved.models[0]
+  expect moved.record_of(model) == Apprentice { ..unmoved.record_of(model), exam: day(model.exam) }
+  expect moved.clearances(model) == unmoved.clearances(model)
 }

@@ -243,6 +243,7 @@ fn apply(edit apprentice: Apprentice, event: Event, plan: Plan) fails Refusal {
 
   match event.kind {
     :enrollment(_) => fail :already_enrolled
+    :reschedule(_) => {}
     :report(report) => {
       for entry in report.entries { check_entry(entry, plan, apprentice.started, event.date) }
       apprentice.reports.hand_in(report.week, report.entries) catch e { fail :report(e) }
@@ -289,6 +290,7 @@ spec fn bears_mark(apprentice: Apprentice, event: Event, plan: Plan) -> Bool {
   match event.kind {
     :enrollment(enrollment) =>
       apprentice.started == event.date and apprentice.exam == enrollment.exam
+    :reschedule(_) => true
     :report(report) =>
       book.unsigned.has(report.week.monday()) or book.signed_weeks.has(report.week.monday())
     :signature(signature) => book.signed_weeks.has(signature.week.monday())
@@ -440,6 +442,8 @@ spec fn is_newly_enrolled(apprentice: Apprentice, event: Event) -> Bool {
 spec fn is_outcome(earlier: Apprentice, now: Apprentice, event: Event, plan: Plan) -> Bool {
   match event.kind {
     :enrollment(_) => false
+    :reschedule(moved) =>
+      moved.exam >= event.date and identical(now, Apprentice { ..earlier, exam: moved.exam })
     :report(report) => identical(now, Apprentice { ..earlier, reports: now.reports })
       and now.reports.unsigned.get(report.week.monday()) == report.entries
       and now.reports.keeps_other_drafts(earlier.reports, report.week.monday())
