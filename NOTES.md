@@ -30,6 +30,7 @@ are kept, in these ways. Are they what the master wants?
 12. On a roster, whoever is in and is named by a job has that job. Nobody's greater need, and no job
     of greater worth, takes them off it.
 13. Whoever a roster says is held back really lacks what their line says.
+14. Moving an exam changes no hours, levels or briefings.
 
 ## Other rules
 - All signed hours count, even those that the apprentice wasn't cleared for, or worked on a day of
@@ -43,8 +44,8 @@ are kept, in these ways. Are they what the master wants?
 - The exam needs every skill, briefing and report. A week spent wholly at school or absent
   needs no report.
 - A signature is taken to be the master's. Nothing checks who wrote it.
-- No event ends an apprenticeship. From the exam date on an apprentice is left off the roster, but
-  `jobs` still lists them, and their reports stay due.
+- No event ends an apprenticeship. From the exam date on an apprentice is left off the roster,
+  unless it's rescheduled, but `jobs` still lists them, and their reports stay due.
 - Events are replayed by date, and those of one date in the journal's order. So if one accident is
   recorded for a prerequisite and then for a skill that builds on it, that skill falls to watching.
   In the other order it falls to supervised.
@@ -66,6 +67,8 @@ are kept, in these ways. Are they what the master wants?
   known, so a week off needs an absence, or a signed report with no entries.
 - An absence can't end before it begins. It may lie in the past, and then excuses those weeks'
   missing reports, but a report that was handed in still needs its signature.
+- An exam may be moved to the reschedule's own day. Which briefings `exam` asks for goes by the new
+  date, so a later exam may need one that the earlier didn't.
 - Once the exam date has passed, briefings are judged for today.
 - A job must name a skill. One that it names twice counts once toward its worth, and two jobs of one
   name are two jobs.

@@ -50,6 +50,7 @@ Otherwise it only matters to `roster`.
 | Event | Its other fields |
 |-|-|
 | `enrollment` | `exam`, the date of the final exam |
+| `reschedule` | `exam`, a new date for it, which may be earlier or later but not before the event's own `date`. The last one that's replayed counts, for every answer |
 | `report` | `week`, which is any day of it, and `entries`. Each has a `day`, a `skill`, `hours`, a `mode` (`watching`, `supervised` or `alone`) and optionally a `note` |
 | `signature` | `week` |
 | `briefing` | `machine` |

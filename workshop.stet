@@ -23,6 +23,7 @@ pub type Refusal =
   | not_enrolled
   | already_enrolled
   | exam_before_start(Date)
+  | exam_in_the_past(Date)
   | unknown_skill(Text)
   | unknown_machine(Text)
   | work_before_start(Date)
@@ -36,6 +37,7 @@ pub Refusal is Shown {
       :not_enrolled => "nobody of that name is enrolled by then"
       :already_enrolled => "someone of that name is already enrolled"
       :exam_before_start(exam) => "the exam on {exam} is before the enrollment"
+      :exam_in_the_past(exam) => "the exam on {exam} is before the day on which it was rescheduled"
       :unknown_skill(name) => "the plan has no skill \"{name}\""
       :unknown_machine(name) => "the plan has no machine \"{name}\""
       :work_before_start(day) => "work on {day} is before the enrollment"
@@ -69,6 +71,11 @@ pub fn replay(take plan: Plan, events: [Event], today: Date) -> Workshop fails R
   // Nothing gets on a record without an event that names that apprentice.
   claim if succeeds { result.is_backed_by(events) }
 
+  // An exam date only gives way to that of a reschedule which is dated no earlier.
+  claim if succeeds {
+    every event in events { result.heeds_exam(event, events) }
+  }
+
   // Where a week has several reports, they all stand above its signature.
   claim if succeeds {
     every at in 0..events.size { not is_late_correction(events, at) }
@@ -82,6 +89,7 @@ pub fn replay(take plan: Plan, events: [Event], today: Date) -> Workshop fails R
   for at, event in by_date {
     invariant every done in by_date[..at] { done.date <= today and workshop.has_on_record(done) }
     invariant workshop.is_backed_by(events)
+    invariant every done in by_date[..at] { workshop.heeds_exam(done, events) }
 
     spec earlier = workshop
     workshop.record(event) catch reason { fail ReplayError { event, reason } }
@@ -243,7 +251,10 @@ fn apply(edit apprentice: Apprentice, event: Event, plan: Plan) fails Refusal {
 
   match event.kind {
     :enrollment(_) => fail :already_enrolled
-    :reschedule(_) => {}
+    :reschedule(moved) => {
+      if moved.exam < event.date { fail :exam_in_the_past(moved.exam) }
+      apprentice.exam = moved.exam
+    }
     :report(report) => {
       for entry in report.entries { check_entry(entry, plan, apprentice.started, event.date) }
       apprentice.reports.hand_in(report.week, report.entries) catch e { fail :report(e) }
@@ -283,14 +294,13 @@ pub spec fn Workshop.has_on_record(self, event: Event) -> Bool {
 }
 
 // The mark that an event leaves on a record for good. It's slight for a briefing, which a mishap
-// may cancel, and for a report, which another may replace.
+// may cancel, and for a report, which another may replace. `heeds_exam` covers the exam's date.
 spec fn bears_mark(apprentice: Apprentice, event: Event, plan: Plan) -> Bool {
   opaque
   book = apprentice.reports
   match event.kind {
-    :enrollment(enrollment) =>
-      apprentice.started == event.date and apprentice.exam == enrollment.exam
-    :reschedule(_) => true
+    :enrollment(_) => apprentice.started == event.date
+    :reschedule(moved) => moved.exam >= event.date
     :report(report) =>
       book.unsigned.has(report.week.monday()) or book.signed_weeks.has(report.week.monday())
     :signature(signature) => book.signed_weeks.has(signature.week.monday())
@@ -308,6 +318,22 @@ spec fn bears_mark(apprentice: Apprentice, event: Event, plan: Plan) -> Bool {
 
 spec fn has_no_briefing_before(apprentice: Apprentice, machine: Str, day: Date) -> Bool {
   if apprentice.briefings.get(machine) is some(given) { given >= day }
+}
+
+pub spec fn Workshop.heeds_exam(self, event: Event, events: [Event]) -> Bool {
+  exam = match event.kind {
+    :enrollment(enrollment) => enrollment.exam
+    :reschedule(moved) => moved.exam
+    else => return true
+  }
+
+  @apprentices.get(event.apprentice) is some(apprentice)
+    and (apprentice.exam == exam or any later in events {
+      later.apprentice == event.apprentice
+        and later.date >= event.date
+        and later.kind is :reschedule(moved)
+        and moved.exam == apprentice.exam
+    })
 }
 
 pub spec fn Workshop.is_backed_by(self, events: [Event]) -> Bool {

@@ -2,7 +2,8 @@ import ./apprentice { PastDay }
 import ./clearance
 import ./exam
 import ./fixtures {
-  absence, briefing, day, enrollment, entry, mishap, report, school, signature, small_plan,
+  absence, briefing, day, enrollment, entry, mishap, report, reschedule, school, signature,
+  small_plan,
 }
 import ./plan { Hours }
 import ./reports { Level }
@@ -90,6 +91,9 @@ test "an event that can't have happened fails the replay" {
   expect refusal_of(briefing(-1, "saw")) == :not_enrolled
   expect refusal_of(enrollment(1)) == :already_enrolled
   expect refusal_of(Event { ..enrollment(71), apprentice: "Jonas" }) == :exam_before_start(day(70))
+  expect refusal_of(reschedule(-1, 70)) == :not_enrolled
+  expect refusal_of(reschedule(9, 8)) == :exam_in_the_past(day(8))
+  expect refusal_of(reschedule(9, 9)) is none
   expect refusal_of(briefing(1, "lathe")) == :unknown_machine("lathe")
   expect refusal_of(mishap(1, "planing", "lathe")) == :unknown_machine("lathe")
   expect refusal_of(mishap(1, "turning")) == :unknown_skill("turning")
@@ -98,6 +102,11 @@ test "an event that can't have happened fails the replay" {
   expect refusal_of(report(8, 7, [entry(9, "planing", :alone, 1)])) == :work_not_done_yet(day(9))
   expect refusal_of(report(8, 0, [])) == :report(:already_signed(day(0)))
   expect refusal_of(signature(3, 0)) == :report(:not_handed_in(day(0)))
+}
+
+test "of several reschedules the last by date counts, and of one date's the lowest" {
+  moves: List<Event> = [reschedule(9, 90), reschedule(9, 30), reschedule(8, 80)]
+  expect replay(small_plan(), trained() + moves, day(21)).apprentices["Lena"].exam == day(30)
 }
 
 test "of several reports above the signature, the last by date counts" {
@@ -128,6 +137,7 @@ type Deed =
   | mishap(Tool?)
   | school
   | absence
+  | reschedule(Weekday)
 
 data Line { person: Person, delay: Delay, deed: Deed }
 
@@ -144,6 +154,7 @@ fn Line.event(self) -> Event {
     :mishap(none) => mishap(date, "planing")
     :school => school(date, date, date)
     :absence => absence(date, date, date)
+    :reschedule(days) => reschedule(date, date + days)
   }
 
   Event { ..unnamed, apprentice: @person.name }
