@@ -919,3 +919,12 @@ test "an exam can't be moved into the past" with scenarios {
       == failed(1, "journal: line 16: Lena, 2026-09-28: {reason}")
   })
 }
+
+test "a mishap that's typed in twice is refused, at its second line" with scenarios {
+  slip = lena_line(22, "mishap", `"skill": "marking out"`)
+  lines = example_and([slip, line_for("Jörg", 22, "briefing", `"machine": "planer"`), slip])
+  with_files(example_plan.utf8_lossy(), lines, [shelves()], () => {
+    expect run_command("jobs plan journal jobs --as-of 2026-09-28")
+      == failed(1, "journal: line 18: Lena, 2026-09-22: this mishap is already recorded")
+  })
+}
