@@ -81,8 +81,8 @@ pub fn briefing(number: Int, name: Name) -> Event {
   event(number, :briefing(Briefing { machine: name }))
 }
 
-pub fn mishap(number: Int, name: Name, machine: Name? = none) -> Event {
-  event(number, :mishap(Mishap { skill: name, machine }))
+pub fn mishap(number: Int, name: Name, machine: Name? = none, note: Str = "") -> Event {
+  event(number, :mishap(Mishap { skill: name, machine, note }))
 }
 
 pub fn school(number: Int, from: Int, through: Int) -> Event {

@@ -81,6 +81,11 @@ pub fn replay(take plan: Plan, events: [Event], today: Date) -> Workshop fails R
     every at in 0..events.size { not is_late_correction(events, at) }
   }
 
+  // No mishap is counted twice.
+  claim if succeeds {
+    every at in 0..events.size { not is_repeated_mishap(events, at) }
+  }
+
   check_corrections(events)
 
   var workshop = Workshop { plan, today }
@@ -398,6 +403,14 @@ spec fn is_late_correction(events: [Event], at: Int) -> Bool {
   events[at].kind is :report(report)
     and is_signed(report.week.monday(), name, events[..at])
     and events.count(other => is_report_for(report.week.monday(), name, other)) > 1
+}
+
+// Whether the event is a mishap that differs from one above it in nothing but its line.
+spec fn is_repeated_mishap(events: [Event], at: Int) -> Bool {
+  event = events[at]
+  event.kind is :mishap(_) and any above in events[..at] {
+    above.date == event.date and above.apprentice == event.apprentice and above.kind == event.kind
+  }
 }
 
 spec fn is_signed(week: Date, name: Str, events: [Event]) -> Bool {

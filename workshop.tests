@@ -237,3 +237,39 @@ test "a machine's briefing is the last one that's dated after each of one's mish
     }
   }
 }
+
+type Note = blank | kickback | padded
+
+data Slip { person: Person, is_late: Bool, is_ripping: Bool, tool: Tool?, note: Note }
+
+// Ripping uses just the saw, so some of these differ only in whether they name it.
+fn Slip.event(self, line: Int) -> Event {
+  skill: Name = if @is_ripping { "ripping" } else { "planing" }
+  note = match @note {
+    :blank => ""
+    :kickback => "kickback"
+    :padded => "kickback "
+  }
+
+  unnamed = mishap(14 + Int(@is_late), skill, @tool.map(tool => Name(tool.name)), note)
+  Event { ..unnamed, apprentice: @person.name, line }
+}
+
+test "each mishap counts once, and the first line that repeats one is refused" (slips: List<Slip>) {
+  var events = enrollments(), recorded = List<Slip>()
+  for at, slip in slips {
+    written = slip.event(at + 1)
+    if recorded.has(slip) {
+      expect error_of(events + [written, slips[0].event(at + 2)])?.event == written
+    } else {
+      events.push(written)
+      recorded.push(slip)
+    }
+  }
+
+  shop = replay(small_plan(), events, day(21))
+  for person in Person.all {
+    expect shop.apprentices[person.name].setbacks.size
+      == recorded.count(slip => slip.person == person)
+  }
+}
