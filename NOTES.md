@@ -58,6 +58,9 @@ are kept, in these ways. Are they what the master wants?
 - A week runs from Monday to Sunday. A new report replaces an unsigned one, and one that is replayed
   after the signature is refused, even if it stands above it.
 - A correction below a signature is named ahead of any other event that would be refused.
+- A repeated mishap is named only if nothing else in the journal is refused. An empty note is the
+  same as none, but one more space makes another note. A mishap that leaves out `machine` doesn't
+  repeat one that names it, so both count.
 - A report can't hold work from another week, from before the enrollment or from after its own date,
   nor more than 24 hours for one day.
 - A briefing lapses on the same day of the month, or on the last day of a shorter month, and isn't

@@ -67,6 +67,9 @@ late. `--as-of` leaves out later events before any of this is checked.
 That guards against lines added at the end. Nothing can tell if a line was edited, or slipped in
 above a signature.
 
+A mishap is refused if one above it has the same `date`, `apprentice`, `skill`, `machine` and `note`,
+as they're written. Two real mishaps on one day both count if their notes differ.
+
 ## The rules
 Only signed hours count.
 - **Supervised** work takes `watching_hours` of watching. Supervised hours may stand in for those.

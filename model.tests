@@ -131,13 +131,8 @@ fn Model.perform(edit self, step: Step) {
       }
     }
     :mishap(topic, tool) => {
-      @events.push(
-        if tool is some(used) {
-          mishap(@today, topic.name, used.name)
-        } else {
-          mishap(@today, topic.name)
-        }
-      )
+      named = tool.map(used => Name(used.name))
+      @events.push(mishap(@today, topic.name, named, note: "mishap {@falls.size + 1}"))
       tools: List<Tool> = if tool is some(used) { [used] } else { @course.lessons[topic].tools }
       @falls.push(Fall { day: @today, topic, tools, is_to_watching: not @has_mastered(topic) })
       for used in tools { _ = @briefed.swap_remove(used) }

@@ -28,6 +28,7 @@ pub type Refusal =
   | unknown_machine(Text)
   | work_before_start(Date)
   | work_not_done_yet(Date)
+  | already_recorded
   | report(ReportError)
 
 pub Refusal is Shown {
@@ -42,6 +43,7 @@ pub Refusal is Shown {
       :unknown_machine(name) => "the plan has no machine \"{name}\""
       :work_before_start(day) => "work on {day} is before the enrollment"
       :work_not_done_yet(day) => "work on {day} is after the report was handed in"
+      :already_recorded => "this mishap is already recorded"
       :report(error) => error.text()
     }
   }
@@ -59,7 +61,8 @@ pub ReplayError is Shown {
 // Replays the events by date, and those of one date in the order given. One refused event fails the
 // whole replay, since going on without it could clear someone wrongly. A week's several reports
 // must all come before its signature in `events`, and a briefing doesn't count on the day of that
-// apprentice's mishap on its machine. A mishap that names no machine is on all of its skill's.
+// apprentice's mishap on its machine. A mishap that names no machine is on all of its skill's,
+// and one that's written twice is refused.
 pub fn replay(take plan: Plan, events: [Event], today: Date) -> Workshop fails ReplayError {
   claim if succeeds { identical(result.plan, old plan) and result.today == today }
 
@@ -103,6 +106,8 @@ pub fn replay(take plan: Plan, events: [Event], today: Date) -> Workshop fails R
       stays_backed(was, workshop.apprentices[event.apprentice], event, workshop.plan, events)
     }
   }
+
+  check_mishaps(events)
 
   // A briefing that was left out shares its mark with the mishap of its day.
   prove every event in events {
@@ -149,6 +154,28 @@ fn check_corrections(events: [Event]) fails ReplayError {
       }
       else => {}
     }
+  }
+}
+
+// A mishap that's typed in twice would cost two stages. It's refused, and not skipped, since two
+// real ones may have been written alike.
+fn check_mishaps(events: [Event]) fails ReplayError {
+  claim succeeds == every at in 0..events.size { not is_repeated_mishap(events, at) }
+
+  var recorded = Set<(Text, Date, Mishap)>()
+  for at, event in events {
+    invariant every name: Text, day: Date, mishap: Mishap {
+      recorded.has((name, day, mishap)) == any above in events[..at] {
+        above.date == day and above.apprentice == name and above.kind == :mishap(mishap)
+      }
+    }
+
+    invariant every done in 0..at { not is_repeated_mishap(events, done) }
+
+    :mishap(mishap) = event.kind else continue
+    key: (Text, Date, Mishap) = (event.apprentice, event.date, mishap)
+    if recorded.has(key) { fail ReplayError { event, reason: :already_recorded } }
+    recorded.add(key)
   }
 }
 

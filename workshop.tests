@@ -141,8 +141,8 @@ type Deed =
 
 data Line { person: Person, delay: Delay, deed: Deed }
 
-// Lines are dated from day 14 on, when both weeks are over.
-fn Line.event(self) -> Event {
+// Lines are dated from day 14 on, when both weeks are over. Each mishap has a note of its own.
+fn Line.event(self, number: Int) -> Event {
   date = 14 + @delay
   unnamed = match @deed {
     :report(week, weekday, 0) => report(date, week * 7 + weekday, [])
@@ -150,14 +150,13 @@ fn Line.event(self) -> Event {
       report(date, week * 7 + weekday, [entry(week * 7, "planing", :supervised, Hours(hours))])
     :signature(week, weekday) => signature(date, week * 7 + weekday)
     :briefing(tool) => briefing(date, tool.name)
-    :mishap(some(tool)) => mishap(date, "planing", tool.name)
-    :mishap(none) => mishap(date, "planing")
+    :mishap(tool) => mishap(date, "planing", tool.map(used => Name(used.name)), "line {number}")
     :school => school(date, date, date)
     :absence => absence(date, date, date)
     :reschedule(days) => reschedule(date, date + days)
   }
 
-  Event { ..unnamed, apprentice: @person.name }
+  Event { ..unnamed, apprentice: @person.name, line: number }
 }
 
 fn enrollments() -> List<Event> {
@@ -175,8 +174,8 @@ fn error_of(events: [Event]) -> ReplayError? {
 
 test "no line added to the end replaces or removes hours that were signed" (lines: List<Line>) {
   var events = enrollments(), before = replay(small_plan(), events, day(21))
-  for line in lines {
-    after = replayed(events + [line.event()]) else continue
+  for at, line in lines {
+    after = replayed(events + [line.event(at + 1)]) else continue
     for name, apprentice in before.apprentices {
       for week in apprentice.reports.signed_weeks {
         expect after.apprentices[name].reports.signed.filter(done => done.day.monday() == week)
@@ -184,7 +183,7 @@ test "no line added to the end replaces or removes hours that were signed" (line
       }
     }
 
-    events.push(line.event())
+    events.push(line.event(at + 1))
     before = after
   }
 }
@@ -204,7 +203,7 @@ test "the first misplaced report is refused, and otherwise just the dates decide
 ) {
   var written = List<Event>()
   for at, line in lines {
-    written.push(Event { ..line.event(), line: at + 1 })
+    written.push(line.event(at + 1))
     events = enrollments() + written
     misplaced = List.filled_by(at + 1, place => is_misplaced(lines[..at + 1], place)).find(true)
     if misplaced is some(first) and written[first].kind is :report(late) {
@@ -223,7 +222,8 @@ test "a machine's briefing is the last one that's dated after each of one's mish
   drawn: List<Line>,
 ) {
   lines = drawn.filter(line => line.deed is :briefing(_) | :mishap(_))
-  shop = replay(small_plan(), enrollments() + lines.map(line => line.event()), day(21))
+  events = List.filled_by(lines.size, at => lines[at].event(at + 1))
+  shop = replay(small_plan(), enrollments() + events, day(21))
   for person in Person.all {
     own = lines.filter(line => line.person == person)
     for tool in Tool.all {
@@ -233,7 +233,7 @@ test "a machine's briefing is the last one that's dated after each of one's mish
       })
 
       expect shop.apprentices[person.name].briefings.get(tool.name)
-        == fresh.map(line => line.event().date).max()
+        == fresh.map(line => day(14 + line.delay)).max()
     }
   }
 }
@@ -260,7 +260,8 @@ test "each mishap counts once, and the first line that repeats one is refused" (
   for at, slip in slips {
     written = slip.event(at + 1)
     if recorded.has(slip) {
-      expect error_of(events + [written, slips[0].event(at + 2)])?.event == written
+      expect error_of(events + [written, slips[0].event(at + 2)])
+        == ReplayError { event: written, reason: :already_recorded }
     } else {
       events.push(written)
       recorded.push(slip)
