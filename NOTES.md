@@ -1,14 +1,7 @@
 # Notes
 
 ## Open questions about the spec
-A job's `for` can clash with rules 5 and 10, and the ticket doesn't say what happens then. The rules
-are kept, in these ways. Are they what the master wants?
-- **The named apprentice is absent or at school.** They get no job, their row says why, and the job
-  is treated as if it named nobody. No place is kept for them.
-- **Two jobs name the same apprentice, who's in that day.** `roster` refuses the file, and names
-  both jobs. It could give them the first, but nothing in the roster would show that it had chosen.
-- **The named apprentices alone need more supervisors than there are.** `roster` refuses the file,
-  and says who and how many. Letting need decide between them would break rule 12.
+None.
 
 ## Rules that must always hold
 1. Hours count only once their report is signed, and never for a day before that.
@@ -31,6 +24,12 @@ are kept, in these ways. Are they what the master wants?
     of greater worth, takes them off it.
 13. Whoever a roster says is held back really lacks what their line says.
 14. Moving an exam changes no hours, levels or briefings.
+15. A job for someone who's absent or at school is treated as if it named nobody. No place is kept
+    for them, and their row says why they have no job.
+16. If two jobs name the same apprentice, who's in that day, `roster` refuses the file and names
+    both jobs.
+17. If the named apprentices alone need more supervisors than there are, `roster` refuses the file,
+    and says who and how many.
 
 ## Other rules
 - All signed hours count, even those that the apprentice wasn't cleared for, or worked on a day of

@@ -70,6 +70,12 @@ above a signature.
 A mishap is refused if one above it has the same `date`, `apprentice`, `skill`, `machine` and `note`,
 as they're written. Two real mishaps on one day both count if their notes differ.
 
+Two changes have no event, and are made by editing the journal:
+- **To shorten an absence,** change `through` on its line. A second line can only add days.
+- **To retire a machine,** take it out of the plan and its skills, and delete its briefings from the
+  journal. Keep each mishap that names it, and delete just its `machine`. That mishap then counts as
+  naming the machines that its skill still uses.
+
 ## The rules
 Only signed hours count.
 - **Supervised** work takes `watching_hours` of watching. Supervised hours may stand in for those.
