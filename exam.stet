@@ -50,6 +50,12 @@ pub fn outlook(plan: Plan, apprentice: Apprentice, today: Date) -> Outlook fails
   }
 
   claim if succeeds {
+    every missing in result.missing_practice {
+      any skill in plan.skills { skill.name == missing.skill }
+    }
+  }
+
+  claim if succeeds {
     lists_all_watching(result.missing_practice, plan, apprentice)
   }
 

@@ -32,6 +32,7 @@ pub Draft is Json
 
 pub type Plan { pub readonly machines: List<Machine>, pub readonly skills: List<Skill> }
   where is_in_teaching_order(skills)
+  claim every skill in @skills { uses_only(@machines, skill) }
 
 pub type PlanError =
   | no_skills
@@ -64,7 +65,11 @@ pub fn Plan.new(draft: Draft) -> Plan fails PlanError {
   if draft.skills.is_empty() { fail PlanError.no_skills }
   check_distinct(draft.machines.map(machine => machine.name))
   check_distinct(draft.skills.map(skill => skill.name))
-  for skill in draft.skills { check_references(skill, draft) }
+  for at, skill in draft.skills {
+    invariant every done in draft.skills[..at] { uses_only(draft.machines, done) }
+
+    check_references(skill, draft)
+  }
 
   // Such a machine was probably left off a skill, which would then need no briefing.
   for machine in draft.machines {
@@ -102,6 +107,8 @@ fn check_distinct(names: [Name]) {
 }
 
 fn check_references(skill: Skill, draft: Draft) {
+  claim if succeeds { uses_only(draft.machines, skill) }
+
   check_distinct(skill.requires)
   check_distinct(skill.machines)
 
@@ -134,4 +141,10 @@ fn in_teaching_order(skills: [Skill]) -> List<Skill> {
 
   // The graph only supplies the order, so a fault there can't lose or change a skill.
   skills.sorted_by(skill => places[skill.name])
+}
+
+spec fn uses_only(machines: [Machine], skill: Skill) -> Bool {
+  every name in skill.machines {
+    any machine in machines { machine.name == name }
+  }
 }

@@ -96,16 +96,7 @@ pub fn make(workshop: Workshop, wanted: [Job], day: Date, supervisors: Superviso
   choices = placement.choose(named, wishes, places, supervisors)
   open_places = placement.places_left(choices, places)
   made = Roster {
-    rows: List.filled_by(applicants.size, at => {
-      applicant = applicants[at]
-      Row {
-        ..applicant.row,
-        duty: if choices[at] is some(granted) { :works(granted) } else { applicant.row.duty },
-        held_back: held_back(
-          applicant, at, choices, open_places, workshop, wanted, day, supervisors,
-        ),
-      }
-    }),
+    rows: rows_for(applicants, choices, open_places, workshop, wanted, day, supervisors),
     supervisors_needed: placement.supervisors_needed(choices),
     open_places,
   }
@@ -204,6 +195,43 @@ fn in_order_of_need(workshop: Workshop, wanted: [Job], day: Date) -> List<Applic
   applicants
 }
 
+fn rows_for(
+  applicants: [Applicant],
+  choices: [Assignment?],
+  open_places: [Int],
+  workshop: Workshop,
+  wanted: [Job],
+  day: Date,
+  supervisors: Int,
+) -> List<Row> {
+  proved require choices.size == applicants.size, are_open(open_places, choices, wanted)
+  proved require every at, choice in choices {
+    if choice is not none { applicants[at].row.duty is :no_job }
+  }
+
+  proved require every applicant in applicants { is_eligible(applicant, workshop, wanted, day) }
+
+  claim result.size == applicants.size
+  claim every at, row in result {
+    row.apprentice == applicants[at].row.apprentice
+      and choices[at] == if row.duty is :works(given) { some(given) } else { none }
+  }
+
+  claim every at, row in result {
+    workshop.apprentices.get(row.apprentice) is some(apprentice)
+      and explains(row.held_back, at, choices, workshop.plan, apprentice, wanted, day, supervisors)
+  }
+
+  List.filled_by(applicants.size, at => {
+    applicant = applicants[at]
+    Row {
+      ..applicant.row,
+      duty: if choices[at] is some(granted) { :works(granted) } else { applicant.row.duty },
+      held_back: held_back(applicant, at, choices, open_places, workshop, wanted, day, supervisors),
+    }
+  })
+}
+
 // Says what keeps the applicant, who has `choices[at]`, from each open place that they miss out on.
 fn held_back(
   applicant: Applicant,
@@ -215,15 +243,35 @@ fn held_back(
   day: Date,
   supervisors: Int,
 ) -> List<HeldBack> {
+  proved require at < choices.size, are_open(open_places, choices, wanted)
+  proved require is_eligible(applicant, workshop, wanted, day)
+  proved require choices[at] is none or applicant.row.duty is :no_job
+
+  claim workshop.apprentices.get(applicant.row.apprentice) is some(apprentice)
+    and explains(result, at, choices, workshop.plan, apprentice, wanted, day, supervisors)
+
+  plan = workshop.plan
   apprentice = workshop.apprentices[applicant.row.apprentice]
   var lines = List<HeldBack>()
   for position, job in wanted {
+    invariant every line in lines {
+      line.job < position
+        and really_lacks(line, at, choices, plan, apprentice, wanted, day, supervisors)
+    }
+
+    invariant every done in 0..position {
+      lines.any(line => line.job == done)
+        == (open_places[done] > 0
+          and misses_out(wanted[done], choices[at], plan, apprentice, wanted, day))
+    }
+
     if open_places[position] <= 0 or not applicant.misses(job, choices[at], wanted) { continue }
     lack: Lack = if applicant.wishes.first_where(own => own.job == position) is some(wish) {
       check_supervisor_is_lacking(choices, at, wish, supervisors)
       :supervisor
     } else {
-      :briefing(missing_briefings(workshop.plan, apprentice, job, day))
+      proof lacks_a_briefing(applicant.wishes, position, plan, apprentice, wanted, day)
+      :briefing(missing_briefings(plan, apprentice, job, day))
     }
 
     lines.push(HeldBack { job: position, lack })
@@ -251,6 +299,10 @@ fn check_supervisor_is_lacking(
   wish: Assignment,
   supervisors: Int,
 ) {
+  proved require at < choices.size
+
+  claim supervisors_for(choices[..at] + [some(wish)] + choices[at + 1..]) > supervisors
+
   var moved = copy choices
   moved[at] = wish
   if placement.supervisors_needed(moved) <= supervisors {
@@ -259,6 +311,8 @@ fn check_supervisor_is_lacking(
 }
 
 fn missing_briefings(plan: Plan, apprentice: Apprentice, job: Job, day: Date) -> List<Name> {
+  claim result == unbriefed(plan, apprentice, job, day)
+
   skills = plan.skills.filter(skill => job.skills.has(skill.name))
   plan.machines
     .filter(machine => {
@@ -284,6 +338,7 @@ fn applicant_for(plan: Plan, apprentice: Apprentice, wanted: [Job], day: Date) -
 
   claim result.row.apprentice == apprentice.name and result.row.duty is not :works(_)
   claim are_all_allowed(result.wishes, plan, apprentice, wanted, day)
+  claim knows_what_is_missed(result, plan, apprentice, wanted, day)
 
   outlook = exam.outlook(plan, apprentice, apprentice.as_of) catch _ {
     panic("a record's own day isn't in the past")
@@ -482,6 +537,21 @@ spec fn is_eligible(applicant: Applicant, workshop: Workshop, wanted: [Job], day
     and workshop.apprentices.get(applicant.row.apprentice) is some(apprentice)
     and day < apprentice.exam
     and are_all_allowed(applicant.wishes, workshop.plan, apprentice, wanted, day)
+    and knows_what_is_missed(applicant, workshop.plan, apprentice, wanted, day)
+}
+
+spec fn knows_what_is_missed(
+  applicant: Applicant,
+  plan: Plan,
+  apprentice: Apprentice,
+  wanted: [Job],
+  day: Date,
+) -> Bool {
+  opaque
+  (applicant.row.duty is :no_job) != apprentice.is_away(day) and every job in wanted {
+    has_more_to_do(plan, apprentice, job)
+      == any left in applicant.missing { job.skills.has(left.skill) }
+  }
 }
 
 // The wishes are just the assignments that the apprentice may have.
@@ -532,21 +602,38 @@ spec fn explains(
           and misses_out(job, choice, plan, apprentice, wanted, day))
     })
     and every line in lines {
-      wanted.get(line.job) is some(job) and match line.lack {
-        :supervisor => {
-          wish = Assignment {
-            job: line.job,
-            supervision: due_supervision(plan, apprentice, job, day),
-          }
-
-          may_have(wish, plan, apprentice, wanted, day)
-            and supervisors_for(choices[..at] + [some(wish)] + choices[at + 1..]) > supervisors
-        }
-        :briefing(machines) => not machines.is_empty()
-          and machines == unbriefed(plan, apprentice, job, day)
-          and not has_more_to_watch(plan, apprentice, job)
-      }
+      really_lacks(line, at, choices, plan, apprentice, wanted, day, supervisors)
     }
+}
+
+// Either they may have the job, but moving them there would take more supervisors than there are.
+// Or they have nothing left to watch in it, and no current briefing on just the listed machines.
+spec fn really_lacks(
+  line: HeldBack,
+  at: Int,
+  choices: [Assignment?],
+  plan: Plan,
+  apprentice: Apprentice,
+  wanted: [Job],
+  day: Date,
+  supervisors: Int,
+) -> Bool {
+  opaque
+  0 <= at < choices.size and wanted.get(line.job) is some(job) and match line.lack {
+    :supervisor => {
+      wish = Assignment { job: line.job, supervision: due_supervision(plan, apprentice, job, day) }
+      may_have(wish, plan, apprentice, wanted, day)
+        and supervisors_for(choices[..at] + [some(wish)] + choices[at + 1..]) > supervisors
+    }
+    :briefing(machines) => not machines.is_empty()
+      and machines == unbriefed(plan, apprentice, job, day)
+      and not has_more_to_watch(plan, apprentice, job)
+  }
+}
+
+spec fn are_open(open_places: [Int], choices: [Assignment?], wanted: [Job]) -> Bool {
+  open_places.size == wanted.size
+    and every at, job in wanted { open_places[at] == job.places - taken(choices, at) }
 }
 
 // Whether someone who was given `choice` is to be told why they don't have `job`.
@@ -651,4 +738,24 @@ proof fn name_or_wishes_decide(
 
   claim workshop.apprentices.get(applicant.row.apprentice) is some(apprentice)
     and are_just_allowed(named, applicant.wishes, workshop.plan, apprentice, wanted, day)
+}
+
+// Whoever is in and can't have a job has watched enough of it, so it's a briefing that they lack.
+proof fn lacks_a_briefing(
+  wishes: [Assignment],
+  at: Size,
+  plan: Plan,
+  apprentice: Apprentice,
+  wanted: [Job],
+  day: Date,
+) {
+  require at < wanted.size, not apprentice.is_away(day)
+  require are_all_allowed(wishes, plan, apprentice, wanted, day),
+    every wish in wishes { wish.job != at }
+
+  claim not has_more_to_watch(plan, apprentice, wanted[at])
+  claim not unbriefed(plan, apprentice, wanted[at], day).is_empty()
+
+  due = Assignment { job: at, supervision: due_supervision(plan, apprentice, wanted[at], day) }
+  prove not wishes.has(due)
 }

@@ -193,8 +193,17 @@ fn without_void_briefings(events: [Event], plan: Plan) -> List<Event> {
     }
 
     if event.kind is :mishap(mishap) {
-      for machine in machines_of(mishap, plan) {
-        mishaps.add((event.apprentice, machine, event.date))
+      machines = machines_of(mishap, plan)
+      for done, involved in machines {
+        invariant every name: Text, machine: Text, day: Date {
+          mishaps.has((name, machine, day))
+            == (has_mishap(name, machine, day, events[..at], plan)
+              or (name == event.apprentice
+                and day == event.date
+                and machines[..done].any(listed => listed == machine)))
+        }
+
+        mishaps.add((event.apprentice, involved, event.date))
       }
     }
   }
