@@ -1,6 +1,7 @@
 // The harm that must never happen, stated from the plan and the journal that go in to the answers
 // that come out. Each lemma makes the library's real calls.
 import time { Date }
+import ./apprentice { Apprentice }
 import ./clearance { has_briefings, may_work_alone }
 import ./jobs { Job }
 import ./journal { Event, Mishap }
@@ -125,6 +126,21 @@ spec fn is_briefed_since(event: Event, machine: Str, events: [Event]) -> Bool {
       and later.date > event.date
       and later.kind is :briefing(briefing)
       and briefing.machine == machine
+  }
+}
+
+// The replay claims that a reschedule changes only a record's `exam`. No level depends on that.
+pub proof fn no_level_moves_with_the_exam(
+  plan: Plan,
+  apprentice: Apprentice,
+  exam: Date,
+  day: Date,
+) {
+  claim if clearance.for_skills(plan, apprentice, day) returns was
+      and clearance.for_skills(plan, Apprentice { ..apprentice, exam }, day) returns now {
+    every at in 0..plan.skills.size {
+      now[at].level == was[at].level and now[at].hours == was[at].hours
+    }
   }
 }
 
