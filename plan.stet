@@ -65,11 +65,7 @@ pub fn Plan.new(draft: Draft) -> Plan fails PlanError {
   if draft.skills.is_empty() { fail PlanError.no_skills }
   check_distinct(draft.machines.map(machine => machine.name))
   check_distinct(draft.skills.map(skill => skill.name))
-  for at, skill in draft.skills {
-    invariant every done in draft.skills[..at] { uses_only(draft.machines, done) }
-
-    check_references(skill, draft)
-  }
+  for skill in draft.skills { check_references(skill, draft) }
 
   // Such a machine was probably left off a skill, which would then need no briefing.
   for machine in draft.machines {

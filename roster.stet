@@ -109,6 +109,7 @@ pub fn make(workshop: Workshop, wanted: [Job], day: Date, supervisors: Superviso
     name_or_wishes_decide(applicants[at], named[at], reserved, workshop, wanted, day, supervisors)
   }
 
+  // So the rosters within the rules are just those among which `choose` found the fullest.
   prove every other: List<Assignment?> {
     keeps_rules(other, made.rows, workshop, wanted, day, supervisors)
       == (are_named_or_wished(other, named, wishes) and keeps_limits(other, places, supervisors))
