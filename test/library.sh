@@ -15,7 +15,7 @@ import time { Date }
 import carpentry/workshop
 import carpentry/workshop/clearance
 import carpentry/workshop/jobs
-import carpentry/workshop/journal { Enrollment, Event }
+import carpentry/workshop/journal { Enrollment, Event, Reschedule }
 import carpentry/workshop/plan { Draft, Plan }
 import carpentry/workshop/roster
 import ./readme
@@ -59,6 +59,18 @@ fn main() {
   for row in roster.make(shop, [for_ida], earlier, 1).rows {
     if row.duty is :works(given) { Console.print("{row.apprentice} is named: {given.supervision}") }
   }
+
+  resit = Reschedule { exam: Date { ..today, month: 12 } }
+  events.push(Event { date: earlier, apprentice: "Ida", kind: :reschedule(resit) })
+  shelves = jobs.Job { ..wanted[0], places: 3 }
+  for row in roster.make(workshop.replay(built, events, earlier), [shelves], today, 0).rows {
+    for held in row.held_back {
+      match held.lack {
+        :supervisor => Console.print("{row.apprentice} lacks a supervisor")
+        :briefing(machines) => Console.print("{row.apprentice} lacks a briefing: {machines[0]}")
+      }
+    }
+  }
 }
 EOF
 
@@ -80,4 +92,6 @@ Ida, the shelves: watching
 Lena goes to Cut the shelves: alone
 Jörg goes to Build a drawer: watching
 Ida is named: watching
+Ida lacks a supervisor
+Jörg lacks a briefing: table saw
 EOF
