@@ -168,10 +168,11 @@ can't tell if a journal has lost lines, and would also hold if every plan or jou
 The replay builds a record for each apprentice, and the rules for skills, jobs, the roster and the
 exam are proved of that record. It's only tested that the replay takes each event that counts
 exactly once, and those of one date in the journal's order. That includes that it never skips a
-briefing or a corrected report, and that two mishaps in one skill on one day both count.
+briefing or a corrected report, and that two different mishaps in one skill on one day both count.
 
 Proved, for every call that returns:
-- **The plan.** A checked plan has exactly the skills and machines of its draft, each unchanged.
+- **The plan.** A checked plan has exactly the skills and machines of its draft, each unchanged, and
+  its skills use no other machines.
 - **Hours.** Only a signature adds hours, and signing adds exactly that week's report. No day is
   signed twice, and the hours in a skill's clearance are the sum of the signed entries that name it,
   even after a mishap.
@@ -182,6 +183,11 @@ Proved, for every call that returns:
 - **The replay.** Every enrollment, signature, mishap, school block and absence is still on record
   at the end. No hour counts without a report and a signature for that apprentice, and no briefing,
   setback, school block or absence without an event of theirs.
+- **Repeats.** No journal is accepted in which a mishap is the same as one above it.
+- **Moving an exam.** A reschedule changes just the exam date on that apprentice's record, and no
+  skill's level or hours depend on that date. The date on record is the enrollment's if there's no
+  reschedule, and otherwise that of one with the latest `date`. No journal is accepted that moves an
+  exam to before the reschedule's own date.
 - **Corrections.** No journal is accepted in which one of a week's several reports stands below its
   signature. So once a report is signed, no other for that week is accepted further down.
 - **Days.** `journal.look_back` keeps exactly the events up to and including its day. No skill,
@@ -201,6 +207,10 @@ Proved, for every call that returns:
   counted correctly.
 - **Named jobs.** A job goes to the apprentice that it names, unless they're away or their exam has
   come. A roster is refused exactly when `jobs.staff` would refuse, or the names can't all be kept.
+- **Held back.** A row lists an open place exactly when the rules above call for a line. Someone who
+  lacks a briefing has no watching hours left in that job, and their line lists just its machines on
+  which they have no current briefing, of which there's at least one. Someone who lacks a supervisor
+  may have that job.
 - **The exam.** An apprentice is ready exactly when each skill has its hours, each briefing lasts
   until the exam, no report is unsigned, and none is missing for a past week with a workshop day.
   Each skill, machine and week that falls short is listed.
@@ -220,12 +230,16 @@ Checked on every call, which panics if the check fails:
 - Once the named apprentices are placed, no other roster within the rules gives jobs to more of the
   others. The search isn't proved, but it's proved that a roster which passes the check is as full
   as any.
+- Moving someone who lacks a supervisor to that job, with everyone else left in place, would take
+  more supervisors than there are.
 - A plan's skills have distinct names, and come after their prerequisites.
 - When a mishap is replayed, no later work has been signed yet, which could pass for recovery.
 
 Only tested:
-- That the roster's search always passes its check, and that names which are accepted never make
+- That the roster's search always passes its checks, and that names which are accepted never make
   it panic.
+- The order of the "Held back" lines, and that none is repeated.
+- Which of several reschedules of one date counts.
 - Which jobs go to those who aren't named, the order of the roster's rows, their hours and days, and
   whether a row with no job says "at school", "absent" or "no job".
 - Which jobs and apprentices a refusal names.
