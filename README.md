@@ -67,8 +67,8 @@ late. `--as-of` leaves out later events before any of this is checked.
 That guards against lines added at the end. Nothing can tell if a line was edited, or slipped in
 above a signature.
 
-A mishap is refused if one above it has the same `date`, `apprentice`, `skill`, `machine` and `note`,
-as they're written. Two real mishaps on one day both count if their notes differ.
+A mishap is refused if one above it has the same `date`, `apprentice`, `skill`, `machine` and
+`note`, as they're written. Two real mishaps on one day both count if their notes differ.
 
 Two changes have no event, and are made by editing the journal:
 - **To shorten an absence,** change `through` on its line. A second line can only add days.
