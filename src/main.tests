@@ -1,41 +1,37 @@
-// These tests run the real main on a simulated machine, with the files in example/.
+// Runs the real main on a simulated machine. The tests here are of its options, exit codes and
+// refusals, and tests/ has a file for each other subject.
+import json
 import tasks
 import server/scenarios { CommandResult, run_command, start_command, write_file }
+import ./tests/inputs { example_journal_file, example_plan_file }
 
-const example_plan: [u8] = embed "../example/plan.json"
-const example_journal: [u8] = embed "../example/journal.jsonl"
-const example_jobs: [u8] = embed "../example/jobs.json"
-const expected_status: [u8] = embed "../test/status.out"
 const expected_jobs: [u8] = embed "../test/jobs.out"
 const expected_exam: [u8] = embed "../test/exam.out"
 
-fn with_tool(scene: fn()) {
-  files: List<(Str, [u8])> = [
-    ("plan", example_plan),
-    ("journal", example_journal),
-    ("jobs", example_jobs),
-  ]
+// The scene finds the files "plan", "journal" and "jobs". Those that aren't given are the
+// example's.
+pub fn with_inputs(
+  plan: inputs.Plan = inputs.example_plan(),
+  journal: List<inputs.Line> = inputs.example_journal(),
+  jobs: List<inputs.Job> = inputs.example_jobs(),
+  scene: fn(),
+) {
+  plan_text = json.encode(plan)
+  journal_text = journal.map(line => json.encode(line)).join("\n")
+  jobs_text = json.encode(jobs)
+  files: List<(Str, [u8])> = [("plan", plan_text), ("journal", journal_text), ("jobs", jobs_text)]
   scenarios.run(main, autostart: false, files: files, scene)
 }
 
-fn printed(output: [u8]) -> CommandResult { CommandResult { stdout: output.utf8_lossy() } }
+pub fn printed(output: [u8]) -> CommandResult { CommandResult { stdout: output.utf8_lossy() } }
 
-fn failed(exit_code: u8, message: Str) -> CommandResult {
+pub fn failed(exit_code: u8, message: Str) -> CommandResult {
   CommandResult { exit_code, stderr: "apprentices: {message}\n" }
-}
-
-test "status shows each skill and machine" with scenarios {
-  with_tool(() => {
-    expect run_command("status plan journal --as-of 2026-09-28") == printed(expected_status)
-    expect run_command("status plan journal --as-of 2026-09-06") == printed("Nobody is enrolled.\n")
-    expect run_command("status plan journal --as-of 2027-03-07").stdout
-      .contains("lapsed on 2027-03-07")
-  })
 }
 
 // Jörg's report is signed on the 14th, his mishap is on the 16th, and he's briefed on the 17th.
 test "--as-of counts a signature, a mishap and a briefing from their very day" with scenarios {
-  with_tool(() => {
+  with_inputs(jobs: [inputs.Job { name: "rip", skills: ["ripping"] }], () => {
     (date, level) = each(
       ("2026-09-13", "watching"),
       ("2026-09-14", "alone"),
@@ -44,13 +40,12 @@ test "--as-of counts a signature, a mishap and a briefing from their very day" w
       ("2026-09-17", "supervised"),
     )
 
-    write_file("ripping", `[{"name": "rip", "skills": ["ripping"]}]`)
-    expect run_command("jobs plan journal ripping --as-of {date}").stdout.contains("Jörg  {level}")
+    expect run_command("jobs plan journal jobs --as-of {date}").stdout.contains("Jörg  {level}")
   })
 }
 
 test "jobs are for tomorrow, or for a later day" with scenarios {
-  with_tool(() => {
+  with_inputs(() => {
     command = "jobs plan journal jobs --as-of 2026-09-28"
     expect run_command(command) == printed(expected_jobs)
     expect run_command("{command} --on 2026-10-05").stdout.contains("Jörg  at school")
@@ -61,7 +56,7 @@ test "jobs are for tomorrow, or for a later day" with scenarios {
 }
 
 test "exam lists what is missing, or says that nothing is" with scenarios {
-  with_tool(() => {
+  with_inputs(() => {
     expect run_command("exam plan journal --as-of 2026-09-28") == printed(expected_exam)
 
     write_file(
@@ -79,20 +74,16 @@ test "exam lists what is missing, or says that nothing is" with scenarios {
 }
 
 test "today is the local date, and an event after it is refused" with scenarios {
-  with_tool(() => {
-    write_file(
-      "late",
-      `{"date":"9026-09-07","apprentice":"Lena","event":"mishap","skill":"ripping"}`,
-    )
+  with_inputs(journal: [inputs.mishap("9026-09-07", "Lena", "ripping")], () => {
     (zone_rule, offset) = each(("AHEAD-14", 14h), ("BEHIND+12", -12h))
     today = time.date(Clock.now() + offset)
-    expect run_command("TZ={zone_rule} status plan late")
+    expect run_command("TZ={zone_rule} status plan journal")
       == failed(1, "journal: line 1: Lena, 9026-09-07: the event is dated after today, {today}")
   })
 }
 
 test "bad input exits with 1, and a missing file with 2" with scenarios {
-  with_tool(() => {
+  with_inputs(() => {
     write_file("empty", `{"skills": []}`)
     expect run_command("status empty journal") == failed(1, "plan: the plan has no skills")
     expect run_command("status plan empty") == failed(1, `journal: line 1: "event": is needed`)
@@ -100,15 +91,17 @@ test "bad input exits with 1, and a missing file with 2" with scenarios {
   })
 }
 
-test "a refused event or job is named, and nothing is answered" with scenarios {
-  with_tool(() => {
-    mistyped = `{"date":"2026-09-22","apprentice":"Jorg","event":"mishap","skill":"ripping"}`
-    write_file("mistyped", example_journal.utf8_lossy() + mistyped)
-    expect run_command("status plan mistyped --as-of 2026-09-28")
+test "a refused event is named, and nothing is answered" with scenarios {
+  lines = inputs.example_journal() + [inputs.mishap("2026-09-22", "Jorg", "ripping")]
+  with_inputs(journal: lines, () => {
+    expect run_command("status plan journal --as-of 2026-09-28")
       == failed(1, "journal: line 16: Jorg, 2026-09-22: nobody of that name is enrolled by then")
+  })
+}
 
-    write_file("lathe", `[{"name": "legs", "skills": ["ripping", "turning"]}]`)
-    expect run_command("jobs plan journal lathe --as-of 2026-09-28")
+test "a refused job is named, and nothing is answered" with scenarios {
+  with_inputs(jobs: [inputs.Job { name: "legs", skills: ["ripping", "turning"] }], () => {
+    expect run_command("jobs plan journal jobs --as-of 2026-09-28")
       == failed(1, `jobs: "legs" needs the unknown skill "turning"`)
   })
 }
@@ -126,7 +119,7 @@ test "damaged input is answered or refused, with no panic or hang" (
   position: u16,
   new_byte: u8?,
 ) {
-  var plan_text = example_plan.utf8_lossy(), journal_text = example_journal.utf8_lossy()
+  var plan_text = example_plan_file.utf8_lossy(), journal_text = example_journal_file.utf8_lossy()
   edit victim = if is_in_plan { plan_text } else { journal_text }
   victim = damaged(victim, position, new_byte)
 
@@ -140,7 +133,7 @@ test "damaged input is answered or refused, with no panic or hang" (
 }
 
 test "a reader that goes away ends the tool with 141" with scenarios {
-  with_tool(() => {
+  with_inputs(() => {
     process = start_command("status plan journal --as-of 2026-09-28")
     process.close_output()
     expect process.wait_for_exit(1m) == 141
@@ -159,7 +152,7 @@ const saw_plan = """
 
 fn with_saw_journal(lines: [Text], scene: fn()) {
   start: List<Text> = [lena_line(7, "enrollment", `"exam": "2027-06-14"`), briefing_line(7)]
-  with_tool(() => {
+  with_inputs(() => {
     write_file("plan", saw_plan)
     write_file("journal", (start + lines).join("\n"))
     write_file("jobs", `[{"name": "Groove the sides", "skills": ["grooving"]}]`)
@@ -299,7 +292,7 @@ const three_skills = """
   """
 
 fn with_workshop(lines: [Text], jobs_json: Str, scene: fn()) {
-  with_tool(() => {
+  with_inputs(() => {
     write_file("plan", three_skills)
     write_file("journal", lines.join("\n"))
     write_file("jobs", jobs_json)
@@ -717,7 +710,7 @@ fn with_files(plan_json: Str, lines: [Text], wanted: [Text], scene: fn()) {
 }
 
 fn example_and(lines: [Text]) -> List<Text> {
-  example_journal.utf8_lossy().lines().map(line => "{line}") + lines
+  example_journal_file.utf8_lossy().lines().map(line => "{line}") + lines
 }
 
 fn plan_of(machines: [Str], skills: [Text]) -> Text {
@@ -737,7 +730,7 @@ fn grooves() -> Text { job("Groove the sides", ["grooving"], "") }
 
 test "nobody grooves alone the day after a kickback whose line names no machine" with scenarios {
   grooving = skill("grooving", at_machines(["table saw"]))
-  plan_json = example_plan.utf8_lossy().replace(`40}`, "40}, {grooving}")
+  plan_json = example_plan_file.utf8_lossy().replace(`40}`, "40}, {grooving}")
   kickback = lena_line(28, "mishap", `"skill": "ripping", "note": "kickback"`)
   with_files(plan_json, example_and([kickback]), [grooves()], () => {
     expect run_command("jobs plan journal jobs --as-of 2026-09-28") == printed("""
@@ -833,7 +826,7 @@ test "a roster says whom it keeps off the planer for a job that's worth nothing"
 }
 
 test "a roster says that a lapsed briefing keeps someone from an open place" with scenarios {
-  with_files(example_plan.utf8_lossy(), example_and([]), [shelves(two_places)], () => {
+  with_files(example_plan_file.utf8_lossy(), example_and([]), [shelves(two_places)], () => {
     expect run_command("roster plan journal jobs --as-of 2027-03-08 --supervisors 2") == printed("""
       Roster for 2027-03-09
         Jörg  90 h in 69 days    one to one  Cut the shelves
@@ -896,7 +889,7 @@ test "someone who has to resit is on the roster again, until the last date given
     in_june(18, "briefing", `"machine": "table saw"`),
   ])
 
-  with_files(example_plan.utf8_lossy(), lines, [shelves(is_for("Lena"))], () => {
+  with_files(example_plan_file.utf8_lossy(), lines, [shelves(is_for("Lena"))], () => {
     expect run_command("roster plan journal jobs --as-of 2027-06-20") == printed("""
       Roster for 2027-06-21
         Lena  68.5 h in 125 days  alone  Cut the shelves
@@ -914,7 +907,7 @@ test "someone who has to resit is on the roster again, until the last date given
 test "an exam can't be moved into the past" with scenarios {
   lines = example_and([lena_line(28, "reschedule", `"exam": "2026-09-27"`)])
   reason = "the exam on 2026-09-27 is before the day on which it was rescheduled"
-  with_files(example_plan.utf8_lossy(), lines, [shelves()], () => {
+  with_files(example_plan_file.utf8_lossy(), lines, [shelves()], () => {
     expect run_command("jobs plan journal jobs --as-of 2026-09-28")
       == failed(1, "journal: line 16: Lena, 2026-09-28: {reason}")
   })
@@ -923,7 +916,7 @@ test "an exam can't be moved into the past" with scenarios {
 test "a mishap that's typed in twice is refused, at its second line" with scenarios {
   slip = lena_line(22, "mishap", `"skill": "marking out"`)
   lines = example_and([slip, line_for("Jörg", 22, "briefing", `"machine": "planer"`), slip])
-  with_files(example_plan.utf8_lossy(), lines, [shelves()], () => {
+  with_files(example_plan_file.utf8_lossy(), lines, [shelves()], () => {
     expect run_command("jobs plan journal jobs --as-of 2026-09-28")
       == failed(1, "journal: line 18: Lena, 2026-09-22: this mishap is already recorded")
   })
