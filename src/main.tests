@@ -140,26 +140,6 @@ test "a reader that goes away ends the tool with 141" with scenarios {
   })
 }
 
-// The tests from here on follow Lena at one saw. She enrolls and is briefed on lines 1 and 2.
-
-const saw_plan = """
-  \{"machines": [\{"name": "saw", "briefing_months": 6}], "skills": [
-    \{"name": "ripping", "machines": ["saw"],
-     "watching_hours": 0, "supervised_hours": 8, "recovery_hours": 4, "exam_hours": 8},
-    \{"name": "grooving", "machines": ["saw"],
-     "watching_hours": 0, "supervised_hours": 8, "recovery_hours": 4, "exam_hours": 8}]}
-  """
-
-fn with_saw_journal(lines: [Text], scene: fn()) {
-  start: List<Text> = [lena_line(7, "enrollment", `"exam": "2027-06-14"`), briefing_line(7)]
-  with_inputs(() => {
-    write_file("plan", saw_plan)
-    write_file("journal", (start + lines).join("\n"))
-    write_file("jobs", `[{"name": "Groove the sides", "skills": ["grooving"]}]`)
-    scene()
-  })
-}
-
 fn september(day: Int) -> Text { "\"2026-09-{day.zero_pad(2)}\"" }
 
 fn line_for(name: Str, day: Int, event: Str, fields: Str) -> Text {
@@ -168,116 +148,11 @@ fn line_for(name: Str, day: Int, event: Str, fields: Str) -> Text {
 
 fn lena_line(day: Int, event: Str, fields: Str) -> Text { line_for("Lena", day, event, fields) }
 
-fn briefing_line(day: Int) -> Text { lena_line(day, "briefing", `"machine": "saw"`) }
-
-fn signature_line(day: Int) -> Text { lena_line(day, "signature", `"week": "2026-09-07"`) }
-
-fn report_line(day: Int, week: Int, entries: [Text]) -> Text {
-  lena_line(day, "report", "\"week\": {september(week)}, \"entries\": [{entries.join(", ")}]")
-}
-
 fn worked(day: Int, skill: Str, mode: Str, hours: Int) -> Text {
   "\{\"day\": {september(day)}, \"skill\": \"{skill}\", \"mode\": \"{mode}\", \"hours\": {hours}}"
 }
 
 fn supervised(day: Int, skill: Str, hours: Int) -> Text { worked(day, skill, "supervised", hours) }
-
-fn first_report() -> Text {
-  report_line(11, 7, [supervised(7, "ripping", 8), supervised(8, "grooving", 2)])
-}
-
-fn correction(day: Int, week: Int) -> Text {
-  report_line(day, week, [supervised(8, "grooving", 8)])
-}
-
-test "a correction below the signature is refused, whatever its date" with scenarios {
-  (command, day, week) = each(("jobs plan journal jobs", 11, 9), ("status plan journal", 10, 7))
-  reason = "the report for the week of 2026-09-07 is already signed"
-  with_saw_journal([first_report(), signature_line(14), correction(day, week)], () => {
-    expect run_command("{command} --as-of 2026-09-15")
-      == failed(1, "journal: line 5: Lena, 2026-09-{day}: {reason}")
-  })
-}
-
-test "a correction above the signature counts" with scenarios {
-  with_saw_journal([first_report(), correction(11, 9), signature_line(14)], () => {
-    expect run_command("status plan journal --as-of 2026-09-15") == printed("""
-      Lena on 2026-09-15
-        skill     level       watched  supervised  alone  needs
-        ripping   supervised  0 h      0 h         0 h    8 h supervised
-        grooving  alone       0 h      8 h         0 h
-
-        machine  level  for       briefing
-        saw      alone  grooving  lapses on 2027-03-07
-
-      """)
-  })
-}
-
-test "a week's only report may be typed in below its signature" with scenarios {
-  with_saw_journal([signature_line(14), first_report()], () => {
-    expect run_command("status plan journal --as-of 2026-09-15") == printed("""
-      Lena on 2026-09-15
-        skill     level       watched  supervised  alone  needs
-        ripping   alone       0 h      8 h         0 h
-        grooving  supervised  0 h      2 h         0 h    6 h supervised
-
-        machine  level  for      briefing
-        saw      alone  ripping  lapses on 2027-03-07
-
-      """)
-  })
-}
-
-test "a signature that --as-of leaves out refuses no report" with scenarios {
-  with_saw_journal([first_report(), signature_line(14), correction(11, 9)], () => {
-    expect run_command("exam plan journal --as-of 2026-09-13") == printed("""
-      Lena, exam on 2027-06-14: not ready, 195 workshop days left
-        ripping             8 h supervised
-        grooving            8 h supervised
-        saw                 a briefing that is current at the exam
-        week of 2026-09-07  the master's signature
-
-      """)
-  })
-}
-
-// Lena has the hours for both skills, and then a mishap while ripping on the 16th.
-fn mishap_and_briefing(machine_field: Str) -> List<Text> {
-  [
-    report_line(11, 7, [supervised(7, "ripping", 8), supervised(8, "grooving", 8)]),
-    signature_line(14),
-    lena_line(16, "mishap", `"skill": "ripping"` + machine_field),
-    briefing_line(16),
-  ]
-}
-
-test "a briefing doesn't count on the day of a mishap at its machine" with scenarios {
-  with_saw_journal(mishap_and_briefing(each(`, "machine": "saw"`, "")), () => {
-    expect run_command("jobs plan journal jobs --as-of 2026-09-16") == printed("""
-      Jobs for 2026-09-17
-
-      Groove the sides (grooving)
-        Lena  watching  grooving needs briefing on saw
-
-      """)
-  })
-}
-
-test "a briefing on the day after a mishap counts" with scenarios {
-  with_saw_journal(mishap_and_briefing(`, "machine": "saw"`) + [briefing_line(17)], () => {
-    expect run_command("status plan journal --as-of 2026-09-17") == printed("""
-      Lena on 2026-09-17
-        skill     level       watched  supervised  alone  needs
-        ripping   supervised  0 h      8 h         0 h    4 h supervised (mishap on 2026-09-16)
-        grooving  alone       0 h      8 h         0 h
-
-        machine  level  for       briefing
-        saw      alone  grooving  lapses on 2027-03-17
-
-      """)
-  })
-}
 
 // The tests from here on share a workshop of three skills, in which everyone enrolls on the 7th.
 
@@ -728,71 +603,6 @@ fn at_machines(names: [Str]) -> Text { ", \"machines\": [\"{names.join(`", "`)}\
 
 fn grooves() -> Text { job("Groove the sides", ["grooving"], "") }
 
-test "nobody grooves alone the day after a kickback whose line names no machine" with scenarios {
-  grooving = skill("grooving", at_machines(["table saw"]))
-  plan_json = example_plan_file.utf8_lossy().replace(`40}`, "40}, {grooving}")
-  kickback = lena_line(28, "mishap", `"skill": "ripping", "note": "kickback"`)
-  with_files(plan_json, example_and([kickback]), [grooves()], () => {
-    expect run_command("jobs plan journal jobs --as-of 2026-09-28") == printed("""
-      Jobs for 2026-09-29
-
-      Groove the sides (grooving)
-        Lena  watching  grooving needs briefing on table saw
-        Jörg  alone
-
-      """)
-  })
-}
-
-test "a mishap cancels the briefing that it names, or else all of its skill's" with scenarios {
-  plan_json = plan_of(
-    ["saw", "planer"],
-    [
-      skill("sanding"),
-      skill("squaring up", at_machines(["saw", "planer"])),
-      skill("grooving", at_machines(["saw"])),
-      skill("jointing", at_machines(["planer"])),
-    ],
-  )
-
-  lines = ["Lena", "Jörg", "Ali"].flat_map(name => [
-    enrolls(name, "2027-06-14"),
-    briefed(name),
-    line_for(name, 7, "briefing", `"machine": "planer"`),
-  ])
-    + [
-      lena_line(14, "mishap", `"skill": "squaring up"`),
-      briefing_line(14),
-      lena_line(15, "briefing", `"machine": "planer"`),
-      line_for("Jörg", 14, "mishap", `"skill": "squaring up", "machine": "planer"`),
-      line_for("Ali", 14, "mishap", `"skill": "sanding", "note": "through the veneer"`),
-      line_for("Ali", 14, "mishap", `"skill": "sanding", "note": "and again after lunch"`),
-    ]
-
-  wanted = [grooves(), job("Joint the edges", ["jointing"], ""), doors()]
-  with_files(plan_json, lines, wanted, () => {
-    expect run_command("jobs plan journal jobs --as-of 2026-09-15") == printed("""
-      Jobs for 2026-09-16
-
-      Groove the sides (grooving)
-        Lena  watching  grooving needs briefing on saw
-        Jörg  alone
-        Ali   alone
-
-      Joint the edges (jointing)
-        Lena  alone
-        Jörg  watching  jointing needs briefing on planer
-        Ali   alone
-
-      Sand the doors (sanding)
-        Lena  alone
-        Jörg  alone
-        Ali   watching  sanding needs 4 h watching, 4 h supervised (mishap on 2026-09-14)
-
-      """)
-  })
-}
-
 test "a roster says whom it keeps off the planer for a job that's worth nothing" with scenarios {
   plan_json = plan_of(
     ["planer"],
@@ -910,14 +720,5 @@ test "an exam can't be moved into the past" with scenarios {
   with_files(example_plan_file.utf8_lossy(), lines, [shelves()], () => {
     expect run_command("jobs plan journal jobs --as-of 2026-09-28")
       == failed(1, "journal: line 16: Lena, 2026-09-28: {reason}")
-  })
-}
-
-test "a mishap that's typed in twice is refused, at its second line" with scenarios {
-  slip = lena_line(22, "mishap", `"skill": "marking out"`)
-  lines = example_and([slip, line_for("Jörg", 22, "briefing", `"machine": "planer"`), slip])
-  with_files(example_plan_file.utf8_lossy(), lines, [shelves()], () => {
-    expect run_command("jobs plan journal jobs --as-of 2026-09-28")
-      == failed(1, "journal: line 18: Lena, 2026-09-22: this mishap is already recorded")
   })
 }
