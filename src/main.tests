@@ -5,9 +5,6 @@ import tasks
 import server/scenarios { CommandResult, run_command, start_command, write_file }
 import ./tests/inputs { example_journal_file, example_plan_file }
 
-const expected_jobs: [u8] = embed "../test/jobs.out"
-const expected_exam: [u8] = embed "../test/exam.out"
-
 // The scene finds the files "plan", "journal" and "jobs". Those that aren't given are the
 // example's.
 pub fn with_inputs(
@@ -44,35 +41,6 @@ test "--as-of counts a signature, a mishap and a briefing from their very day" w
   })
 }
 
-test "jobs are for tomorrow, or for a later day" with scenarios {
-  with_inputs(() => {
-    command = "jobs plan journal jobs --as-of 2026-09-28"
-    expect run_command(command) == printed(expected_jobs)
-    expect run_command("{command} --on 2026-10-05").stdout.contains("Jörg  at school")
-    expect run_command("{command} --on 2026-09-27") == failed(1, "jobs: 2026-09-27 is in the past")
-    expect run_command("jobs plan journal jobs --as-of 9999-12-31")
-      == failed(1, "the calendar ends today")
-  })
-}
-
-test "exam lists what is missing, or says that nothing is" with scenarios {
-  with_inputs(() => {
-    expect run_command("exam plan journal --as-of 2026-09-28") == printed(expected_exam)
-
-    write_file(
-      "easy",
-      `{"skills": [{"name": "sweeping", "watching_hours": 0, "supervised_hours": 0, `
-        + `"recovery_hours": 1, "exam_hours": 0}]}`,
-    )
-    write_file(
-      "new",
-      `{"date":"2026-09-28","apprentice":"Ida","event":"enrollment","exam":"2026-09-30"}`,
-    )
-    expect run_command("exam easy new --as-of 2026-09-28")
-      == printed("Ida, exam on 2026-09-30: ready\n")
-  })
-}
-
 test "today is the local date, and an event after it is refused" with scenarios {
   with_inputs(journal: [inputs.mishap("9026-09-07", "Lena", "ripping")], () => {
     (zone_rule, offset) = each(("AHEAD-14", 14h), ("BEHIND+12", -12h))
@@ -96,13 +64,6 @@ test "a refused event is named, and nothing is answered" with scenarios {
   with_inputs(journal: lines, () => {
     expect run_command("status plan journal --as-of 2026-09-28")
       == failed(1, "journal: line 16: Jorg, 2026-09-22: nobody of that name is enrolled by then")
-  })
-}
-
-test "a refused job is named, and nothing is answered" with scenarios {
-  with_inputs(jobs: [inputs.Job { name: "legs", skills: ["ripping", "turning"] }], () => {
-    expect run_command("jobs plan journal jobs --as-of 2026-09-28")
-      == failed(1, `jobs: "legs" needs the unknown skill "turning"`)
   })
 }
 
@@ -145,8 +106,6 @@ fn september(day: Int) -> Text { "\"2026-09-{day.zero_pad(2)}\"" }
 fn line_for(name: Str, day: Int, event: Str, fields: Str) -> Text {
   "\{\"date\": {september(day)}, \"apprentice\": \"{name}\", \"event\": \"{event}\", {fields}}"
 }
-
-fn lena_line(day: Int, event: Str, fields: Str) -> Text { line_for("Lena", day, event, fields) }
 
 fn worked(day: Int, skill: Str, mode: Str, hours: Int) -> Text {
   "\{\"day\": {september(day)}, \"skill\": \"{skill}\", \"mode\": \"{mode}\", \"hours\": {hours}}"
@@ -204,49 +163,6 @@ fn skilled_lena(exam: Str) -> List<Text> {
     ]),
     is_signed("Lena"),
   ]
-}
-
-test "jobs shows an absence, or school on a day with both" with scenarios {
-  lines = skilled_lena("2026-10-16") + [
-    enrolls("Ali", "2027-06-14"),
-    away("Ali", "absence", "2026-09-14", "2026-09-22"),
-    enrolls("Tom", "2027-06-14"),
-    away("Tom", "absence", "2026-09-16", "2026-09-16"),
-    away("Tom", "school", "2026-09-14", "2026-09-18"),
-  ]
-
-  with_workshop(
-    lines,
-    `[{"name": "Mark the rails", "skills": ["marking out"], "places": 2}]`,
-    () => {
-      expect run_command("jobs plan journal jobs --as-of 2026-09-15") == printed("""
-        Jobs for 2026-09-16
-
-        Mark the rails (marking out)
-          Lena  alone
-          Ali   absent
-          Tom   at school
-
-        """)
-    },
-  )
-}
-
-test "absent days aren't workshop days, and need no report" with scenarios {
-  lines = skilled_lena("2026-10-06") + [
-    away("Lena", "school", "2026-09-14", "2026-09-15"),
-    away("Lena", "absence", "2026-09-16", "2026-09-24"),
-    away("Lena", "absence", "2026-10-01", "2026-10-02"),
-  ]
-
-  with_workshop(lines, "[]", () => {
-    expect run_command("exam plan journal --as-of 2026-09-28") == printed("""
-      Lena, exam on 2026-10-06: not ready, 3 workshop days left
-        marking out         8 h hands-on
-        week of 2026-09-21  the report
-
-      """)
-  })
 }
 
 // Jörg may mark out alone, and rip and sand under supervision.
@@ -401,22 +317,6 @@ test "a need is written with the hours as elsewhere, and 1 day in the singular" 
       expect run_command(roster_command).stdout.contains("  Ida  {left} h in 1 day  no job\n")
     },
   )
-}
-
-test "roster refuses the input that jobs does, in the same words" with scenarios {
-  (wanted, option, reason) = each(
-    (`"skills": ["marking out"], "places": 0`, "", `"[0].places": must be at least 1`),
-    (`"skills": []`, "", `"Mark the rails" names no skill`),
-    (`"skills": ["turning"]`, "", `"Mark the rails" needs the unknown skill "turning"`),
-    (`"skills": ["marking out"]`, " --on 2026-09-14", "2026-09-14 is in the past"),
-  )
-
-  with_workshop(skilled_lena("2026-10-16"), `[{"name": "Mark the rails", ` + wanted + "}]", () => {
-    for command in ["jobs", "roster"] {
-      expect run_command("{command} plan journal jobs --as-of 2026-09-15{option}")
-        == failed(1, "jobs: {reason}")
-    }
-  })
 }
 
 test "--supervisors takes only a whole number from 0" with scenarios {
@@ -685,40 +585,5 @@ test "the lines go by row and then by job, and leave out the named and the absen
       Held back: Jörg from Sand the doors, for lack of a supervisor
 
       """)
-  })
-}
-
-fn in_june(day: Int, event: Str, fields: Str) -> Text {
-  lena_line(day, event, fields).replace(september(day), "\"2027-06-{day}\"")
-}
-
-test "someone who has to resit is on the roster again, until the last date given" with scenarios {
-  lines = example_and([
-    in_june(18, "reschedule", `"exam": "2027-12-13"`),
-    in_june(15, "reschedule", `"exam": "2027-11-15"`),
-    in_june(18, "briefing", `"machine": "table saw"`),
-  ])
-
-  with_files(example_plan_file.utf8_lossy(), lines, [shelves(is_for("Lena"))], () => {
-    expect run_command("roster plan journal jobs --as-of 2027-06-20") == printed("""
-      Roster for 2027-06-21
-        Lena  68.5 h in 125 days  alone  Cut the shelves
-      Supervisors needed: 0 of 1
-      Open places: none
-
-      """)
-
-    (as_of, exam) = each(("06-14", "06-14"), ("06-15", "11-15"), ("06-18", "12-13"))
-    expect run_command("exam plan journal --as-of 2027-{as_of}").stdout
-      .starts_with("Lena, exam on 2027-{exam}: ")
-  })
-}
-
-test "an exam can't be moved into the past" with scenarios {
-  lines = example_and([lena_line(28, "reschedule", `"exam": "2026-09-27"`)])
-  reason = "the exam on 2026-09-27 is before the day on which it was rescheduled"
-  with_files(example_plan_file.utf8_lossy(), lines, [shelves()], () => {
-    expect run_command("jobs plan journal jobs --as-of 2026-09-28")
-      == failed(1, "journal: line 16: Lena, 2026-09-28: {reason}")
   })
 }

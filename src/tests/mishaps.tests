@@ -3,21 +3,20 @@ import server/scenarios { run_command }
 import ../main { failed, printed, with_inputs }
 import ./inputs {
   Job, Line, Machine, Plan, Skill, briefing, enrollment, entry, example_journal, example_plan,
-  mishap, report, signature,
+  mishap,
 }
-import ./workshops { doors, grooves, new_lena, one_saw }
+import ./workshops { doors, grooves, new_lena, one_saw, signed_week }
 
 // Lena has the hours for both skills. On the 16th she has a mishap while ripping, and is briefed.
 fn mishap_and_briefing(machine: Text?) -> List<Line> {
-  new_lena() + [
-    report("2026-09-11", "Lena", "2026-09-07", [
-      entry("2026-09-07", "ripping", "supervised", 8),
-      entry("2026-09-08", "grooving", "supervised", 8),
-    ]),
-    signature("2026-09-14", "Lena", "2026-09-07"),
-    mishap("2026-09-16", "Lena", "ripping", machine),
-    briefing("2026-09-16", "Lena", "saw"),
-  ]
+  week = signed_week("Lena", [
+    entry("2026-09-07", "ripping", "supervised", 8),
+    entry("2026-09-08", "grooving", "supervised", 8),
+  ])
+
+  new_lena()
+    + week
+    + [mishap("2026-09-16", "Lena", "ripping", machine), briefing("2026-09-16", "Lena", "saw")]
 }
 
 test "a briefing doesn't count on the day of a mishap at its machine" with scenarios {

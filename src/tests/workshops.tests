@@ -1,6 +1,8 @@
 // The plans, apprentices and jobs that several of the command's tests share. Everyone enrolls on
 // Monday, 7 September 2026.
-import ./inputs { Job, Line, Machine, Plan, Skill, briefing, enrollment }
+import ./inputs {
+  Entry, Job, Line, Machine, Plan, Skill, briefing, enrollment, entry, report, signature,
+}
 
 // Ripping and grooving each take 8 supervised hours at the saw.
 pub fn one_saw() -> Plan {
@@ -12,9 +14,48 @@ pub fn one_saw() -> Plan {
 }
 
 // These two lines enroll Lena, and brief her on the saw.
-pub fn new_lena() -> List<Line> {
-  [enrollment("2026-09-07", "Lena", "2027-06-14"), briefing("2026-09-07", "Lena", "saw")]
-}
+pub fn new_lena() -> List<Line> { beginner("Lena") + [briefing("2026-09-07", "Lena", "saw")] }
 
 pub const grooves = Job { name: "Groove the sides", skills: ["grooving"] }
+
+// Only ripping uses the saw, whose briefing lasts a month.
+pub fn three_skills() -> Plan {
+  Plan {
+    machines: [Machine { name: "saw", briefing_months: 1 }],
+    skills: [
+      Skill { name: "marking out", supervised_hours: 4, exam_hours: 12 },
+      Skill {
+        name: "ripping",
+        machines: ["saw"],
+        watching_hours: 4,
+        supervised_hours: 8,
+        exam_hours: 20,
+      },
+      Skill { name: "sanding", watching_hours: 4, supervised_hours: 4, exam_hours: 8 },
+    ],
+  }
+}
+
+// The report for that first week, and its signature.
+pub fn signed_week(name: Str, entries: List<Entry>) -> List<Line> {
+  [report("2026-09-11", name, "2026-09-07", entries), signature("2026-09-14", name, "2026-09-07")]
+}
+
+// Lena works alone at all three skills, and lacks 8 hours of marking out.
+pub fn skilled_lena(exam: Str = "2026-10-16") -> List<Line> {
+  [enrollment("2026-09-07", "Lena", exam), briefing("2026-09-07", "Lena", "saw")]
+    + signed_week("Lena", [
+      entry("2026-09-07", "marking out", "supervised", 4),
+      entry("2026-09-08", "ripping", "watching", 4),
+      entry("2026-09-09", "ripping", "supervised", 8),
+      entry("2026-09-10", "sanding", "supervised", 8),
+      entry("2026-09-11", "ripping", "alone", 8),
+      entry("2026-09-07", "ripping", "alone", 4),
+    ])
+}
+
+pub fn beginner(name: Str) -> List<Line> { [enrollment("2026-09-07", name, "2027-06-14")] }
+
+pub const rails = Job { name: "Mark the rails", skills: ["marking out"] }
+pub const shelves = Job { name: "Cut the shelves", skills: ["marking out", "ripping"] }
 pub const doors = Job { name: "Sand the doors", skills: ["sanding"] }
