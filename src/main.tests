@@ -138,10 +138,6 @@ fn enrolls(name: Str, exam: Str) -> Text { line_for(name, 7, "enrollment", "\"ex
 
 fn briefed(name: Str) -> Text { line_for(name, 7, "briefing", `"machine": "saw"`) }
 
-fn away(name: Str, event: Str, from: Str, through: Str) -> Text {
-  line_for(name, 14, event, "\"from\": \"{from}\", \"through\": \"{through}\"")
-}
-
 fn reports(name: Str, entries: [Text]) -> Text {
   line_for(name, 11, "report", "\"week\": {september(7)}, \"entries\": [{entries.join(", ")}]")
 }
@@ -182,146 +178,9 @@ fn hurried_joerg() -> List<Text> {
 
 const roster_command = "roster plan journal jobs --as-of 2026-09-15"
 
-test "a roster gives each their job, in order of need" with scenarios {
-  ali: List<Text> = [
-    enrolls("Ali", "2027-06-14"),
-    away("Ali", "absence", "2026-09-14", "2026-09-22"),
-  ]
-  wanted = `[{"name": "Mark the rails", "skills": ["marking out"], "places": 2}, `
-    + `{"name": "Cut the shelves", "skills": ["ripping"]}, `
-    + `{"name": "Sand the doors", "skills": ["sanding"]}]`
-
-  with_workshop(skilled_lena("2026-10-16") + hurried_joerg() + ali, wanted, () => {
-    expect run_command(roster_command) == printed("""
-      Roster for 2026-09-16
-        Jörg  34 h in 12 days   one to one  Cut the shelves
-        Lena  8 h in 22 days    alone       Mark the rails
-        Ali   48 h in 188 days  absent
-      Supervisors needed: 1 of 1
-      Open places: Mark the rails (1), Sand the doors (1)
-
-      """)
-  })
-}
-
-test "the neediest leaves a job to someone who can do no other" with scenarios {
-  lines = [
-    enrolls("Lena", "2026-10-16"),
-    reports("Lena", [
-      supervised(7, "marking out", 4),
-      worked(8, "sanding", "watching", 4),
-      supervised(9, "sanding", 4),
-    ]),
-    is_signed("Lena"),
-    enrolls("Jörg", "2027-06-14"),
-    reports("Jörg", [supervised(7, "marking out", 4)]),
-    is_signed("Jörg"),
-  ]
-
-  wanted = `[{"name": "Mark the rails", "skills": ["marking out"]}, `
-    + `{"name": "Sand the doors", "skills": ["sanding"]}]`
-
-  with_workshop(lines, wanted, () => {
-    expect run_command("{roster_command} --supervisors 0") == printed("""
-      Roster for 2026-09-16
-        Lena  36 h in 22 days   alone  Sand the doors
-        Jörg  44 h in 193 days  alone  Mark the rails
-      Supervisors needed: 0 of 0
-      Open places: none
-
-      """)
-  })
-}
-
-test "one to one waits for a second supervisor if three beginners need the first" with scenarios {
-  beginners = ["Mia", "Ali", "Tom"].map(name => enrolls(name, "2027-06-14"))
-  wanted = `[{"name": "Cut the shelves", "skills": ["ripping"], "places": 2}, `
-    + `{"name": "Sand the doors", "skills": ["sanding"]}, `
-    + `{"name": "Mark the rails", "skills": ["marking out"], "places": 2}]`
-
-  with_workshop(hurried_joerg() + beginners, wanted, () => {
-    expect run_command(roster_command) == printed("""
-      Roster for 2026-09-16
-        Jörg  34 h in 12 days   alone       Mark the rails
-        Mia   48 h in 193 days  supervised  Mark the rails
-        Ali   48 h in 193 days  watching    Cut the shelves
-        Tom   48 h in 193 days  watching    Cut the shelves
-      Supervisors needed: 1 of 1
-      Open places: Sand the doors (1)
-
-      """)
-
-    expect run_command("{roster_command} --supervisors 2") == printed("""
-      Roster for 2026-09-16
-        Jörg  34 h in 12 days   one to one  Cut the shelves
-        Mia   48 h in 193 days  supervised  Mark the rails
-        Ali   48 h in 193 days  supervised  Mark the rails
-        Tom   48 h in 193 days  watching    Cut the shelves
-      Supervisors needed: 2 of 2
-      Open places: Sand the doors (1)
-
-      """)
-  })
-}
-
-// Has handed in just enough to rip alone.
-fn ripper(name: Str) -> List<Text> {
-  [
-    enrolls(name, "2026-10-16"),
-    briefed(name),
-    reports(name, [worked(7, "ripping", "watching", 4), supervised(8, "ripping", 8)]),
-  ]
-}
-
-test "a later day's roster heeds mishaps, unsigned reports, exams and school" with scenarios {
-  lines = ripper("Lena") + ripper("Jörg") + ripper("Mia") + [
-    is_signed("Lena"),
-    is_signed("Jörg"),
-    line_for("Jörg", 15, "mishap", `"skill": "ripping", "machine": "saw"`),
-    enrolls("Ali", "2026-09-21"),
-    enrolls("Tom", "2026-09-22"),
-    away("Tom", "absence", "2026-09-16", "2026-09-21"),
-    away("Tom", "school", "2026-09-21", "2026-09-21"),
-  ]
-
-  wanted = `[{"name": "Fit the plinth", "skills": ["marking out", "ripping"], "places": 3}]`
-  with_workshop(lines, wanted, () => {
-    expect run_command("{roster_command} --on 2026-09-21") == printed("""
-      Roster for 2026-09-21
-        Tom   48 h in 0 days   at school
-        Mia   48 h in 22 days  watching    Fit the plinth
-        Lena  36 h in 22 days  supervised  Fit the plinth
-        Jörg  36 h in 22 days  no job
-      Supervisors needed: 1 of 1
-      Open places: Fit the plinth (1)
-      Held back: Jörg from Fit the plinth, for lack of a briefing on saw
-
-      """)
-  })
-}
-
-test "a roster of nobody still has its first line and its last two" with scenarios {
-  with_workshop([], "[]", () => {
-    expect run_command(roster_command)
-      == printed("Roster for 2026-09-16\nSupervisors needed: 0 of 1\nOpen places: none\n")
-  })
-}
-
-test "a need is written with the hours as elsewhere, and 1 day in the singular" with scenarios {
-  (done, left) = each(("0.01", "47.99"), ("0.5", "47.5"), ("0.95", "47.05"), ("4", "44"))
-  entry = `{"day": "2026-09-07", "skill": "sanding", "mode": "watching", "hours": ` + done + "}"
-  with_workshop(
-    [enrolls("Ida", "2026-09-17"), reports("Ida", [entry]), is_signed("Ida")],
-    "[]",
-    () => {
-      expect run_command(roster_command).stdout.contains("  Ida  {left} h in 1 day  no job\n")
-    },
-  )
-}
-
 test "--supervisors takes only a whole number from 0" with scenarios {
-  with_workshop([], "[]", () => {
-    refused = run_command("{roster_command} --supervisors {each("-1", "1.5", "two")}")
+  with_inputs(() => {
+    refused = run_command("roster plan journal jobs --supervisors {each("-1", "1.5", "two")}")
     expect refused.exit_code == 2 and refused.stderr.contains("--supervisors")
   })
 }

@@ -54,8 +54,22 @@ pub fn skilled_lena(exam: Str = "2026-10-16") -> List<Line> {
     ])
 }
 
+// Jörg may mark out alone, and rip and sand under supervision. His exam is the first.
+pub fn hurried_joerg() -> List<Line> {
+  [enrollment("2026-09-07", "Jörg", "2026-10-02"), briefing("2026-09-07", "Jörg", "saw")]
+    + signed_week("Jörg", [
+      entry("2026-09-07", "marking out", "supervised", 4),
+      entry("2026-09-08", "ripping", "watching", 4),
+      entry("2026-09-09", "ripping", "supervised", 2),
+      entry("2026-09-10", "sanding", "watching", 4),
+    ])
+}
+
 pub fn beginner(name: Str) -> List<Line> { [enrollment("2026-09-07", name, "2027-06-14")] }
 
 pub const rails = Job { name: "Mark the rails", skills: ["marking out"] }
 pub const shelves = Job { name: "Cut the shelves", skills: ["marking out", "ripping"] }
 pub const doors = Job { name: "Sand the doors", skills: ["sanding"] }
+
+// Asks for the roster of the Wednesday after that first week is signed.
+pub const roster_command = "roster plan journal jobs --as-of 2026-09-15"
