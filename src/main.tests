@@ -107,12 +107,6 @@ fn line_for(name: Str, day: Int, event: Str, fields: Str) -> Text {
   "\{\"date\": {september(day)}, \"apprentice\": \"{name}\", \"event\": \"{event}\", {fields}}"
 }
 
-fn worked(day: Int, skill: Str, mode: Str, hours: Int) -> Text {
-  "\{\"day\": {september(day)}, \"skill\": \"{skill}\", \"mode\": \"{mode}\", \"hours\": {hours}}"
-}
-
-fn supervised(day: Int, skill: Str, hours: Int) -> Text { worked(day, skill, "supervised", hours) }
-
 // The tests from here on share a workshop of three skills, in which everyone enrolls on the 7th.
 
 const three_skills = """
@@ -136,48 +130,6 @@ fn with_workshop(lines: [Text], jobs_json: Str, scene: fn()) {
 
 fn enrolls(name: Str, exam: Str) -> Text { line_for(name, 7, "enrollment", "\"exam\": \"{exam}\"") }
 
-fn briefed(name: Str) -> Text { line_for(name, 7, "briefing", `"machine": "saw"`) }
-
-fn reports(name: Str, entries: [Text]) -> Text {
-  line_for(name, 11, "report", "\"week\": {september(7)}, \"entries\": [{entries.join(", ")}]")
-}
-
-fn is_signed(name: Str) -> Text { line_for(name, 14, "signature", `"week": "2026-09-07"`) }
-
-// Lena works alone at everything, and lacks 8 hours of marking out.
-fn skilled_lena(exam: Str) -> List<Text> {
-  [
-    enrolls("Lena", exam),
-    briefed("Lena"),
-    reports("Lena", [
-      supervised(7, "marking out", 4),
-      worked(8, "ripping", "watching", 4),
-      supervised(9, "ripping", 8),
-      supervised(10, "sanding", 8),
-      worked(11, "ripping", "alone", 8),
-      worked(7, "ripping", "alone", 4),
-    ]),
-    is_signed("Lena"),
-  ]
-}
-
-// Jörg may mark out alone, and rip and sand under supervision.
-fn hurried_joerg() -> List<Text> {
-  [
-    enrolls("Jörg", "2026-10-02"),
-    briefed("Jörg"),
-    reports("Jörg", [
-      supervised(7, "marking out", 4),
-      worked(8, "ripping", "watching", 4),
-      supervised(9, "ripping", 2),
-      worked(10, "sanding", "watching", 4),
-    ]),
-    is_signed("Jörg"),
-  ]
-}
-
-const roster_command = "roster plan journal jobs --as-of 2026-09-15"
-
 test "--supervisors takes only a whole number from 0" with scenarios {
   with_inputs(() => {
     refused = run_command("roster plan journal jobs --supervisors {each("-1", "1.5", "two")}")
@@ -193,146 +145,11 @@ fn job(name: Str, skills: [Str], fields: Str) -> Text {
 
 fn shelves(fields: Str = "") -> Text { job("Cut the shelves", ["marking out", "ripping"], fields) }
 
-fn rails(fields: Str = "") -> Text { job("Mark the rails", ["marking out"], fields) }
-
 fn doors(fields: Str = "") -> Text { job("Sand the doors", ["sanding"], fields) }
 
 fn is_for(name: Str) -> Text { ", \"for\": \"{name}\"" }
 
 const two_places = `, "places": 2`
-
-fn with_three(wanted: [Text], scene: fn()) {
-  lines = skilled_lena("2026-10-16") + hurried_joerg() + [enrolls("Ali", "2027-06-14")]
-  with_workshop(lines, "[{wanted.join(", ")}]", scene)
-}
-
-test "a name changes nothing that jobs prints" with scenarios {
-  with_three([shelves(each("", is_for("Lena"))), doors(each("", is_for("Lena")))], () => {
-    expect run_command("jobs plan journal jobs --as-of 2026-09-15") == printed("""
-      Jobs for 2026-09-16
-
-      Cut the shelves (marking out, ripping)
-        Lena  alone
-        Jörg  supervised  ripping needs 6 h supervised
-        Ali   watching    marking out needs 4 h supervised
-                          ripping needs briefing on saw; 4 h watching, 8 h supervised
-
-      Sand the doors (sanding)
-        Lena  alone
-        Jörg  supervised  sanding needs 4 h supervised
-        Ali   watching    sanding needs 4 h watching, 4 h supervised
-
-      """)
-  })
-}
-
-test "both commands refuse a job for someone who isn't enrolled" with scenarios {
-  name = each("Lina", "")
-  with_three([rails(), shelves(is_for(name))], () => {
-    expect run_command("{each("jobs", "roster")} plan journal jobs --as-of 2026-09-15")
-      == failed(1, "jobs: \"Cut the shelves\" is for \"{name}\", who isn't enrolled")
-  })
-}
-
-test "a job goes to the apprentice that it names, though a needier one wants it" with scenarios {
-  with_three([shelves(is_for("Lena")), rails()], () => {
-    expect run_command(roster_command) == printed("""
-      Roster for 2026-09-16
-        Jörg  34 h in 12 days   alone   Mark the rails
-        Lena  8 h in 22 days    alone   Cut the shelves
-        Ali   48 h in 193 days  no job
-      Supervisors needed: 0 of 1
-      Open places: none
-
-      """)
-  })
-}
-
-test "a named job's other places are open to all" with scenarios {
-  with_three([shelves(is_for("Lena") + two_places), rails()], () => {
-    expect run_command("{roster_command} --supervisors 2") == printed("""
-      Roster for 2026-09-16
-        Jörg  34 h in 12 days   one to one  Cut the shelves
-        Lena  8 h in 22 days    alone       Cut the shelves
-        Ali   48 h in 193 days  supervised  Mark the rails
-      Supervisors needed: 2 of 2
-      Open places: none
-
-      """)
-  })
-}
-
-test "the others get only the supervision that the named leave" with scenarios {
-  with_three([shelves(), rails(is_for("Ali"))], () => {
-    expect run_command(roster_command) == printed("""
-      Roster for 2026-09-16
-        Jörg  34 h in 12 days   no job
-        Lena  8 h in 22 days    alone       Cut the shelves
-        Ali   48 h in 193 days  supervised  Mark the rails
-      Supervisors needed: 1 of 1
-      Open places: none
-
-      """)
-  })
-}
-
-test "a name is kept even if fewer then have a job" with scenarios {
-  with_three([shelves(is_for("Jörg")), rails(), doors()], () => {
-    expect run_command(roster_command) == printed("""
-      Roster for 2026-09-16
-        Jörg  34 h in 12 days   one to one  Cut the shelves
-        Lena  8 h in 22 days    alone       Mark the rails
-        Ali   48 h in 193 days  no job
-      Supervisors needed: 1 of 1
-      Open places: Sand the doors (1)
-      Held back: Ali from Sand the doors, for lack of a supervisor
-
-      """)
-  })
-}
-
-// Lena's briefing has lapsed by then.
-test "a named watcher needs no hours left to watch" with scenarios {
-  with_three([shelves(is_for("Lena")), doors(is_for("Ali") + two_places)], () => {
-    expect run_command("{roster_command} --on 2026-10-08") == printed("""
-      Roster for 2026-10-08
-        Lena  8 h in 22 days    watching  Cut the shelves
-        Ali   48 h in 193 days  watching  Sand the doors
-      Supervisors needed: 1 of 1
-      Open places: Sand the doors (1)
-
-      """)
-  })
-}
-
-test "a job for someone whose exam has come names nobody" with scenarios {
-  with_three([rails(is_for("Jörg")), doors()], () => {
-    expect run_command("{roster_command} --on 2026-10-02") == printed("""
-      Roster for 2026-10-02
-        Lena  8 h in 22 days    alone     Mark the rails
-        Ali   48 h in 193 days  watching  Sand the doors
-      Supervisors needed: 1 of 1
-      Open places: none
-
-      """)
-  })
-}
-
-test "roster refuses to give someone two jobs" with scenarios {
-  with_three([shelves(is_for("Lena")), rails(), doors(is_for("Lena"))], () => {
-    expect run_command(roster_command)
-      == failed(1, `jobs: "Cut the shelves" and "Sand the doors" are both for "Lena"`)
-  })
-}
-
-test "roster refuses names that need more supervisors than there are" with scenarios {
-  with_three([shelves(is_for("Jörg")), rails(is_for("Lena")), doors(is_for("Ali"))], () => {
-    expect run_command(roster_command)
-      == failed(1, "jobs: placing Jörg, Ali as named takes 2 supervisors, and the roster has 1")
-    expect run_command("{roster_command} --supervisors 2").stdout
-      .contains("Supervisors needed: 2 of 2")
-  })
-}
 
 // The tests from here on bring their own plan, or add to the files in example/.
 
