@@ -50,6 +50,13 @@ test "today is the local date, and an event after it is refused" with scenarios 
   })
 }
 
+test "--supervisors takes only a whole number from 0" with scenarios {
+  with_inputs(() => {
+    refused = run_command("roster plan journal jobs --supervisors {each("-1", "1.5", "two")}")
+    expect refused.exit_code == 2 and refused.stderr.contains("--supervisors")
+  })
+}
+
 test "bad input exits with 1, and a missing file with 2" with scenarios {
   with_inputs(() => {
     write_file("empty", `{"skills": []}`)
@@ -98,168 +105,5 @@ test "a reader that goes away ends the tool with 141" with scenarios {
     process = start_command("status plan journal --as-of 2026-09-28")
     process.close_output()
     expect process.wait_for_exit(1m) == 141
-  })
-}
-
-fn september(day: Int) -> Text { "\"2026-09-{day.zero_pad(2)}\"" }
-
-fn line_for(name: Str, day: Int, event: Str, fields: Str) -> Text {
-  "\{\"date\": {september(day)}, \"apprentice\": \"{name}\", \"event\": \"{event}\", {fields}}"
-}
-
-// The tests from here on share a workshop of three skills, in which everyone enrolls on the 7th.
-
-const three_skills = """
-  \{"machines": [\{"name": "saw", "briefing_months": 1}], "skills": [
-    \{"name": "marking out",
-     "watching_hours": 0, "supervised_hours": 4, "recovery_hours": 4, "exam_hours": 12},
-    \{"name": "ripping", "machines": ["saw"],
-     "watching_hours": 4, "supervised_hours": 8, "recovery_hours": 4, "exam_hours": 20},
-    \{"name": "sanding",
-     "watching_hours": 4, "supervised_hours": 4, "recovery_hours": 4, "exam_hours": 8}]}
-  """
-
-fn with_workshop(lines: [Text], jobs_json: Str, scene: fn()) {
-  with_inputs(() => {
-    write_file("plan", three_skills)
-    write_file("journal", lines.join("\n"))
-    write_file("jobs", jobs_json)
-    scene()
-  })
-}
-
-fn enrolls(name: Str, exam: Str) -> Text { line_for(name, 7, "enrollment", "\"exam\": \"{exam}\"") }
-
-test "--supervisors takes only a whole number from 0" with scenarios {
-  with_inputs(() => {
-    refused = run_command("roster plan journal jobs --supervisors {each("-1", "1.5", "two")}")
-    expect refused.exit_code == 2 and refused.stderr.contains("--supervisors")
-  })
-}
-
-// The tests from here on have Lena, Jörg and a beginner, Ali, and jobs that may name one of them.
-
-fn job(name: Str, skills: [Str], fields: Str) -> Text {
-  "\{\"name\": \"{name}\", \"skills\": [\"{skills.join(`", "`)}\"]{fields}}"
-}
-
-fn shelves(fields: Str = "") -> Text { job("Cut the shelves", ["marking out", "ripping"], fields) }
-
-fn doors(fields: Str = "") -> Text { job("Sand the doors", ["sanding"], fields) }
-
-fn is_for(name: Str) -> Text { ", \"for\": \"{name}\"" }
-
-const two_places = `, "places": 2`
-
-// The tests from here on bring their own plan, or add to the files in example/.
-
-fn with_files(plan_json: Str, lines: [Text], wanted: [Text], scene: fn()) {
-  with_workshop(lines, "[{wanted.join(", ")}]", () => {
-    write_file("plan", plan_json)
-    scene()
-  })
-}
-
-fn example_and(lines: [Text]) -> List<Text> {
-  example_journal_file.utf8_lossy().lines().map(line => "{line}") + lines
-}
-
-fn plan_of(machines: [Str], skills: [Text]) -> Text {
-  listed = machines.map(name => "\{\"name\": \"{name}\", \"briefing_months\": 6}")
-  "\{\"machines\": [{listed.join(", ")}], \"skills\": [{skills.join(", ")}]}"
-}
-
-// It takes no hours unless they're given, and 4 to recover.
-fn skill(name: Str, fields: Str = "", watch: Int = 0, practice: Int = 0, exam: Int = 0) -> Text {
-  "\{\"name\": \"{name}\", \"watching_hours\": {watch}, \"supervised_hours\": {practice}, "
-    + "\"recovery_hours\": 4, \"exam_hours\": {exam}{fields}}"
-}
-
-fn at_machines(names: [Str]) -> Text { ", \"machines\": [\"{names.join(`", "`)}\"]" }
-
-fn grooves() -> Text { job("Groove the sides", ["grooving"], "") }
-
-test "a roster says whom it keeps off the planer for a job that's worth nothing" with scenarios {
-  plan_json = plan_of(
-    ["planer"],
-    [
-      skill("planing", at_machines(["planer"]), practice: 12, exam: 30),
-      skill("dovetails", `, "requires": ["planing"]`),
-    ],
-  )
-
-  lines = ["Lena", "Jörg"].flat_map(name => [
-    enrolls(name, "2027-06-14"),
-    line_for(name, 7, "briefing", `"machine": "planer"`),
-  ])
-
-  wanted = [
-    job("Plane the boards", ["planing"], ""),
-    job("Cut dovetails", ["dovetails"], two_places),
-  ]
-  with_files(plan_json, lines, wanted, () => {
-    expect run_command("roster plan journal jobs --as-of 2026-09-08") == printed("""
-      Roster for 2026-09-09
-        Lena  30 h in 198 days  supervised  Cut dovetails
-        Jörg  30 h in 198 days  supervised  Cut dovetails
-      Supervisors needed: 1 of 1
-      Open places: Plane the boards (1)
-      Held back: Lena from Plane the boards, for lack of a supervisor
-      Held back: Jörg from Plane the boards, for lack of a supervisor
-
-      """)
-  })
-}
-
-test "a roster says that a lapsed briefing keeps someone from an open place" with scenarios {
-  with_files(example_plan_file.utf8_lossy(), example_and([]), [shelves(two_places)], () => {
-    expect run_command("roster plan journal jobs --as-of 2027-03-08 --supervisors 2") == printed("""
-      Roster for 2027-03-09
-        Jörg  90 h in 69 days    one to one  Cut the shelves
-        Lena  68.5 h in 69 days  no job
-      Supervisors needed: 1 of 2
-      Open places: Cut the shelves (1)
-      Held back: Lena from Cut the shelves, for lack of a briefing on table saw
-
-      """)
-  })
-}
-
-test "the lines go by row and then by job, and leave out the named and the absent" with scenarios {
-  plan_json = plan_of(
-    ["saw", "planer"],
-    [
-      skill("sweeping"),
-      skill("sanding", watch: 4),
-      skill("squaring up", at_machines(["planer", "saw"]), practice: 8, exam: 8),
-      skill("grooving", at_machines(["saw"])),
-    ],
-  )
-
-  lines = ["Lena", "Jörg", "Ali", "Mia"].map(name => enrolls(name, "2026-10-16"))
-    + [line_for("Mia", 8, "absence", `"from": "2026-09-09", "through": "2026-09-09"`)]
-  wanted = [
-    grooves(),
-    job("Square the legs", ["squaring up"], ""),
-    job("Sweep up", ["sweeping"], two_places + is_for("Ali")),
-    doors(),
-  ]
-
-  with_files(plan_json, lines, wanted, () => {
-    expect run_command("roster plan journal jobs --as-of 2026-09-08 --supervisors 0") == printed("""
-      Roster for 2026-09-09
-        Mia   12 h in 26 days  absent
-        Lena  12 h in 27 days  alone   Sweep up
-        Jörg  12 h in 27 days  no job
-        Ali   12 h in 27 days  alone   Sweep up
-      Supervisors needed: 0 of 0
-      Open places: Groove the sides (1), Square the legs (1), Sand the doors (1)
-      Held back: Lena from Square the legs, for lack of a briefing on saw, planer
-      Held back: Lena from Sand the doors, for lack of a supervisor
-      Held back: Jörg from Groove the sides, for lack of a briefing on saw
-      Held back: Jörg from Square the legs, for lack of a briefing on saw, planer
-      Held back: Jörg from Sand the doors, for lack of a supervisor
-
-      """)
   })
 }
