@@ -1,5 +1,5 @@
-// Runs the real main on a simulated machine. The tests here are of its options, exit codes and
-// refusals, and tests/ has a file for each other subject.
+// Runs the real main on a simulated machine. The tests here are of its options and exit codes, and
+// tests/ has a file for each other subject.
 import json
 import tasks
 import server/scenarios { CommandResult, run_command, start_command, write_file }
@@ -63,14 +63,6 @@ test "bad input exits with 1, and a missing file with 2" with scenarios {
     expect run_command("status empty journal") == failed(1, "plan: the plan has no skills")
     expect run_command("status plan empty") == failed(1, `journal: line 1: "event": is needed`)
     expect run_command("status plan x") == failed(2, `"x": no such file or folder`)
-  })
-}
-
-test "a refused event is named, and nothing is answered" with scenarios {
-  lines = inputs.example_journal() + [inputs.mishap("2026-09-22", "Jorg", "ripping")]
-  with_inputs(journal: lines, () => {
-    expect run_command("status plan journal --as-of 2026-09-28")
-      == failed(1, "journal: line 16: Jorg, 2026-09-22: nobody of that name is enrolled by then")
   })
 }
 

@@ -2,9 +2,9 @@
 import server/scenarios { run_command }
 import ../main { failed, printed, with_inputs }
 import ./inputs {
-  Job, Plan, Skill, absence, briefing, enrollment, example_journal, reschedule, school,
+  Job, Line, Plan, Skill, absence, briefing, enrollment, entry, example_journal, reschedule, school,
 }
-import ./workshops { shelves, skilled_lena, three_skills }
+import ./workshops { chain_of_skills, shelves, signed_week, skilled_lena, three_skills }
 
 const expected_exam: [u8] = embed "../../test/exam.out"
 
@@ -67,5 +67,44 @@ test "an exam can't be moved into the past" with scenarios {
   with_inputs(journal: lines, () => {
     expect run_command("jobs plan journal jobs --as-of 2026-09-28")
       == failed(1, "journal: line 16: Lena, 2026-09-28: {reason}")
+  })
+}
+
+test "briefings are judged for each one's exam day, and listed in the plan's order" with scenarios {
+  trained = ["Lena", "Jörg"].flat_map(name => {
+    start: List<Line> = [
+      enrollment("2026-09-07", name, "2027-09-13"),
+      briefing("2026-09-07", name, "saw"),
+      briefing("2026-09-07", name, "planer"),
+    ]
+
+    start + signed_week(name, [
+      entry("2026-09-07", "marking out", "supervised", 8),
+      entry("2026-09-08", "ripping", "supervised", 8),
+      entry("2026-09-09", "squaring up", "supervised", 8),
+    ])
+  })
+
+  lines = trained + [
+    reschedule("2026-09-15", "Lena", "2027-03-05"),
+    enrollment("2026-09-15", "Ali", "2026-09-17"),
+  ]
+
+  with_inputs(chain_of_skills(), lines, () => {
+    expect run_command("exam plan journal --as-of 2026-09-15") == printed("""
+      Lena, exam on 2027-03-05: ready
+
+      Jörg, exam on 2027-09-13: not ready, 258 workshop days left
+        saw     a briefing that is current at the exam
+        planer  a briefing that is current at the exam
+
+      Ali, exam on 2026-09-17: not ready, 1 workshop day left
+        marking out  2 h watching, 4 h supervised, then 4 h hands-on
+        ripping      2 h watching, 4 h supervised, then 4 h hands-on
+        squaring up  2 h watching, 4 h supervised, then 4 h hands-on
+        saw          a briefing that is current at the exam
+        planer       a briefing that is current at the exam
+
+      """)
   })
 }

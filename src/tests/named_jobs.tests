@@ -1,9 +1,10 @@
 // Jobs that say who they're for.
 import server/scenarios { run_command }
 import ../main { failed, printed, with_inputs }
-import ./inputs { Job, Line }
+import ./inputs { Job, Line, absence, enrollment, entry }
 import ./workshops {
-  beginner, doors, hurried_joerg, rails, roster_command, shelves, skilled_lena, three_skills,
+  beginner, chain_of_skills, doors, hurried_joerg, rails, roster_command, shelves, signed_week,
+  skilled_lena, three_skills,
 }
 
 fn crew() -> List<Line> { skilled_lena() + hurried_joerg() + beginner("Ali") }
@@ -138,5 +139,44 @@ test "roster refuses names that need more supervisors than there are" with scena
       == failed(1, "jobs: placing Jörg, Ali as named takes 2 supervisors, and the roster has 1")
     expect run_command("{roster_command} --supervisors 2").stdout
       .contains("Supervisors needed: 2 of 2")
+  })
+}
+
+// Both may only watch.
+fn lena_and_ida() -> List<Line> {
+  [enrollment("2026-09-07", "Lena", "2026-10-16"), enrollment("2026-09-07", "Ida", "2026-09-17")]
+    + signed_week("Ida", [entry("2026-09-07", "marking out", "watching", 0.95)])
+}
+
+const lena_is_absent = absence("2026-09-14", "Lena", "2026-09-16", "2026-09-18")
+
+fn both_for_lena() -> List<Job> {
+  [named(Job { ..shelves, skills: ["ripping"] }, "Lena"), named(rails, "Lena")]
+}
+
+test "two jobs for someone who is absent are open to all" with scenarios {
+  with_inputs(chain_of_skills(), lena_and_ida() + [lena_is_absent], both_for_lena(), () => {
+    expect run_command(roster_command) == printed("""
+      Roster for 2026-09-16
+        Ida   29.05 h in 1 day  watching  Cut the shelves
+        Lena  30 h in 19 days   absent
+      Supervisors needed: 1 of 1
+      Open places: Mark the rails (1)
+
+      """)
+  })
+}
+
+test "being named twice is refused ahead of a lack of supervisors" with scenarios {
+  with_inputs(chain_of_skills(), lena_and_ida(), both_for_lena(), () => {
+    expect run_command("{roster_command} --supervisors 0")
+      == failed(1, `jobs: "Cut the shelves" and "Mark the rails" are both for "Lena"`)
+  })
+}
+
+test "a named watcher is refused if there's no supervisor" with scenarios {
+  with_inputs(chain_of_skills(), lena_and_ida() + [lena_is_absent], [named(rails, "Ida")], () => {
+    expect run_command("{roster_command} --supervisors 0")
+      == failed(1, "jobs: placing Ida as named takes 1 supervisor, and the roster has 0")
   })
 }

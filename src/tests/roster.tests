@@ -9,11 +9,11 @@ import ./workshops {
   three_skills,
 }
 
-const marked_shelves = Job { ..shelves, skills: ["ripping"] }
+const ripped_shelves = Job { ..shelves, skills: ["ripping"] }
 
 test "a roster gives each their job, in order of need" with scenarios {
   ali = beginner("Ali") + [absence("2026-09-14", "Ali", "2026-09-14", "2026-09-22")]
-  wanted = [Job { ..rails, places: 2 }, marked_shelves, doors]
+  wanted = [Job { ..rails, places: 2 }, ripped_shelves, doors]
   with_inputs(three_skills(), skilled_lena() + hurried_joerg() + ali, wanted, () => {
     expect run_command(roster_command) == printed("""
       Roster for 2026-09-16
@@ -50,7 +50,7 @@ test "the neediest leaves a job to someone who can do no other" with scenarios {
 
 test "one to one waits for a second supervisor if three beginners need the first" with scenarios {
   lines = hurried_joerg() + beginner("Mia") + beginner("Ali") + beginner("Tom")
-  wanted = [Job { ..marked_shelves, places: 2 }, doors, Job { ..rails, places: 2 }]
+  wanted = [Job { ..ripped_shelves, places: 2 }, doors, Job { ..rails, places: 2 }]
   with_inputs(three_skills(), lines, wanted, () => {
     expect run_command(roster_command) == printed("""
       Roster for 2026-09-16

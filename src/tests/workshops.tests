@@ -1,5 +1,5 @@
-// The plans, apprentices and jobs that several of the command's tests share. Everyone enrolls on
-// Monday, 7 September 2026.
+// The plans, apprentices and jobs that several of the command's tests share. Everyone here enrolls
+// on Monday, 7 September 2026.
 import ./inputs {
   Entry, Job, Line, Machine, Plan, Skill, briefing, enrollment, entry, report, signature,
 }
@@ -32,6 +32,26 @@ pub fn three_skills() -> Plan {
         exam_hours: 20,
       },
       Skill { name: "sanding", watching_hours: 4, supervised_hours: 4, exam_hours: 8 },
+    ],
+  }
+}
+
+// Each skill builds on the one before. The last lists its machines in another order than the plan.
+pub fn chain_of_skills() -> Plan {
+  first = Skill {
+    name: "marking out",
+    watching_hours: 2,
+    supervised_hours: 4,
+    recovery_hours: 3,
+    exam_hours: 8,
+  }
+
+  Plan {
+    machines: [Machine { name: "saw" }, Machine { name: "planer", briefing_months: 12 }],
+    skills: [
+      first,
+      Skill { ..first, name: "ripping", requires: ["marking out"], machines: ["saw"] },
+      Skill { ..first, name: "squaring up", requires: ["ripping"], machines: ["planer", "saw"] },
     ],
   }
 }
