@@ -1,4 +1,4 @@
-import random
+import random { Rng }
 
 fn wish(job: Size, supervision: Supervision) -> Assignment { Assignment { job, supervision } }
 
@@ -98,20 +98,46 @@ fn all_rosters(
 
 fn placed_in(roster: [Assignment?]) -> Int { roster.count(choice => choice is not none) }
 
+// Each apprentice wishes for up to `most` of the jobs, in any order and under any supervision.
+fn random_wishes(
+  edit rng: Rng,
+  apprentices: Size,
+  jobs: Size,
+  most: Size,
+) -> List<List<Assignment>> {
+  List.filled_by(apprentices, _ => {
+    wanted = rng.sample(List.filled_by(jobs, job => job), rng.between(0, most))
+    wanted.map(job => wish(job, Supervision.all[rng.below(4)]))
+  })
+}
+
+// A day that is small enough for the model, with all of its rosters.
+data SmallDay {
+  wishes: List<List<Assignment>>,
+  places: List<Int>,
+  supervisors: Int,
+  rosters: List<List<Assignment?>>,
+}
+
+fn random_day(edit rng: Rng) -> SmallDay {
+  places = List.filled_by(rng.between(1, 4), _ => rng.between(1, 3))
+  supervisors = rng.below(4)
+  apprentices = rng.between(1, 7)
+  wishes = random_wishes(edit rng, apprentices, places.size, most: places.size)
+  SmallDay { rosters: all_rosters(wishes, places, supervisors), wishes, places, supervisors }
+}
+
+fn first_of_the_fullest(rosters: [List<Assignment?>]) -> List<Assignment?>? {
+  most = rosters.map(placed_in).max()
+  rosters.first_where(roster => placed_in(roster) == most)
+}
+
 test "the choices are the first of the fullest rosters" (seed: u64) {
   var rng = random.new(seed)
   for _ in 0..10 {
-    places = List.filled_by(rng.between(1, 4), _ => rng.between(1, 3))
-    supervisors = rng.below(4)
-    wishes = List.filled_by(rng.between(1, 7), _ => {
-      wanted = rng.sample(List.filled_by(places.size, job => job), rng.between(0, places.size))
-      wanted.map(job => wish(job, Supervision.all[rng.below(4)]))
-    })
-
-    rosters = all_rosters(wishes, places, supervisors)
-    most = rosters.map(placed_in).max()
-    choices = choose_freely(wishes, places, supervisors)
-    expect choices == rosters.first_where(roster => placed_in(roster) == most)
+    day = random_day(edit rng)
+    choices = choose_freely(day.wishes, day.places, day.supervisors)
+    expect choices == first_of_the_fullest(day.rosters)
     expect supervisors_needed(choices) == counted_supervisors(choices)
   }
 }
@@ -119,23 +145,16 @@ test "the choices are the first of the fullest rosters" (seed: u64) {
 test "the choices are the first of the fullest rosters that place the named" (seed: u64) {
   var rng = random.new(seed)
   for _ in 0..10 {
-    places = List.filled_by(rng.between(1, 4), _ => rng.between(1, 3))
-    supervisors = rng.below(4)
-    wishes = List.filled_by(rng.between(1, 6), _ => {
-      wanted = rng.sample(List.filled_by(places.size, job => job), rng.between(0, places.size))
-      wanted.map(job => wish(job, Supervision.all[rng.below(4)]))
-    })
+    day = random_day(edit rng)
 
     // Any roster within the limits will do for those who are named.
-    rosters = all_rosters(wishes, places, supervisors)
-    named = rosters[rng.below(rosters.size)]
-    with_named = rosters.filter(roster => {
+    named = day.rosters[rng.below(day.rosters.size)]
+    with_named = day.rosters.filter(roster => {
       every at, given in named { given is none or roster[at] == given }
     })
 
-    most = with_named.map(placed_in).max()
-    expect choose(named, wishes, places, supervisors)
-      == with_named.first_where(roster => placed_in(roster) == most)
+    expect choose(named, day.wishes, day.places, day.supervisors)
+      == first_of_the_fullest(with_named)
   }
 }
 
@@ -143,12 +162,8 @@ test "the choices are the first of the fullest rosters that place the named" (se
 // full.
 test "thirty apprentices with thirty jobs are placed" (seed: u64) {
   var rng = random.new(seed)
-  most_wishes = rng.between(1, 30)
-  wishes = List.filled_by(30, _ => {
-    wanted = rng.sample(List.filled_by(30, job => job), rng.between(0, most_wishes))
-    wanted.map(job => wish(job, Supervision.all[rng.below(4)]))
-  })
-
+  most = rng.between(1, 30)
+  wishes = random_wishes(edit rng, 30, 30, most)
   supervisors = rng.below(8)
   choices = choose_freely(wishes, List.filled_by(30, _ => rng.between(1, 2)), supervisors)
   expect counted_supervisors(choices) <= supervisors
