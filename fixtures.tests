@@ -63,7 +63,9 @@ pub fn event(number: Int, kind: Kind) -> Event {
   Event { date: day(number), apprentice: "Lena", kind }
 }
 
-pub fn enrollment(number: Int) -> Event { event(number, :enrollment(Enrollment { exam: day(70) })) }
+pub fn enrollment(number: Int, exam: Int = 70) -> Event {
+  event(number, :enrollment(Enrollment { exam: day(exam) }))
+}
 
 pub fn reschedule(number: Int, exam: Int) -> Event {
   event(number, :reschedule(Reschedule { exam: day(exam) }))
@@ -91,4 +93,9 @@ pub fn school(number: Int, from: Int, through: Int) -> Event {
 
 pub fn absence(number: Int, from: Int, through: Int) -> Event {
   event(number, :absence(Absence { from: day(from), through: day(through) }))
+}
+
+// The same events, for someone other than Lena.
+pub fn given_to(name: Name, events: [Event]) -> List<Event> {
+  events.map(own => Event { ..own, apprentice: name })
 }

@@ -6,10 +6,11 @@ import ./apprentice { Apprentice, Briefing }
 import ./clearance { MachineClearance, SkillClearance }
 import ./exam
 import ./fixtures {
-  absence, briefing, day, entry, event, mishap, report, reschedule, school, signature,
+  absence, briefing, day, enrollment, entry, given_to, mishap, report, reschedule, school,
+  signature,
 }
 import ./jobs { Job }
-import ./journal { Enrollment, Event }
+import ./journal { Event }
 import ./plan { Draft, Hours, Machine, Name, Plan, Skill }
 import ./reports { Level }
 import ./roster { Assignment, Duty, HeldBack, Supervision }
@@ -302,8 +303,7 @@ data Story { is_trained: Bool, steps: List<Step> }
 fn enrolled(edit rng: Rng, course: Course, name: Name) -> Model {
   started = rng.below(14)
   exam = started + one_of(edit rng, [0, 1, 40, 66, 127, 216, 400])
-  events: List<Event> = [event(started, :enrollment(Enrollment { exam: day(exam) }))]
-  Model { course, name, started, exam, today: started, events }
+  Model { course, name, started, exam, today: started, events: [enrollment(started, exam)] }
 }
 
 // The models, all on the same day, and the replay of the one journal that they share.
@@ -319,8 +319,7 @@ fn run(seed: u64, stories: [Story]) -> Run {
 
   today = models.map(model => model.today).max() else panic("there is a story")
   for edit model in models { model.today = today }
-  events =
-    models.flat_map(model => model.events.map(own => Event { ..own, apprentice: model.name }))
+  events = models.flat_map(model => given_to(model.name, model.events))
   Run { shop: workshop.replay(course.plan(), jumbled(edit rng, events), day(today)), models }
 }
 

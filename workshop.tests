@@ -2,14 +2,14 @@ import ./apprentice { PastDay }
 import ./clearance
 import ./exam
 import ./fixtures {
-  absence, briefing, day, enrollment, entry, mishap, report, reschedule, school, signature,
-  small_plan,
+  absence, briefing, day, enrollment, entry, given_to, mishap, report, reschedule, school,
+  signature, small_plan,
 }
 import ./plan { Hours }
 import ./reports { Level }
 
 // Lena may plane alone from day 4.
-fn trained() -> List<Event> {
+fn lena_planes() -> List<Event> {
   [
     enrollment(0),
     briefing(0, "saw"),
@@ -25,15 +25,15 @@ fn planing_level(events: [Event], name: Str = "Lena") -> Level {
 }
 
 test "a report counts from its signature, and only for its apprentice" {
-  expect planing_level(trained()[..4]) == :watching
-  expect planing_level(trained()) == :alone
+  expect planing_level(lena_planes()[..4]) == :watching
+  expect planing_level(lena_planes()) == :alone
 
-  jonas = trained()[..3].map(event => Event { ..event, apprentice: "Jonas" })
-  expect planing_level(trained() + jonas, "Jonas") == :watching
+  jonas = given_to("Jonas", lena_planes()[..3])
+  expect planing_level(lena_planes() + jonas, "Jonas") == :watching
 }
 
 test "a mishap that's written down late takes its place by date" {
-  recovery = trained() + [
+  recovery = lena_planes() + [
     briefing(10, "saw"),
     briefing(10, "planer"),
     report(11, 7, [entry(9, "planing", :supervised, 3)]),
@@ -46,9 +46,9 @@ test "a mishap that's written down late takes its place by date" {
 
 test "a briefing on the day of a mishap doesn't count, wherever it's listed" {
   accident = mishap(8, "planing", "planer")
-  expect planing_level(trained() + [accident, briefing(8, "planer")]) == :watching
-  expect planing_level(trained() + [briefing(8, "planer"), accident]) == :watching
-  expect planing_level(trained() + [accident, briefing(9, "planer")]) == :supervised
+  expect planing_level(lena_planes() + [accident, briefing(8, "planer")]) == :watching
+  expect planing_level(lena_planes() + [briefing(8, "planer"), accident]) == :watching
+  expect planing_level(lena_planes() + [accident, briefing(9, "planer")]) == :supervised
 }
 
 test "a briefing that doesn't count isn't refused, even above the enrollment" {
@@ -59,7 +59,7 @@ test "a briefing that doesn't count isn't refused, even above the enrollment" {
 
 // Until day 4 the report wasn't signed, and Lena could only watch.
 test "a day before the replay's own is refused, so no hour counts before it was signed" {
-  shop = replay(small_plan(), trained(), day(21))
+  shop = replay(small_plan(), lena_planes(), day(21))
   lena = shop.apprentices["Lena"]
   asked = day(each(-1, 1, 20))
   expect clearance.for_skills(shop.plan, lena, asked) fails PastDay { .. }
@@ -68,7 +68,7 @@ test "a day before the replay's own is refused, so no hour counts before it was 
 }
 
 test "the replay's own day is answered, and so are later ones" {
-  shop = replay(small_plan(), trained(), day(21))
+  shop = replay(small_plan(), lena_planes(), day(21))
   lena = shop.apprentices["Lena"]
   asked = day(each(21, 22))
   expect clearance.for_skills(shop.plan, lena, asked)[3].level == :alone
@@ -77,7 +77,7 @@ test "the replay's own day is answered, and so are later ones" {
 }
 
 fn refusal_of(event: Event) -> Refusal? {
-  _ = replay(small_plan(), trained() + [event], day(100)) catch e {
+  _ = replay(small_plan(), lena_planes() + [event], day(100)) catch e {
     expect e.event == event
     return e.reason
   }
@@ -90,7 +90,7 @@ test "an event that can't have happened fails the replay" {
   expect refusal_of(briefing(101, "saw")) == :after_today(day(100))
   expect refusal_of(briefing(-1, "saw")) == :not_enrolled
   expect refusal_of(enrollment(1)) == :already_enrolled
-  expect refusal_of(Event { ..enrollment(71), apprentice: "Jonas" }) == :exam_before_start(day(70))
+  expect refusal_of(given_to("Jonas", [enrollment(71)])[0]) == :exam_before_start(day(70))
   expect refusal_of(reschedule(-1, 70)) == :not_enrolled
   expect refusal_of(reschedule(9, 8)) == :exam_in_the_past(day(8))
   expect refusal_of(reschedule(9, 9)) is none
@@ -106,19 +106,20 @@ test "an event that can't have happened fails the replay" {
 
 test "of several reschedules the last by date counts, and of one date's the lowest" {
   moves: List<Event> = [reschedule(9, 90), reschedule(9, 30), reschedule(8, 80)]
-  expect replay(small_plan(), trained() + moves, day(21)).apprentices["Lena"].exam == day(30)
+  expect replay(small_plan(), lena_planes() + moves, day(21)).apprentices["Lena"].exam == day(30)
 }
 
 test "of several reports above the signature, the last by date counts" {
   enough = report(5, 0, [entry(0, "planing", :supervised, 6)])
-  expect planing_level(trained()[..3] + [enough, report(4, 0, []), signature(7, 0)]) == :alone
-  expect planing_level(trained()[..3] + [report(6, 0, []), enough, signature(7, 0)]) == :watching
+  expect planing_level(lena_planes()[..3] + [enough, report(4, 0, []), signature(7, 0)]) == :alone
+  expect planing_level(lena_planes()[..3] + [report(6, 0, []), enough, signature(7, 0)])
+    == :watching
 }
 
 test "of several reports below the signature, the first in the journal is blamed" {
   above = each(0, 1)
   first = report(each(3, 4, 6), 2, [])
-  events = trained()[..3 + above] + [signature(4, 0), first, report(each(2, 5), 0, [])]
+  events = lena_planes()[..3 + above] + [signature(4, 0), first, report(each(2, 5), 0, [])]
   expect error_of(events) == ReplayError { event: first, reason: :report(:already_signed(day(0))) }
 }
 
@@ -156,11 +157,11 @@ fn Line.event(self, number: Int) -> Event {
     :reschedule(days) => reschedule(date, date + days)
   }
 
-  Event { ..unnamed, apprentice: @person.name, line: number }
+  given_to(@person.name, [Event { ..unnamed, line: number }])[0]
 }
 
 fn enrollments() -> List<Event> {
-  Person.all.map(person => Event { ..enrollment(0), apprentice: person.name })
+  Person.all.flat_map(person => given_to(person.name, [enrollment(0)]))
 }
 
 fn replayed(events: [Event]) -> Workshop? {
@@ -252,7 +253,7 @@ fn Slip.event(self, line: Int) -> Event {
   }
 
   unnamed = mishap(14 + Int(@is_late), skill, @tool.map(tool => Name(tool.name)), note)
-  Event { ..unnamed, apprentice: @person.name, line }
+  given_to(@person.name, [Event { ..unnamed, line }])[0]
 }
 
 test "each mishap counts once, and the first line that repeats one is refused" (slips: List<Slip>) {
