@@ -19,8 +19,12 @@ fn lena_planes() -> List<Event> {
   ]
 }
 
+fn replayed(events: [Event], today: Int = 21) -> Workshop {
+  replay(small_plan(), events, day(today))
+}
+
 fn planing_level(events: [Event], name: Str = "Lena") -> Level {
-  workshop = replay(small_plan(), events, day(100))
+  workshop = replayed(events, today: 100)
   clearance.for_skills(workshop.plan, workshop.apprentices[name], day(100))[3].level
 }
 
@@ -53,13 +57,13 @@ test "a briefing on the day of a mishap doesn't count, wherever it's listed" {
 
 test "a briefing that doesn't count isn't refused, even above the enrollment" {
   events: List<Event> = [enrollment(0), mishap(0, "planing", "saw")]
-  expect replayed([briefing(0, "saw")] + events) == replay(small_plan(), events, day(21))
-  expect error_of([briefing(0, "planer")] + events)?.reason == :not_enrolled
+  expect replayed([briefing(0, "saw")] + events) == replayed(events)
+  expect replayed([briefing(0, "planer")] + events) fails ReplayError { reason: :not_enrolled, .. }
 }
 
 // Until day 4 the report wasn't signed, and Lena could only watch.
 test "a day before the replay's own is refused, so no hour counts before it was signed" {
-  shop = replay(small_plan(), lena_planes(), day(21))
+  shop = replayed(lena_planes())
   lena = shop.apprentices["Lena"]
   asked = day(each(-1, 1, 20))
   expect clearance.for_skills(shop.plan, lena, asked) fails PastDay { .. }
@@ -68,7 +72,7 @@ test "a day before the replay's own is refused, so no hour counts before it was 
 }
 
 test "the replay's own day is answered, and so are later ones" {
-  shop = replay(small_plan(), lena_planes(), day(21))
+  shop = replayed(lena_planes())
   lena = shop.apprentices["Lena"]
   asked = day(each(21, 22))
   expect clearance.for_skills(shop.plan, lena, asked)[3].level == :alone
@@ -76,37 +80,36 @@ test "the replay's own day is answered, and so are later ones" {
   expect exam.outlook(shop.plan, lena, asked).missing_weeks == [day(7), day(14)]
 }
 
-fn refusal_of(event: Event) -> Refusal? {
-  _ = replay(small_plan(), lena_planes() + [event], day(100)) catch e {
-    expect e.event == event
-    return e.reason
-  }
+test "an event that can't have happened fails the replay" {
+  cases: List<(Event, Refusal)> = [
+    (briefing(101, "saw"), :after_today(day(100))),
+    (briefing(-1, "saw"), :not_enrolled),
+    (enrollment(1), :already_enrolled),
+    (given_to("Jonas", [enrollment(71)])[0], :exam_before_start(day(70))),
+    (reschedule(-1, 70), :not_enrolled),
+    (reschedule(9, 8), :exam_in_the_past(day(8))),
+    (briefing(1, "lathe"), :unknown_machine("lathe")),
+    (mishap(1, "planing", "lathe"), :unknown_machine("lathe")),
+    (mishap(1, "turning"), :unknown_skill("turning")),
+    (report(8, 7, [entry(7, "turning", :alone, 1)]), :unknown_skill("turning")),
+    (report(8, -1, [entry(-1, "planing", :alone, 1)]), :work_before_start(day(-1))),
+    (report(8, 7, [entry(9, "planing", :alone, 1)]), :work_not_done_yet(day(9))),
+    (report(8, 0, []), :report(:already_signed(day(0)))),
+    (signature(3, 0), :report(:not_handed_in(day(0)))),
+  ]
 
-  none
+  (event, reason) = each(cases)
+  expect replayed(lena_planes() + [event], today: 100) fails ReplayError { event, reason }
 }
 
-test "an event that can't have happened fails the replay" {
-  expect refusal_of(briefing(100, "saw")) is none
-  expect refusal_of(briefing(101, "saw")) == :after_today(day(100))
-  expect refusal_of(briefing(-1, "saw")) == :not_enrolled
-  expect refusal_of(enrollment(1)) == :already_enrolled
-  expect refusal_of(given_to("Jonas", [enrollment(71)])[0]) == :exam_before_start(day(70))
-  expect refusal_of(reschedule(-1, 70)) == :not_enrolled
-  expect refusal_of(reschedule(9, 8)) == :exam_in_the_past(day(8))
-  expect refusal_of(reschedule(9, 9)) is none
-  expect refusal_of(briefing(1, "lathe")) == :unknown_machine("lathe")
-  expect refusal_of(mishap(1, "planing", "lathe")) == :unknown_machine("lathe")
-  expect refusal_of(mishap(1, "turning")) == :unknown_skill("turning")
-  expect refusal_of(report(8, 7, [entry(7, "turning", :alone, 1)])) == :unknown_skill("turning")
-  expect refusal_of(report(8, -1, [entry(-1, "planing", :alone, 1)])) == :work_before_start(day(-1))
-  expect refusal_of(report(8, 7, [entry(9, "planing", :alone, 1)])) == :work_not_done_yet(day(9))
-  expect refusal_of(report(8, 0, [])) == :report(:already_signed(day(0)))
-  expect refusal_of(signature(3, 0)) == :report(:not_handed_in(day(0)))
+test "an event may be dated today, and may move an exam to its own day" {
+  event = each(briefing(100, "saw"), reschedule(9, 9))
+  expect replayed(lena_planes() + [event], today: 100) succeeds
 }
 
 test "of several reschedules the last by date counts, and of one date's the lowest" {
   moves: List<Event> = [reschedule(9, 90), reschedule(9, 30), reschedule(8, 80)]
-  expect replay(small_plan(), lena_planes() + moves, day(21)).apprentices["Lena"].exam == day(30)
+  expect replayed(lena_planes() + moves).apprentices["Lena"].exam == day(30)
 }
 
 test "of several reports above the signature, the last by date counts" {
@@ -120,7 +123,10 @@ test "of several reports below the signature, the first in the journal is blamed
   above = each(0, 1)
   first = report(each(3, 4, 6), 2, [])
   events = lena_planes()[..3 + above] + [signature(4, 0), first, report(each(2, 5), 0, [])]
-  expect error_of(events) == ReplayError { event: first, reason: :report(:already_signed(day(0))) }
+  expect replayed(events) fails ReplayError {
+    event: first,
+    reason: :report(:already_signed(day(0))),
+  }
 }
 
 // The rest draws journals from so few names, days and weeks that their lines often meet.
@@ -131,19 +137,24 @@ type Weekday = Int where 0 <= it <= 6
 type Delay = Int where 0 <= it <= 3
 type Tool = saw | planer
 
+// Ripping uses just the saw, so some mishaps differ only in whether they name it. Planing uses
+// both.
+type Topic = planing | ripping
+
 type Deed =
   | report(Week, Weekday, hours: Weekday)
   | signature(Week, Weekday)
   | briefing(Tool)
-  | mishap(Tool?)
+  | mishap(Topic, Tool?)
   | school
   | absence
   | reschedule(Weekday)
 
 data Line { person: Person, delay: Delay, deed: Deed }
 
-// Lines are dated from day 14 on, when both weeks are over. Each mishap has a note of its own.
-fn Line.event(self, number: Int) -> Event {
+// Lines are dated from day 14 on, when both weeks are over. With no `note`, a mishap gets one of
+// its own, and so repeats no other.
+fn Line.event(self, number: Int, note: Note? = none) -> Event {
   date = 14 + @delay
   unnamed = match @deed {
     :report(week, weekday, 0) => report(date, week * 7 + weekday, [])
@@ -151,7 +162,10 @@ fn Line.event(self, number: Int) -> Event {
       report(date, week * 7 + weekday, [entry(week * 7, "planing", :supervised, Hours(hours))])
     :signature(week, weekday) => signature(date, week * 7 + weekday)
     :briefing(tool) => briefing(date, tool.name)
-    :mishap(tool) => mishap(date, "planing", tool.map(used => Name(used.name)), "line {number}")
+    :mishap(topic, tool) => {
+      text: Text = if note is some(shared) { shared.text } else { "line {number}" }
+      mishap(date, topic.name, tool.map(used => Name(used.name)), text)
+    }
     :school => school(date, date, date)
     :absence => absence(date, date, date)
     :reschedule(days) => reschedule(date, date + days)
@@ -164,19 +178,10 @@ fn enrollments() -> List<Event> {
   Person.all.flat_map(person => given_to(person.name, [enrollment(0)]))
 }
 
-fn replayed(events: [Event]) -> Workshop? {
-  replay(small_plan(), events, day(21)) catch _ { none }
-}
-
-fn error_of(events: [Event]) -> ReplayError? {
-  _ = replay(small_plan(), events, day(21)) catch e { return e }
-  none
-}
-
 test "no line added to the end replaces or removes hours that were signed" (lines: List<Line>) {
-  var events = enrollments(), before = replay(small_plan(), events, day(21))
+  var events = enrollments(), before = replayed(events)
   for at, line in lines {
-    after = replayed(events + [line.event(at + 1)]) else continue
+    after = replayed(events + [line.event(at + 1)]) catch _ { continue }
     for name, apprentice in before.apprentices {
       for week in apprentice.reports.signed_weeks {
         expect after.apprentices[name].reports.signed.filter(done => done.day.monday() == week)
@@ -208,27 +213,35 @@ test "the first misplaced report is refused, and otherwise just the dates decide
     events = enrollments() + written
     misplaced = List.filled_by(at + 1, place => is_misplaced(lines[..at + 1], place)).find(true)
     if misplaced is some(first) and written[first].kind is :report(late) {
-      expect error_of(events) == ReplayError {
-        event: written[first],
-        reason: :report(:already_signed(late.week.monday())),
+      blamed = written[first]
+      week = late.week.monday()
+      expect replayed(events) fails ReplayError {
+        event: blamed,
+        reason: :report(:already_signed(week)),
       }
     } else {
-      expect replayed(events) == replayed(events.sorted_by(event => event.date))
+      as_written: Workshop? = replayed(events) catch _ { none }
+      by_date: Workshop? = replayed(events.sorted_by(event => event.date)) catch _ { none }
+      expect as_written == by_date
     }
   }
 }
 
-// The mishaps are in planing, which uses both machines.
 test "a machine's briefing is the last one that's dated after each of one's mishaps on it" (
   drawn: List<Line>,
 ) {
-  lines = drawn.filter(line => line.deed is :briefing(_) | :mishap(_))
+  lines = drawn.filter(line => line.deed is :briefing(_) | :mishap(_, _))
   events = List.filled_by(lines.size, at => lines[at].event(at + 1))
-  shop = replay(small_plan(), enrollments() + events, day(21))
+  shop = replayed(enrollments() + events)
   for person in Person.all {
     own = lines.filter(line => line.person == person)
     for tool in Tool.all {
-      mishaps = own.filter(line => line.deed == :mishap(tool) or line.deed == :mishap(none))
+      mishaps = own.filter(line => match line.deed {
+        :mishap(_, some(named)) => named == tool
+        :mishap(topic, none) => topic == :planing or tool == :saw
+        else => false
+      })
+
       fresh = own.filter(line => {
         line.deed == :briefing(tool) and mishaps.all(accident => accident.delay < line.delay)
       })
@@ -239,39 +252,36 @@ test "a machine's briefing is the last one that's dated after each of one's mish
   }
 }
 
-type Note = blank | kickback | padded
+// These are on two days only, so that they often repeat.
+type MishapLine = Line where it.deed is :mishap(_, _) and it.delay <= 1
 
-data Slip { person: Person, is_late: Bool, is_ripping: Bool, tool: Tool?, note: Note }
-
-// Ripping uses just the saw, so some of these differ only in whether they name it.
-fn Slip.event(self, line: Int) -> Event {
-  skill: Name = if @is_ripping { "ripping" } else { "planing" }
-  note = match @note {
-    :blank => ""
-    :kickback => "kickback"
-    :padded => "kickback "
-  }
-
-  unnamed = mishap(14 + Int(@is_late), skill, @tool.map(tool => Name(tool.name)), note)
-  given_to(@person.name, [Event { ..unnamed, line }])[0]
+table Note | text: Str {
+  blank    | ""
+  kickback | "kickback"
+  padded   | "kickback "
 }
 
-test "each mishap counts once, and the first line that repeats one is refused" (slips: List<Slip>) {
-  var events = enrollments(), recorded = List<Slip>()
-  for at, slip in slips {
-    written = slip.event(at + 1)
-    if recorded.has(slip) {
-      expect error_of(events + [written, slips[0].event(at + 2)])
-        == ReplayError { event: written, reason: :already_recorded }
+test "each mishap counts once, and the first line that repeats one is refused" (
+  drawn: List<(MishapLine, Note)>,
+) {
+  var events = enrollments(), recorded = List<(MishapLine, Note)>()
+  for at, (line, note) in drawn {
+    written = line.event(at + 1, note)
+    if recorded.has((line, note)) {
+      second_repeat = drawn[0].0.event(at + 2, drawn[0].1)
+      expect replayed(events + [written, second_repeat]) fails ReplayError {
+        event: written,
+        reason: :already_recorded,
+      }
     } else {
       events.push(written)
-      recorded.push(slip)
+      recorded.push((line, note))
     }
   }
 
-  shop = replay(small_plan(), events, day(21))
+  shop = replayed(events)
   for person in Person.all {
     expect shop.apprentices[person.name].setbacks.size
-      == recorded.count(slip => slip.person == person)
+      == recorded.count(((line, _)) => line.person == person)
   }
 }
