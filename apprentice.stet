@@ -57,6 +57,18 @@ pub fn Apprentice.is_absent(self, day: Date) -> Bool {
   @absences.any(absence => absence.from <= day <= absence.through)
 }
 
+// Why an apprentice isn't in the workshop.
+internal type Away = at_school | absent
+
+// Returns none for someone who's in. On a day with both, school is shown ahead of absence.
+internal fn Apprentice.away(self, day: Date) -> Away? {
+  claim (result is none) == not @is_away(day)
+  claim (result is some(:at_school)) == @has_school(day)
+
+  if @is_at_school(day) { return :at_school }
+  if @is_absent(day) { :absent } else { none }
+}
+
 // After `day`, the apprentice has to work their way up again from the stage `to`.
 pub data Setback { skill: Name, day: Date, to: Level } where to != :alone
 

@@ -119,8 +119,12 @@ internal fn availabilities(
   claim result.size == jobs.size
   claim every at, job in jobs { is_allowed(result[at], plan, apprentice, job, day) }
 
-  if apprentice.is_at_school(day) { return jobs.map(_ => Availability.at_school) }
-  if apprentice.is_absent(day) { return jobs.map(_ => Availability.absent) }
+  match apprentice.away(day) {
+    some(:at_school) => return jobs.map(_ => Availability.at_school)
+    some(:absent) => return jobs.map(_ => Availability.absent)
+    none => {}
+  }
+
   clearances = clearance.for_skills(plan, apprentice, day) catch _ {
     panic("staff refuses a past day")
   }

@@ -392,8 +392,11 @@ fn wishes_of(
 }
 
 fn duty_without_job(apprentice: Apprentice, day: Date) -> Duty {
-  if apprentice.is_at_school(day) { return :at_school }
-  if apprentice.is_absent(day) { :absent } else { :no_job }
+  match apprentice.away(day) {
+    some(:at_school) => :at_school
+    some(:absent) => :absent
+    none => :no_job
+  }
 }
 
 // Returns none for someone who isn't in.
