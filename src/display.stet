@@ -140,11 +140,8 @@ fn held_line(row: Row, held: HeldBack, wanted: [Job]) -> Text {
   "Held back: {row.apprentice} from {wanted[held.job].name}, for lack of {lack}\n"
 }
 
-// Writes the hours as `hours` does, though they may be more than it can take.
 fn hours_in_days(need: Need) -> Text {
-  fraction =
-    Hours.units(Int(need.hundredths % 100)).text().without_trailing_zeros().trim_prefix("0")
-  "{need.hundredths / 100}{fraction} h in {need.workshop_days.with_noun("day", "days")}"
+  "{hours_of(need.hundredths)} in {need.workshop_days.with_noun("day", "days")}"
 }
 
 fn skill_row(skill: SkillClearance) -> List<Text> {
@@ -194,7 +191,15 @@ fn briefing(state: Briefing) -> Text {
   }
 }
 
-fn hours(amount: Hours) -> Text { "{amount.text().without_trailing_zeros()} h" }
+fn hours(amount: Hours) -> Text { hours_of(amount.units) }
+
+// Takes hundredths of an hour, since a need may add up to more than `Hours` can hold.
+fn hours_of(hundredths: i128) -> Text {
+  require hundredths >= 0
+
+  exact = "{hundredths / 100}.{Int(hundredths % 100).zero_pad(2)}"
+  "{exact.without_trailing_zeros()} h"
+}
 
 fn listed(names: [Name]) -> Text { names.map(name => "{name}").join(", ") }
 
