@@ -84,6 +84,16 @@ pub fn Apprentice.briefing(self, machine: Machine, day: Date) -> Briefing {
   if lapses_on is some(end) and end <= day { :lapsed(end) } else { :current(lapses_on) }
 }
 
+// The machines on which the apprentice has no current briefing, in the plan's order.
+internal fn Apprentice.missing_briefings(self, plan: Plan, day: Date) -> List<Name> {
+  claim result
+    == plan.machines.filter(machine => not @is_briefed(machine, day)).map(machine => machine.name)
+
+  plan.machines
+    .filter(machine => @briefing(machine, day) is not :current(_))
+    .map(machine => machine.name)
+}
+
 pub spec fn Apprentice.is_briefed(self, machine: Machine, day: Date) -> Bool {
   @briefings.get(machine.name) is some(given)
     and given <= day

@@ -51,7 +51,8 @@ pub fn for_skills(plan: Plan, apprentice: Apprentice, day: Date) -> List<SkillCl
 
   apprentice.check_not_past(day)
   mastered = apprentice.mastered_skills(plan)
-  plan.skills.map(skill => for_skill(plan, apprentice, skill, mastered, day))
+  unbriefed = apprentice.missing_briefings(plan, day)
+  plan.skills.map(skill => for_skill(apprentice, skill, mastered, unbriefed))
 }
 
 // Returns a clearance for each of the plan's machines, in the plan's order. A past day is refused.
@@ -127,27 +128,22 @@ pub spec fn has_briefings(plan: Plan, apprentice: Apprentice, skill: Skill, day:
 }
 
 fn for_skill(
-  plan: Plan,
   apprentice: Apprentice,
   skill: Skill,
   mastered: Set<Text>,
-  day: Date,
+  unbriefed: [Name],
 ) -> SkillClearance {
   claim result.skill == skill.name
   claim has_all_hours(result.hours, apprentice, skill)
   claim result.level
-    == if has_briefings(plan, apprentice, skill, day) {
+    == if every name in skill.machines { not unbriefed.has(name) } {
       apprentice.stage(skill, mastered)
     } else {
       :watching
     }
 
-  missing_briefings = skill.machines.filter(name => {
-    not plan.machines.any(machine => {
-      machine.name == name and apprentice.briefing(machine, day) is :current(_)
-    })
-  })
-
+  // These are in the skill's own order, and not the plan's.
+  missing_briefings = skill.machines.filter(name => unbriefed.has(name))
   SkillClearance {
     skill: skill.name,
     level: if missing_briefings.is_empty() { apprentice.stage(skill, mastered) } else { :watching },

@@ -75,12 +75,9 @@ pub fn outlook(plan: Plan, apprentice: Apprentice, today: Date) -> Outlook fails
   claim if succeeds { are_missing_weeks(result.missing_weeks, apprentice, today) }
 
   apprentice.check_not_past(today)
-  exam_day = max(today, apprentice.exam)
-  unbriefed =
-    plan.machines.filter(machine => apprentice.briefing(machine, exam_day) is not :current(_))
   Outlook {
     missing_practice: plan.skills.filter_map(skill => missing_practice(apprentice, skill)),
-    missing_briefings: unbriefed.map(machine => machine.name),
+    missing_briefings: apprentice.missing_briefings(plan, max(today, apprentice.exam)),
     unsigned_weeks: apprentice.reports.unsigned.keys().sorted(),
     missing_weeks: missing_weeks(apprentice, today),
     workshop_days: today.through(apprentice.exam).count(day => {

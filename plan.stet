@@ -33,6 +33,7 @@ pub Draft is Json
 pub type Plan { pub readonly machines: List<Machine>, pub readonly skills: List<Skill> }
   where is_in_teaching_order(skills)
   claim every skill in @skills { uses_only(@machines, skill) }
+  claim are_distinct(@machines.map(machine => machine.name))
 
 pub type PlanError =
   | no_skills
@@ -97,6 +98,8 @@ fn is_in_teaching_order(skills: [Skill]) -> Bool {
 }
 
 fn check_distinct(names: [Name]) {
+  claim succeeds == are_distinct(names)
+
   for at, name in names {
     if names[..at].has(name) { fail PlanError.repeated_name(name) }
   }
@@ -142,5 +145,11 @@ fn in_teaching_order(skills: [Skill]) -> List<Skill> {
 spec fn uses_only(machines: [Machine], skill: Skill) -> Bool {
   every name in skill.machines {
     any machine in machines { machine.name == name }
+  }
+}
+
+spec fn are_distinct(names: [Name]) -> Bool {
+  every at, name in names {
+    every earlier in 0..at { names[earlier] != name }
   }
 }

@@ -315,12 +315,8 @@ fn missing_briefings(plan: Plan, apprentice: Apprentice, job: Job, day: Date) ->
   claim result == unbriefed(plan, apprentice, job, day)
 
   skills = plan.skills.filter(skill => job.skills.has(skill.name))
-  plan.machines
-    .filter(machine => {
-      skills.any(skill => skill.machines.has(machine.name))
-        and apprentice.briefing(machine, day) is not :current(_)
-    })
-    .map(machine => machine.name)
+  apprentice.missing_briefings(plan, day)
+    .filter(name => skills.any(skill => skill.machines.has(name)))
 }
 
 // Compares the hours per day exactly. With no days left, they're all due on one.
@@ -658,12 +654,11 @@ spec fn misses_out(
 
 spec fn unbriefed(plan: Plan, apprentice: Apprentice, job: Job, day: Date) -> [Name] {
   plan.machines
-    .filter(
-      machine => not apprentice.is_briefed(machine, day) and any skill in plan.skills {
-        job.skills.has(skill.name) and skill.machines.has(machine.name)
-      }
-    )
+    .filter(machine => not apprentice.is_briefed(machine, day))
     .map(machine => machine.name)
+    .filter(name => any skill in plan.skills {
+      job.skills.has(skill.name) and skill.machines.has(name)
+    })
 }
 
 spec fn has_more_to_do(plan: Plan, apprentice: Apprentice, job: Job) -> Bool {
