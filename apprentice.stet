@@ -100,15 +100,18 @@ pub spec fn Apprentice.is_briefed(self, machine: Machine, day: Date) -> Bool {
     and if given.plus_months(machine.briefing_months) is some(end) { day < end }
 }
 
-// Lowers a skill by one stage, and cancels the briefing on `machine`. With none, it cancels those
-// on all of the skill's machines.
-pub fn Apprentice.record_mishap(edit self, plan: Plan, skill: Skill, machine: Name?, day: Date) {
+// Lowers a skill by one stage, and cancels the briefings on `machines`.
+pub fn Apprentice.record_mishap(edit self, plan: Plan, skill: Skill, machines: [Name], day: Date) {
   // Later work would be taken for recovery that is already done.
   require @reports.signed.all(entry => entry.day <= day)
 
   claim identical(self, Apprentice { ..old self, setbacks: @setbacks, briefings: @briefings })
   claim @has_fallen_from(old self, plan, skill, day)
-  claim @has_lost_briefings(old self, skill, machine)
+  claim every name: Text {
+    @briefings.get(name)
+      == if machines.any(listed => listed == name) { none } else { (old @briefings).get(name) }
+  }
+
   claim every mastered: Set<Text> {
     @stage(skill, mastered) == :watching
       or Int(@stage(skill, mastered))
@@ -128,11 +131,7 @@ pub fn Apprentice.record_mishap(edit self, plan: Plan, skill: Skill, machine: Na
     to: if was_alone { :supervised } else { :watching },
   })
 
-  if machine is some(name) {
-    _ = @briefings.swap_remove(name)
-  } else {
-    @briefings.retain((name, _) => not skill.machines.any(used => used == name))
-  }
+  @briefings.retain((name, _) => not machines.any(listed => listed == name))
 }
 
 // The practice that is left before the apprentice has the hours to work alone at a skill.
@@ -243,30 +242,6 @@ pub spec fn Apprentice.has_fallen_from(
   @setbacks
     == earlier.setbacks
       + [Setback { skill: skill.name, day, to: if was_alone { :supervised } else { :watching } }]
-}
-
-// Whether a mishap in `skill`, which may have `named` a machine, counts as naming this one.
-spec fn is_involved(machine: Str, skill: Skill, named: Name?) -> Bool {
-  if named is some(name) {
-    name == machine
-  } else {
-    any used in skill.machines { used == machine }
-  }
-}
-
-pub spec fn Apprentice.has_lost_briefings(
-  self,
-  earlier: Apprentice,
-  skill: Skill,
-  machine: Name?,
-) -> Bool {
-  every name: Text {
-    if is_involved(name, skill, machine) {
-      not @briefings.has(name)
-    } else {
-      @briefings.get(name) == earlier.briefings.get(name)
-    }
-  }
 }
 
 pub spec fn Apprentice.has_the_hours(self, skill: Skill) -> Bool {

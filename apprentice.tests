@@ -1,4 +1,5 @@
 import ./fixtures { day, entry, learn, lena, machine, small_plan, work }
+import ./journal { Mishap }
 
 fn stages(apprentice: Apprentice) -> List<Level> {
   plan = small_plan()
@@ -46,7 +47,7 @@ fn after_mishap_on_day_16() -> Apprentice {
   var apprentice = lena()
   learn(edit apprentice, 0, "marking")
   learn(edit apprentice, 7, "ripping")
-  apprentice.record_mishap(small_plan(), marking(), none, day(16))
+  apprentice.record_mishap(small_plan(), marking(), [], day(16))
   apprentice
 }
 
@@ -75,7 +76,7 @@ test "only supervised work after the day of a mishap makes up for it" {
 
 test "a second mishap goes back to watching, and each stage has to be won again" {
   var apprentice = after_mishap_on_day_16()
-  apprentice.record_mishap(small_plan(), marking(), none, day(17))
+  apprentice.record_mishap(small_plan(), marking(), [], day(17))
   expect stages(apprentice)[0] == :watching
 
   work(edit apprentice, [entry(21, "marking", :watching, 3)])
@@ -88,7 +89,7 @@ test "a second mishap goes back to watching, and each stage has to be won again"
 test "a mishap on a machine cancels just that briefing" {
   var apprentice = lena()
   apprentice.briefings = Map.of_pairs([("saw", day(0)), ("planer", day(0))])
-  apprentice.record_mishap(small_plan(), small_plan().skills[3], "saw", day(1))
+  apprentice.record_mishap(small_plan(), small_plan().skills[3], ["saw"], day(1))
   expect apprentice.briefings.keys() == ["planer"]
 }
 
@@ -96,7 +97,9 @@ test "a mishap that names no machine cancels the briefings on just its skill's" 
   var apprentice = lena()
   apprentice.briefings = Map.of_pairs([("saw", day(0)), ("planer", day(0))])
   (at, left) = each((0, "saw planer"), (1, "planer"), (3, ""))
-  apprentice.record_mishap(small_plan(), small_plan().skills[at], none, day(1))
+  skill = small_plan().skills[at]
+  machines = Mishap { skill: skill.name }.machines(small_plan())
+  apprentice.record_mishap(small_plan(), skill, machines, day(1))
   expect apprentice.briefings.keys().join(" ") == left
 }
 
@@ -105,6 +108,6 @@ test "the watching that a setback asks for frees a supervised hour that stood in
   work(edit apprentice, [entry(0, "marking", :supervised, 1)])
   expect apprentice.practice_left(marking()) == Practice { watching: 1, supervised: 4 }
 
-  apprentice.record_mishap(small_plan(), marking(), none, day(0))
+  apprentice.record_mishap(small_plan(), marking(), [], day(0))
   expect apprentice.practice_left(marking()) == Practice { watching: 3, supervised: 3 }
 }

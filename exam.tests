@@ -41,7 +41,7 @@ test "supervised practice that is still to do counts toward the exam's hours, an
 
 test "a setback blocks the exam, though the exam's hours are kept" {
   var apprentice = prepared()
-  apprentice.record_mishap(small_plan(), small_plan().skills[0], none, day(7))
+  apprentice.record_mishap(small_plan(), small_plan().skills[0], [], day(7))
   expect outlook_on(7, apprentice).missing_practice == [
     MissingPractice {
       skill: "marking",

@@ -6,7 +6,7 @@ import format { Flat }
 import json { Json }
 import time { Date }
 import ./apprentice { Absence, SchoolBlock }
-import ./plan { Name }
+import ./plan { Name, Plan }
 import ./reports { Entry }
 
 // `line` is where the event was read, for messages.
@@ -31,6 +31,25 @@ pub data Signature { week: Date }
 
 pub data Briefing { machine: Name }
 pub data Mishap { skill: Name, machine: Name? = none, note: Text = "" }
+
+// The machines that the mishap is on. An unknown skill has none, and is refused when it's replayed.
+internal fn Mishap.machines(self, plan: Plan) -> List<Name> {
+  claim every machine: Text {
+    result.any(listed => listed == machine) == @is_on(machine, plan)
+  }
+
+  if @machine is some(named) { return [named] }
+  skill = plan.skills.first_where(each_skill => each_skill.name == @skill) else return []
+  skill.machines
+}
+
+// A mishap is on the machine that it names, or else on each that its skill uses.
+internal spec fn Mishap.is_on(self, machine: Str, plan: Plan) -> Bool {
+  if @machine is some(named) { return named == machine }
+  any skill in plan.skills {
+    skill.name == @skill and any used in skill.machines { used == machine }
+  }
+}
 
 data Line { date: Date, apprentice: Name, kind: Flat<Kind> }
 

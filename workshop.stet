@@ -193,7 +193,7 @@ fn without_void_briefings(events: [Event], plan: Plan) -> List<Event> {
     }
 
     if event.kind is :mishap(mishap) {
-      machines = machines_of(mishap, plan)
+      machines = mishap.machines(plan)
       for done, involved in machines {
         invariant every name: Text, machine: Text, day: Date {
           mishaps.has((name, machine, day))
@@ -212,17 +212,6 @@ fn without_void_briefings(events: [Event], plan: Plan) -> List<Event> {
     :briefing(briefing) = event.kind else return true
     not mishaps.has((event.apprentice, briefing.machine, event.date))
   })
-}
-
-// An unknown skill has none, and is refused when the mishap is replayed.
-fn machines_of(mishap: Mishap, plan: Plan) -> List<Name> {
-  claim every machine: Text {
-    result.any(listed => listed == machine) == is_on(machine, mishap, plan)
-  }
-
-  if mishap.machine is some(machine) { return [machine] }
-  skill = plan.skills.first_where(each_skill => each_skill.name == mishap.skill) else return []
-  skill.machines
 }
 
 fn Workshop.record(edit self, event: Event) fails Refusal {
@@ -311,7 +300,7 @@ fn apply(edit apprentice: Apprentice, event: Event, plan: Plan) fails Refusal {
       if mishap.machine is some(machine) { check_machine(machine, plan) }
 
       // allow(slow-guard): mishaps are rare, and each one adds up all the signed hours anyway.
-      apprentice.record_mishap(plan, skill, mishap.machine, event.date)
+      apprentice.record_mishap(plan, skill, mishap.machines(plan), event.date)
     }
     :school(block) => apprentice.school.push(block)
     :absence(absence) => apprentice.absences.push(absence)
@@ -350,7 +339,7 @@ spec fn bears_mark(apprentice: Apprentice, event: Event, plan: Plan) -> Bool {
       setback.skill == mishap.skill and setback.day == event.date
     })
       and every machine: Text {
-        if is_on(machine, mishap, plan) { has_no_briefing_before(apprentice, machine, event.date) }
+        if mishap.is_on(machine, plan) { has_no_briefing_before(apprentice, machine, event.date) }
       }
     :school(block) => apprentice.school.has(block)
     :absence(absence) => apprentice.absences.has(absence)
@@ -467,15 +456,7 @@ spec fn has_mishap(name: Str, machine: Str, day: Date, events: [Event], plan: Pl
     event.apprentice == name
       and event.date == day
       and event.kind is :mishap(mishap)
-      and is_on(machine, mishap, plan)
-  }
-}
-
-// A mishap is on the machine that it names, or else on each that its skill uses.
-spec fn is_on(machine: Str, mishap: Mishap, plan: Plan) -> Bool {
-  if mishap.machine is some(named) { return named == machine }
-  any skill in plan.skills {
-    skill.name == mishap.skill and any used in skill.machines { used == machine }
+      and mishap.is_on(machine, plan)
   }
 }
 
@@ -542,10 +523,12 @@ spec fn is_outcome(earlier: Apprentice, now: Apprentice, event: Event, plan: Pla
       setbacks: now.setbacks,
       briefings: now.briefings,
     })
-      and any skill in plan.skills {
-        skill.name == mishap.skill
-          and now.has_fallen_from(earlier, plan, skill, event.date)
-          and now.has_lost_briefings(earlier, skill, mishap.machine)
+      and (any skill in plan.skills {
+        skill.name == mishap.skill and now.has_fallen_from(earlier, plan, skill, event.date)
+      })
+      and every machine: Text {
+        now.briefings.get(machine)
+          == if mishap.is_on(machine, plan) { none } else { earlier.briefings.get(machine) }
       }
     :school(block) => identical(now, Apprentice { ..earlier, school: now.school })
       and now.school == earlier.school + [block]

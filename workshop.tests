@@ -61,6 +61,12 @@ test "a briefing that doesn't count isn't refused, even above the enrollment" {
   expect replayed([briefing(0, "planer")] + events) fails ReplayError { reason: :not_enrolled, .. }
 }
 
+// The briefing would be refused first if it counted.
+test "a mishap is on the machine that it names, even if its skill is unknown" {
+  events: List<Event> = [briefing(0, "saw"), enrollment(0), mishap(0, "turning", "saw")]
+  expect replayed(events) fails ReplayError { reason: :unknown_skill("turning"), .. }
+}
+
 // Until day 4 the report wasn't signed, and Lena could only watch.
 test "a day before the replay's own is refused, so no hour counts before it was signed" {
   shop = replayed(lena_planes())
