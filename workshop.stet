@@ -4,9 +4,12 @@ pub module
 
 import time { Date }
 import ./apprentice { Apprentice }
-import ./journal { Event, Kind, Mishap }
-import ./plan { Name, Plan }
+import ./journal { Event, Kind }
+import ./plan { Plan }
 import ./reports { Entry, ReportError }
+import ./written {
+  has_mishap, is_late_correction, is_repeated_mishap, is_report_for, is_signed, is_void_briefing,
+}
 
 // All that is known at the end of `today`. Apprentices are in the order of their enrollment.
 pub type Workshop {
@@ -89,10 +92,15 @@ pub fn replay(take plan: Plan, events: [Event], today: Date) -> Workshop fails R
     every at in 0..events.size { not is_repeated_mishap(events, at) }
   }
 
-  check_corrections(events)
+  // Only one refusal is named, so the order of these three steps shows in the message. A correction
+  // below its signature goes first, then the earliest event that can't be recorded, and then a
+  // repeated mishap.
+  if written.first_late_correction(events) is some(late) {
+    fail ReplayError { event: late.event, reason: :report(:already_signed(late.week)) }
+  }
 
   var workshop = Workshop { plan, today }
-  var by_date = without_void_briefings(events, workshop.plan)
+  var by_date = written.without_void_briefings(events, workshop.plan)
   by_date.sort_by(event => event.date)
   for at, event in by_date {
     invariant every done in by_date[..at] { done.date <= today and workshop.has_on_record(done) }
@@ -107,7 +115,9 @@ pub fn replay(take plan: Plan, events: [Event], today: Date) -> Workshop fails R
     }
   }
 
-  check_mishaps(events)
+  if written.first_repeated_mishap(events) is some(event) {
+    fail ReplayError { event, reason: :already_recorded }
+  }
 
   // A briefing that was left out shares its mark with the mishap of its day.
   prove every event in events {
@@ -117,101 +127,6 @@ pub fn replay(take plan: Plan, events: [Event], today: Date) -> Workshop fails R
   }
 
   workshop
-}
-
-// A correction below a signature isn't what the master signed, even if it's dated earlier. A week's
-// only report may stand there, since paper gets typed in late.
-fn check_corrections(events: [Event]) fails ReplayError {
-  claim succeeds == every at in 0..events.size { not is_late_correction(events, at) }
-
-  var report_counts = Map<(Text, Date), Int>()
-  for at, event in events {
-    invariant every name: Text, week: Date {
-      (report_counts.get((name, week)) else 0)
-        == events[..at].count(other => is_report_for(week, name, other))
-    }
-
-    if event.kind is :report(report) {
-      report_counts.increment((event.apprentice, report.week.monday()))
-    }
-  }
-
-  var signed = Set<(Text, Date)>()
-  for at, event in events {
-    invariant every name: Text, week: Date {
-      signed.has((name, week)) == is_signed(week, name, events[..at])
-    }
-
-    invariant every done in 0..at { not is_late_correction(events, done) }
-
-    match event.kind {
-      :signature(signature) => signed.add((event.apprentice, signature.week.monday()))
-      :report(report) => {
-        week = report.week.monday()
-        if signed.has((event.apprentice, week)) and report_counts[(event.apprentice, week)] > 1 {
-          fail ReplayError { event, reason: :report(:already_signed(week)) }
-        }
-      }
-      else => {}
-    }
-  }
-}
-
-// A mishap that's typed in twice would cost two stages. It's refused, and not skipped, since two
-// real ones may have been written alike.
-fn check_mishaps(events: [Event]) fails ReplayError {
-  claim succeeds == every at in 0..events.size { not is_repeated_mishap(events, at) }
-
-  var recorded = Set<(Text, Date, Mishap)>()
-  for at, event in events {
-    invariant every name: Text, day: Date, mishap: Mishap {
-      recorded.has((name, day, mishap)) == any above in events[..at] {
-        above.date == day and above.apprentice == name and above.kind == :mishap(mishap)
-      }
-    }
-
-    invariant every done in 0..at { not is_repeated_mishap(events, done) }
-
-    :mishap(mishap) = event.kind else continue
-    key: (Text, Date, Mishap) = (event.apprentice, event.date, mishap)
-    if recorded.has(key) { fail ReplayError { event, reason: :already_recorded } }
-    recorded.add(key)
-  }
-}
-
-// The journal has no times of day, so a briefing on the day of a mishap on its machine may have
-// come before it, and doesn't count.
-fn without_void_briefings(events: [Event], plan: Plan) -> List<Event> {
-  claim every event: Event {
-    result.has(event) == (events.has(event) and not is_void_briefing(event, events, plan))
-  }
-
-  var mishaps = Set<(Text, Text, Date)>()
-  for at, event in events {
-    invariant every name: Text, machine: Text, day: Date {
-      mishaps.has((name, machine, day)) == has_mishap(name, machine, day, events[..at], plan)
-    }
-
-    if event.kind is :mishap(mishap) {
-      machines = mishap.machines(plan)
-      for done, involved in machines {
-        invariant every name: Text, machine: Text, day: Date {
-          mishaps.has((name, machine, day))
-            == (has_mishap(name, machine, day, events[..at], plan)
-              or (name == event.apprentice
-                and day == event.date
-                and machines[..done].any(listed => listed == machine)))
-        }
-
-        mishaps.add((event.apprentice, involved, event.date))
-      }
-    }
-  }
-
-  events.filter(event => {
-    :briefing(briefing) = event.kind else return true
-    not mishaps.has((event.apprentice, briefing.machine, event.date))
-  })
 }
 
 fn Workshop.record(edit self, event: Event) fails Refusal {
@@ -416,48 +331,6 @@ spec fn is_reported(entry: Entry, name: Str, events: [Event]) -> Bool {
 
 spec fn is_handed_in(week: Date, name: Str, events: [Event]) -> Bool {
   any event in events { is_report_for(week, name, event) }
-}
-
-spec fn is_report_for(week: Date, name: Str, event: Event) -> Bool {
-  event.apprentice == name and event.kind is :report(report) and report.week.monday() == week
-}
-
-// Whether the event is one of several reports for a week, and stands below that week's signature.
-spec fn is_late_correction(events: [Event], at: Int) -> Bool {
-  name = events[at].apprentice
-  events[at].kind is :report(report)
-    and is_signed(report.week.monday(), name, events[..at])
-    and events.count(other => is_report_for(report.week.monday(), name, other)) > 1
-}
-
-// Whether the event is a mishap that differs from one above it in nothing but its line.
-spec fn is_repeated_mishap(events: [Event], at: Int) -> Bool {
-  event = events[at]
-  event.kind is :mishap(_) and any above in events[..at] {
-    above.date == event.date and above.apprentice == event.apprentice and above.kind == event.kind
-  }
-}
-
-spec fn is_signed(week: Date, name: Str, events: [Event]) -> Bool {
-  any event in events {
-    event.apprentice == name
-      and event.kind is :signature(signature)
-      and signature.week.monday() == week
-  }
-}
-
-spec fn is_void_briefing(event: Event, events: [Event], plan: Plan) -> Bool {
-  event.kind is :briefing(briefing)
-    and has_mishap(event.apprentice, briefing.machine, event.date, events, plan)
-}
-
-spec fn has_mishap(name: Str, machine: Str, day: Date, events: [Event], plan: Plan) -> Bool {
-  any event in events {
-    event.apprentice == name
-      and event.date == day
-      and event.kind is :mishap(mishap)
-      and mishap.is_on(machine, plan)
-  }
 }
 
 proof fn stays_backed(

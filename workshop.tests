@@ -5,7 +5,7 @@ import ./fixtures {
   absence, briefing, day, enrollment, entry, given_to, mishap, report, reschedule, school,
   signature, small_plan,
 }
-import ./plan { Hours }
+import ./plan { Hours, Name }
 import ./reports { Level }
 
 // Lena may plane alone from day 4.
