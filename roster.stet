@@ -3,7 +3,7 @@
 pub module
 
 import time { Date }
-import ./apprentice { Apprentice }
+import ./apprentice { Apprentice, Away }
 import ./clearance { due_level }
 import ./exam { MissingPractice }
 import ./jobs { Availability, Job, JobError }
@@ -92,7 +92,7 @@ pub fn make(workshop: Workshop, wanted: [Job], day: Date, supervisors: Superviso
   applicants = in_order_of_need(workshop, wanted, day)
   wishes = applicants.map(applicant => applicant.wishes)
   places = wanted.map(job => Int(job.places))
-  named = applicants.map(applicant => reserved_for(applicant.row.apprentice, reserved, wanted))
+  named = applicants.map(applicant => reserved_for(applicant.name, reserved, wanted))
   choices = placement.choose(named, wishes, places, supervisors)
   open_places = placement.places_left(choices, places)
   made = Roster {
@@ -167,30 +167,28 @@ fn reserved_for(name: Str, reserved: [Assignment?], wanted: [Job]) -> Assignment
 fn in_order_of_need(workshop: Workshop, wanted: [Job], day: Date) -> List<Applicant> {
   proved require day >= workshop.today
 
-  claim lists_everyone_once(result.map(applicant => applicant.row.apprentice), workshop, day)
+  claim lists_everyone_once(result.map(applicant => applicant.name), workshop, day)
   claim every applicant in result { is_eligible(applicant, workshop, wanted, day) }
 
   var applicants = List<Applicant>()
   for _, apprentice in workshop.apprentices {
-    invariant every applicant in applicants { not _rest.has(applicant.row.apprentice) }
+    invariant every applicant in applicants { not _rest.has(applicant.name) }
 
     if day < apprentice.exam {
       applicants.push(applicant_for(workshop.plan, apprentice, wanted, day))
     }
   }
 
-  applicants.sort_with((a, b) => a.row.need.is_above(b.row.need))
+  applicants.sort_with((a, b) => a.need.is_above(b.need))
   prove every applicant in applicants { is_eligible(applicant, workshop, wanted, day) }
   prove every name, other in workshop.apprentices {
     if day < other.exam {
-      any applicant in applicants { applicant.row.apprentice == name }
+      any applicant in applicants { applicant.name == name }
     }
   }
 
   prove every at, applicant in applicants {
-    every earlier in 0..at {
-      applicants[earlier].row.apprentice != applicant.row.apprentice
-    }
+    every earlier in 0..at { applicants[earlier].name != applicant.name }
   }
 
   applicants
@@ -207,14 +205,14 @@ fn rows_for(
 ) -> List<Row> {
   proved require choices.size == applicants.size, are_open(open_places, choices, wanted)
   proved require every at, choice in choices {
-    if choice is not none { applicants[at].row.duty is :no_job }
+    if choice is not none { applicants[at].away is none }
   }
 
   proved require every applicant in applicants { is_eligible(applicant, workshop, wanted, day) }
 
   claim result.size == applicants.size
   claim every at, row in result {
-    row.apprentice == applicants[at].row.apprentice
+    row.apprentice == applicants[at].name
       and choices[at] == if row.duty is :works(given) { some(given) } else { none }
   }
 
@@ -226,11 +224,19 @@ fn rows_for(
   List.filled_by(applicants.size, at => {
     applicant = applicants[at]
     Row {
-      ..applicant.row,
-      duty: if choices[at] is some(granted) { :works(granted) } else { applicant.row.duty },
+      apprentice: applicant.name,
+      need: applicant.need,
+      duty: duty_for(choices[at], applicant.away),
       held_back: held_back(applicant, at, choices, open_places, workshop, wanted, day, supervisors),
     }
   })
+}
+
+table duty_for(choice: Assignment?, away: Away?) -> Duty {
+  some(given) | _                => :works(given)
+  none        | some(:at_school) => :at_school
+  none        | some(:absent)    => :absent
+  none        | none             => :no_job
 }
 
 // Says what keeps the applicant, who has `choices[at]`, from each open place that they miss out on.
@@ -246,13 +252,13 @@ fn held_back(
 ) -> List<HeldBack> {
   proved require at < choices.size, are_open(open_places, choices, wanted)
   proved require is_eligible(applicant, workshop, wanted, day)
-  proved require choices[at] is none or applicant.row.duty is :no_job
+  proved require choices[at] is none or applicant.away is none
 
-  claim workshop.apprentices.get(applicant.row.apprentice) is some(apprentice)
+  claim workshop.apprentices.get(applicant.name) is some(apprentice)
     and explains(result, at, choices, workshop.plan, apprentice, wanted, day, supervisors)
 
   plan = workshop.plan
-  apprentice = workshop.apprentices[applicant.row.apprentice]
+  apprentice = workshop.apprentices[applicant.name]
   var lines = List<HeldBack>()
   for position, job in wanted {
     invariant every line in lines {
@@ -284,9 +290,9 @@ fn held_back(
 // Someone with no job misses any, and someone with one that's worth nothing misses those that the
 // exam needs. A job that doesn't name them is only watched if that's worth something.
 fn Applicant.misses(self, job: Job, choice: Assignment?, wanted: [Job]) -> Bool {
-  given = choice else return @row.duty is :no_job
+  given = choice else return @away is none
   own = wanted[given.job]
-  own.apprentice != @row.apprentice and not @has_hours_in(own) and @has_hours_in(job)
+  own.apprentice != @name and not @has_hours_in(own) and @has_hours_in(job)
 }
 
 fn Applicant.has_hours_in(self, job: Job) -> Bool {
@@ -324,16 +330,21 @@ fn Need.is_above(self, other: Need) -> Bool {
   @hundredths * max(other.workshop_days, 1) > other.hundredths * max(@workshop_days, 1)
 }
 
-// `row` is the one that stands if no wish is granted. The wishes are in order of preference, and
-// `missing` is what the exam lists today.
-data Applicant { row: Row, wishes: List<Assignment>, missing: List<MissingPractice> }
+// Someone who gets a row, before any job is given out.
+data Applicant {
+  name: Name,
+  need: Need,
+  away: Away?,                     // none if they're in
+  wishes: List<Assignment>,        // in order of preference
+  missing: List<MissingPractice>,  // what the exam lists today
+}
 
 data Offer { assignment: Assignment, worth: i128 }
 
 fn applicant_for(plan: Plan, apprentice: Apprentice, wanted: [Job], day: Date) -> Applicant {
   proved require day >= apprentice.as_of
 
-  claim result.row.apprentice == apprentice.name and result.row.duty is not :works(_)
+  claim result.name == apprentice.name
   claim are_all_allowed(result.wishes, plan, apprentice, wanted, day)
   claim knows_what_is_missed(result, plan, apprentice, wanted, day)
 
@@ -344,7 +355,9 @@ fn applicant_for(plan: Plan, apprentice: Apprentice, wanted: [Job], day: Date) -
   missing = outlook.missing_practice
   need = Need { hundredths: missing.sum(all_hundredths), workshop_days: outlook.workshop_days }
   Applicant {
-    row: Row { apprentice: apprentice.name, need, duty: duty_without_job(apprentice, day) },
+    name: apprentice.name,
+    need,
+    away: apprentice.away(day),
     wishes: wishes_of(plan, apprentice, missing, wanted, day),
     missing,
   }
@@ -385,14 +398,6 @@ fn wishes_of(
 
   offers.sort_by(offer => (-offer.worth, offer.assignment.supervision != :alone))
   offers.map(offer => offer.assignment)
-}
-
-fn duty_without_job(apprentice: Apprentice, day: Date) -> Duty {
-  match apprentice.away(day) {
-    some(:at_school) => :at_school
-    some(:absent) => :absent
-    none => :no_job
-  }
 }
 
 // Returns none for someone who isn't in.
@@ -533,8 +538,7 @@ spec fn may_have(
 }
 
 spec fn is_eligible(applicant: Applicant, workshop: Workshop, wanted: [Job], day: Date) -> Bool {
-  applicant.row.duty is not :works(_)
-    and workshop.apprentices.get(applicant.row.apprentice) is some(apprentice)
+  workshop.apprentices.get(applicant.name) is some(apprentice)
     and day < apprentice.exam
     and are_all_allowed(applicant.wishes, workshop.plan, apprentice, wanted, day)
     and knows_what_is_missed(applicant, workshop.plan, apprentice, wanted, day)
@@ -548,7 +552,7 @@ spec fn knows_what_is_missed(
   day: Date,
 ) -> Bool {
   opaque
-  (applicant.row.duty is :no_job) != apprentice.is_away(day) and every job in wanted {
+  (applicant.away is none) != apprentice.is_away(day) and every job in wanted {
     has_more_to_do(plan, apprentice, job)
       == any left in applicant.missing { job.skills.has(left.skill) }
   }
@@ -733,9 +737,9 @@ proof fn name_or_wishes_decide(
   require is_eligible(applicant, workshop, wanted, day),
     names_fit(workshop, wanted, day, supervisors)
   require reserved == due_reservations(workshop, wanted, day)
-  require named == reserved_for(applicant.row.apprentice, reserved, wanted)
+  require named == reserved_for(applicant.name, reserved, wanted)
 
-  claim workshop.apprentices.get(applicant.row.apprentice) is some(apprentice)
+  claim workshop.apprentices.get(applicant.name) is some(apprentice)
     and are_just_allowed(named, applicant.wishes, workshop.plan, apprentice, wanted, day)
 }
 
