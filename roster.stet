@@ -104,7 +104,7 @@ pub fn make(workshop: Workshop, wanted: [Job], day: Date, supervisors: Superviso
   prove made.choices() == choices
   prove every at, row in made.rows {
     workshop.apprentices.get(row.apprentice) is some(apprentice)
-      and are_just_allowed(named[at], wishes[at], workshop.plan, apprentice, wanted, day)
+      and placement_agrees_with_rules(named[at], wishes[at], workshop.plan, apprentice, wanted, day)
   } by {
     name_or_wishes_decide(applicants[at], named[at], reserved, workshop, wanted, day, supervisors)
   }
@@ -168,7 +168,7 @@ fn in_order_of_need(workshop: Workshop, wanted: [Job], day: Date) -> List<Applic
   proved require day >= workshop.today
 
   claim lists_everyone_once(result.map(applicant => applicant.name), workshop, day)
-  claim every applicant in result { is_eligible(applicant, workshop, wanted, day) }
+  claim every applicant in result { matches_record(applicant, workshop, wanted, day) }
 
   var applicants = List<Applicant>()
   for _, apprentice in workshop.apprentices {
@@ -180,7 +180,7 @@ fn in_order_of_need(workshop: Workshop, wanted: [Job], day: Date) -> List<Applic
   }
 
   applicants.sort_with((a, b) => a.need.is_above(b.need))
-  prove every applicant in applicants { is_eligible(applicant, workshop, wanted, day) }
+  prove every applicant in applicants { matches_record(applicant, workshop, wanted, day) }
   prove every name, other in workshop.apprentices {
     if day < other.exam {
       any applicant in applicants { applicant.name == name }
@@ -208,7 +208,7 @@ fn rows_for(
     if choice is not none { applicants[at].away is none }
   }
 
-  proved require every applicant in applicants { is_eligible(applicant, workshop, wanted, day) }
+  proved require every applicant in applicants { matches_record(applicant, workshop, wanted, day) }
 
   claim result.size == applicants.size
   claim every at, row in result {
@@ -251,7 +251,7 @@ fn held_back(
   supervisors: Int,
 ) -> List<HeldBack> {
   proved require at < choices.size, are_open(open_places, choices, wanted)
-  proved require is_eligible(applicant, workshop, wanted, day)
+  proved require matches_record(applicant, workshop, wanted, day)
   proved require choices[at] is none or applicant.away is none
 
   claim workshop.apprentices.get(applicant.name) is some(apprentice)
@@ -344,9 +344,9 @@ data Offer { assignment: Assignment, worth: i128 }
 fn applicant_for(plan: Plan, apprentice: Apprentice, wanted: [Job], day: Date) -> Applicant {
   proved require day >= apprentice.as_of
 
-  claim result.name == apprentice.name
-  claim are_all_allowed(result.wishes, plan, apprentice, wanted, day)
-  claim knows_what_is_missed(result, plan, apprentice, wanted, day)
+  claim result.name == apprentice.name and (result.away is none) != apprentice.is_away(day)
+  claim are_the_possible_wishes(result.wishes, plan, apprentice, wanted, day)
+  claim shows_what_is_left_to_do(result.missing, plan, apprentice, wanted)
 
   outlook = exam.outlook(plan, apprentice, apprentice.as_of) catch _ {
     panic("a record's own day isn't in the past")
@@ -374,13 +374,13 @@ fn wishes_of(
 ) -> List<Assignment> {
   proved require day >= apprentice.as_of, exam.lists_all_watching(missing, plan, apprentice)
 
-  claim are_all_allowed(result, plan, apprentice, wanted, day)
+  claim are_the_possible_wishes(result, plan, apprentice, wanted, day)
 
   var offers = List<Offer>()
   for job, availability in jobs.availabilities(plan, apprentice, wanted, day) {
     invariant every wish: Assignment {
       offers.any(offer => offer.assignment == wish)
-        == (wish.job < job and may_have(wish, plan, apprentice, wanted, day))
+        == (wish.job < job and may_wish_for(wish, plan, apprentice, wanted, day))
     }
 
     due = supervision_for(availability, plan)
@@ -466,12 +466,12 @@ pub spec fn keeps_rules(
     and keeps_limits(choices, wanted.map(job => Int(job.places)), supervisors)
     and every at, choice in choices {
       workshop.apprentices.get(rows[at].apprentice) is some(apprentice)
-        and may_get(choice, workshop.plan, apprentice, wanted, day)
+        and follows_name_or_wish(choice, workshop.plan, apprentice, wanted, day)
     }
 }
 
 // Whoever is in and is named gets that job, whatever it's worth. Anyone else may go without.
-spec fn may_get(
+spec fn follows_name_or_wish(
   choice: Assignment?,
   plan: Plan,
   apprentice: Apprentice,
@@ -494,7 +494,7 @@ spec fn may_get(
       }
     }
   } else {
-    if choice is some(given) { may_have(given, plan, apprentice, wanted, day) }
+    if choice is some(given) { may_wish_for(given, plan, apprentice, wanted, day) }
   }
 }
 
@@ -524,7 +524,8 @@ spec fn due_reservation(workshop: Workshop, wanted: [Job], at: Int, day: Date) -
   }
 }
 
-spec fn may_have(
+// Someone who's in may wish for any job, unless they'd only watch it with no hours left to watch.
+spec fn may_wish_for(
   given: Assignment,
   plan: Plan,
   apprentice: Apprentice,
@@ -537,29 +538,30 @@ spec fn may_have(
     and if given.supervision == :watching { has_more_to_watch(plan, apprentice, job) }
 }
 
-spec fn is_eligible(applicant: Applicant, workshop: Workshop, wanted: [Job], day: Date) -> Bool {
+// The applicant is someone whose exam is still to come, and says what their record does.
+spec fn matches_record(applicant: Applicant, workshop: Workshop, wanted: [Job], day: Date) -> Bool {
   workshop.apprentices.get(applicant.name) is some(apprentice)
     and day < apprentice.exam
-    and are_all_allowed(applicant.wishes, workshop.plan, apprentice, wanted, day)
-    and knows_what_is_missed(applicant, workshop.plan, apprentice, wanted, day)
+    and (applicant.away is none) != apprentice.is_away(day)
+    and are_the_possible_wishes(applicant.wishes, workshop.plan, apprentice, wanted, day)
+    and shows_what_is_left_to_do(applicant.missing, workshop.plan, apprentice, wanted)
 }
 
-spec fn knows_what_is_missed(
-  applicant: Applicant,
+// `missing` has a skill of just those jobs in which the apprentice has more to do for the exam.
+spec fn shows_what_is_left_to_do(
+  missing: [MissingPractice],
   plan: Plan,
   apprentice: Apprentice,
   wanted: [Job],
-  day: Date,
 ) -> Bool {
   opaque
-  (applicant.away is none) != apprentice.is_away(day) and every job in wanted {
-    has_more_to_do(plan, apprentice, job)
-      == any left in applicant.missing { job.skills.has(left.skill) }
+  every job in wanted {
+    has_more_to_do(plan, apprentice, job) == any left in missing { job.skills.has(left.skill) }
   }
 }
 
-// The wishes are just the assignments that the apprentice may have.
-spec fn are_all_allowed(
+// The list has all that the apprentice may wish for, and nothing else.
+spec fn are_the_possible_wishes(
   wishes: [Assignment],
   plan: Plan,
   apprentice: Apprentice,
@@ -568,12 +570,12 @@ spec fn are_all_allowed(
 ) -> Bool {
   opaque
   every wish: Assignment {
-    wishes.has(wish) == may_have(wish, plan, apprentice, wanted, day)
+    wishes.has(wish) == may_wish_for(wish, plan, apprentice, wanted, day)
   }
 }
 
-// The apprentice may get just the `named` job, or if there's none, any wish or no job.
-spec fn are_just_allowed(
+// Given `named` and `wishes`, `placement.choose` may give the apprentice just what the rules allow.
+spec fn placement_agrees_with_rules(
   named: Assignment?,
   wishes: [Assignment],
   plan: Plan,
@@ -582,7 +584,7 @@ spec fn are_just_allowed(
   day: Date,
 ) -> Bool {
   every choice: Assignment? {
-    may_get(choice, plan, apprentice, wanted, day)
+    follows_name_or_wish(choice, plan, apprentice, wanted, day)
       == placement.is_named_or_wished(choice, named, wishes)
   }
 }
@@ -626,7 +628,7 @@ spec fn really_lacks(
   0 <= at < choices.size and wanted.get(line.job) is some(job) and match line.lack {
     :supervisor => {
       wish = Assignment { job: line.job, supervision: due_supervision(plan, apprentice, job, day) }
-      may_have(wish, plan, apprentice, wanted, day)
+      may_wish_for(wish, plan, apprentice, wanted, day)
         and supervisors_for(choices[..at] + [some(wish)] + choices[at + 1..]) > supervisors
     }
     :briefing(machines) => not machines.is_empty()
@@ -734,13 +736,13 @@ proof fn name_or_wishes_decide(
   day: Date,
   supervisors: Int,
 ) {
-  require is_eligible(applicant, workshop, wanted, day),
+  require matches_record(applicant, workshop, wanted, day),
     names_fit(workshop, wanted, day, supervisors)
   require reserved == due_reservations(workshop, wanted, day)
   require named == reserved_for(applicant.name, reserved, wanted)
 
   claim workshop.apprentices.get(applicant.name) is some(apprentice)
-    and are_just_allowed(named, applicant.wishes, workshop.plan, apprentice, wanted, day)
+    and placement_agrees_with_rules(named, applicant.wishes, workshop.plan, apprentice, wanted, day)
 }
 
 // Whoever is in and can't have a job has watched enough of it, so it's a briefing that they lack.
@@ -753,7 +755,7 @@ proof fn lacks_a_briefing(
   day: Date,
 ) {
   require at < wanted.size, not apprentice.is_away(day)
-  require are_all_allowed(wishes, plan, apprentice, wanted, day),
+  require are_the_possible_wishes(wishes, plan, apprentice, wanted, day),
     every wish in wishes { wish.job != at }
 
   claim not has_more_to_watch(plan, apprentice, wanted[at])
