@@ -36,28 +36,29 @@ pub data Row { apprentice: Name, need: Need, duty: Duty, held_back: List<HeldBac
 // The rows are in order of need, and `open_places` has a number for each job.
 pub data Roster { rows: List<Row>, supervisors_needed: Int, open_places: List<Int> }
 
+// What a roster is asked for: the jobs that are `wanted` in a workshop on a day, and how many can
+// supervise them.
+data Request { workshop: read Workshop, wanted: [Job], day: Date, supervisors: Int }
+
 // Gives each job to the apprentice that it names, if they're in. Then it gives jobs to as many of
 // the others as possible, and within that lets them choose in order of need. Anyone whose exam is
 // on `day` or earlier is left off. It refuses what `jobs.staff` does, and names that would give
 // someone two jobs or need too many supervisors.
 pub fn make(workshop: Workshop, wanted: [Job], day: Date, supervisors: Supervisors) -> Roster
     fails JobError {
-  claim succeeds
-    == (jobs.can_be_judged(workshop, wanted, day) and names_fit(workshop, wanted, day, supervisors))
+  spec asked = Request { workshop, wanted, day, supervisors }
+
+  claim succeeds == (jobs.can_be_judged(workshop, wanted, day) and names_fit(asked))
   claim if succeeds {
-    lists_everyone_once(result.rows.map(row => row.apprentice), workshop, day)
+    lists_everyone_once(asked, result.rows.map(row => row.apprentice))
   }
 
-  claim if succeeds {
-    keeps_rules(result.choices(), result.rows, workshop, wanted, day, supervisors)
-  }
+  claim if succeeds { keeps_rules(asked, result.rows, result.choices()) }
 
   // No other way to hand out the jobs within the rules gives them to more apprentices.
   claim if succeeds {
     every other: List<Assignment?> {
-      if keeps_rules(other, result.rows, workshop, wanted, day, supervisors) {
-        placed(other) <= placed(result.choices())
-      }
+      if keeps_rules(asked, result.rows, other) { placed(other) <= placed(result.choices()) }
     }
   }
 
@@ -73,30 +74,22 @@ pub fn make(workshop: Workshop, wanted: [Job], day: Date, supervisors: Superviso
   claim if succeeds {
     every at, row in result.rows {
       workshop.apprentices.get(row.apprentice) is some(apprentice)
-        and explains(
-          row.held_back,
-          at,
-          result.choices(),
-          workshop.plan,
-          apprentice,
-          wanted,
-          day,
-          supervisors,
-        )
+        and explains(asked, apprentice, at, result.choices(), row.held_back)
     }
   }
 
   jobs.check_request(workshop, wanted, day)
-  reserved = reserve(workshop, wanted, day, supervisors)
+  request = Request { workshop, wanted, day, supervisors }
+  reserved = reserve(request)
 
-  applicants = in_order_of_need(workshop, wanted, day)
+  applicants = in_order_of_need(request)
   wishes = applicants.map(applicant => applicant.wishes)
   places = wanted.map(job => Int(job.places))
   named = applicants.map(applicant => reserved_for(applicant.name, reserved, wanted))
   choices = placement.choose(named, wishes, places, supervisors)
   open_places = placement.places_left(choices, places)
   made = Roster {
-    rows: rows_for(applicants, choices, open_places, workshop, wanted, day, supervisors),
+    rows: rows_for(request, applicants, choices, open_places),
     supervisors_needed: placement.supervisors_needed(choices),
     open_places,
   }
@@ -104,14 +97,14 @@ pub fn make(workshop: Workshop, wanted: [Job], day: Date, supervisors: Superviso
   prove made.choices() == choices
   prove every at, row in made.rows {
     workshop.apprentices.get(row.apprentice) is some(apprentice)
-      and placement_agrees_with_rules(named[at], wishes[at], workshop.plan, apprentice, wanted, day)
+      and placement_agrees_with_rules(request, apprentice, named[at], wishes[at])
   } by {
-    name_or_wishes_decide(applicants[at], named[at], reserved, workshop, wanted, day, supervisors)
+    name_or_wishes_decide(request, applicants[at], named[at], reserved)
   }
 
   // So the rosters within the rules are just those among which `choose` found the fullest.
   prove every other: List<Assignment?> {
-    keeps_rules(other, made.rows, workshop, wanted, day, supervisors)
+    keeps_rules(request, made.rows, other)
       == (are_named_or_wished(other, named, wishes) and keeps_limits(other, places, supervisors))
   }
 
@@ -120,14 +113,14 @@ pub fn make(workshop: Workshop, wanted: [Job], day: Date, supervisors: Superviso
 
 // Returns, for each job, the place that goes to the apprentice that it names. Where the names can't
 // all be kept, it's for the master to say which gives way, since a roster wouldn't show a guess.
-fn reserve(workshop: Workshop, wanted: [Job], day: Date, supervisors: Int) -> List<Assignment?>
-    fails JobError {
-  proved require day >= workshop.today
+fn reserve(request: Request) -> List<Assignment?> fails JobError {
+  proved require request.day >= request.workshop.today
 
-  claim succeeds == names_fit(workshop, wanted, day, supervisors)
-  claim if succeeds { result == due_reservations(workshop, wanted, day) }
+  claim succeeds == names_fit(request)
+  claim if succeeds { result == due_reservations(request) }
 
-  reserved = List.filled_by(wanted.size, at => reservation(workshop, wanted, at, day))
+  wanted = request.wanted
+  reserved = List.filled_by(wanted.size, at => reservation(request, at))
   var supervised = List<Text>()
   for at, job in wanted {
     given = reserved[at] else continue
@@ -140,49 +133,49 @@ fn reserve(workshop: Workshop, wanted: [Job], day: Date, supervisors: Int) -> Li
   }
 
   needed = placement.supervisors_needed(reserved)
-  if needed > supervisors {
-    fail JobError.too_few_supervisors(supervised, needed, supervisors)
+  if needed > request.supervisors {
+    fail JobError.too_few_supervisors(supervised, needed, request.supervisors)
   }
 
   reserved
 }
 
 // Returns none if the job names nobody, or someone who is away or left off the roster.
-fn reservation(workshop: Workshop, wanted: [Job], at: Size, day: Date) -> Assignment? {
-  proved require day >= workshop.today, at < wanted.size
+fn reservation(request: Request, at: Size) -> Assignment? {
+  proved require request.day >= request.workshop.today, at < request.wanted.size
 
-  claim result == due_reservation(workshop, wanted, at, day)
+  claim result == due_reservation(request, at)
 
-  apprentice = try workshop.apprentices.get(try wanted[at].apprentice)
-  if day >= apprentice.exam { return none }
-  availability = jobs.availabilities(workshop.plan, apprentice, [wanted[at]], day)[0]
-  Assignment { job: at, supervision: try supervision_for(availability, workshop.plan) }
+  plan = request.workshop.plan
+  job = request.wanted[at]
+  apprentice = try request.workshop.apprentices.get(try job.apprentice)
+  if request.day >= apprentice.exam { return none }
+  availability = jobs.availabilities(plan, apprentice, [job], request.day)[0]
+  Assignment { job: at, supervision: try supervision_for(availability, plan) }
 }
 
 fn reserved_for(name: Str, reserved: [Assignment?], wanted: [Job]) -> Assignment? {
   reserved[try wanted.find_where(job => job.apprentice == name)]
 }
 
-// Lists everyone whose exam is after `day`. Those of equal need stay in the order of enrollment.
-fn in_order_of_need(workshop: Workshop, wanted: [Job], day: Date) -> List<Applicant> {
-  proved require day >= workshop.today
+// Lists everyone whose exam is still to come. Those of equal need stay in the order of enrollment.
+fn in_order_of_need(request: Request) -> List<Applicant> {
+  proved require request.day >= request.workshop.today
 
-  claim lists_everyone_once(result.map(applicant => applicant.name), workshop, day)
-  claim every applicant in result { matches_record(applicant, workshop, wanted, day) }
+  claim lists_everyone_once(request, result.map(applicant => applicant.name))
+  claim every applicant in result { applicant.matches_record(request) }
 
   var applicants = List<Applicant>()
-  for _, apprentice in workshop.apprentices {
+  for _, apprentice in request.workshop.apprentices {
     invariant every applicant in applicants { not _rest.has(applicant.name) }
 
-    if day < apprentice.exam {
-      applicants.push(applicant_for(workshop.plan, apprentice, wanted, day))
-    }
+    if request.day < apprentice.exam { applicants.push(applicant_for(request, apprentice)) }
   }
 
   applicants.sort_with((a, b) => a.need.is_above(b.need))
-  prove every applicant in applicants { matches_record(applicant, workshop, wanted, day) }
-  prove every name, other in workshop.apprentices {
-    if day < other.exam {
+  prove every applicant in applicants { applicant.matches_record(request) }
+  prove every name, other in request.workshop.apprentices {
+    if request.day < other.exam {
       any applicant in applicants { applicant.name == name }
     }
   }
@@ -195,20 +188,17 @@ fn in_order_of_need(workshop: Workshop, wanted: [Job], day: Date) -> List<Applic
 }
 
 fn rows_for(
+  request: Request,
   applicants: [Applicant],
   choices: [Assignment?],
   open_places: [Int],
-  workshop: Workshop,
-  wanted: [Job],
-  day: Date,
-  supervisors: Int,
 ) -> List<Row> {
-  proved require choices.size == applicants.size, are_open(open_places, choices, wanted)
+  proved require choices.size == applicants.size, are_open(open_places, choices, request.wanted)
   proved require every at, choice in choices {
     if choice is not none { applicants[at].away is none }
   }
 
-  proved require every applicant in applicants { matches_record(applicant, workshop, wanted, day) }
+  proved require every applicant in applicants { applicant.matches_record(request) }
 
   claim result.size == applicants.size
   claim every at, row in result {
@@ -217,8 +207,8 @@ fn rows_for(
   }
 
   claim every at, row in result {
-    workshop.apprentices.get(row.apprentice) is some(apprentice)
-      and explains(row.held_back, at, choices, workshop.plan, apprentice, wanted, day, supervisors)
+    request.workshop.apprentices.get(row.apprentice) is some(apprentice)
+      and explains(request, apprentice, at, choices, row.held_back)
   }
 
   List.filled_by(applicants.size, at => {
@@ -227,7 +217,7 @@ fn rows_for(
       apprentice: applicant.name,
       need: applicant.need,
       duty: duty_for(choices[at], applicant.away),
-      held_back: held_back(applicant, at, choices, open_places, workshop, wanted, day, supervisors),
+      held_back: held_back_lines(request, applicant, at, choices, open_places),
     }
   })
 }
@@ -240,45 +230,42 @@ table duty_for(choice: Assignment?, away: Away?) -> Duty {
 }
 
 // Says what keeps the applicant, who has `choices[at]`, from each open place that they miss out on.
-fn held_back(
+fn held_back_lines(
+  request: Request,
   applicant: Applicant,
   at: Size,
   choices: [Assignment?],
   open_places: [Int],
-  workshop: Workshop,
-  wanted: [Job],
-  day: Date,
-  supervisors: Int,
 ) -> List<HeldBack> {
-  proved require at < choices.size, are_open(open_places, choices, wanted)
-  proved require matches_record(applicant, workshop, wanted, day)
+  proved require at < choices.size, are_open(open_places, choices, request.wanted)
+  proved require applicant.matches_record(request)
   proved require choices[at] is none or applicant.away is none
 
-  claim workshop.apprentices.get(applicant.name) is some(apprentice)
-    and explains(result, at, choices, workshop.plan, apprentice, wanted, day, supervisors)
+  claim request.workshop.apprentices.get(applicant.name) is some(apprentice)
+    and explains(request, apprentice, at, choices, result)
 
-  plan = workshop.plan
-  apprentice = workshop.apprentices[applicant.name]
+  plan = request.workshop.plan
+  wanted = request.wanted
+  apprentice = request.workshop.apprentices[applicant.name]
+  unbriefed = apprentice.missing_briefings(plan, request.day)
   var lines = List<HeldBack>()
   for position, job in wanted {
     invariant every line in lines {
-      line.job < position
-        and really_lacks(line, at, choices, plan, apprentice, wanted, day, supervisors)
+      line.job < position and really_lacks(request, apprentice, at, choices, line)
     }
 
     invariant every done in 0..position {
       lines.any(line => line.job == done)
-        == (open_places[done] > 0
-          and misses_out(wanted[done], choices[at], plan, apprentice, wanted, day))
+        == (open_places[done] > 0 and misses_out(request, apprentice, choices[at], wanted[done]))
     }
 
-    if open_places[position] <= 0 or not applicant.misses(job, choices[at], wanted) { continue }
+    if open_places[position] <= 0 or not misses(applicant, choices[at], job, wanted) { continue }
     lack: Lack = if applicant.wishes.first_where(own => own.job == position) is some(wish) {
-      check_supervisor_is_lacking(choices, at, wish, supervisors)
+      check_supervisor_is_lacking(choices, at, wish, request.supervisors)
       :supervisor
     } else {
-      proof lacks_a_briefing(applicant.wishes, position, plan, apprentice, wanted, day)
-      :briefing(missing_briefings(plan, apprentice, job, day))
+      proof lacks_a_briefing(request, apprentice, applicant.wishes, position)
+      :briefing(used_by(job, unbriefed, plan))
     }
 
     lines.push(HeldBack { job: position, lack })
@@ -289,10 +276,12 @@ fn held_back(
 
 // Someone with no job misses any, and someone with one that's worth nothing misses those that the
 // exam needs. A job that doesn't name them is only watched if that's worth something.
-fn Applicant.misses(self, job: Job, choice: Assignment?, wanted: [Job]) -> Bool {
-  given = choice else return @away is none
+fn misses(applicant: Applicant, choice: Assignment?, job: Job, wanted: [Job]) -> Bool {
+  given = choice else return applicant.away is none
   own = wanted[given.job]
-  own.apprentice != @name and not @has_hours_in(own) and @has_hours_in(job)
+  own.apprentice != applicant.name
+    and not applicant.has_hours_in(own)
+    and applicant.has_hours_in(job)
 }
 
 fn Applicant.has_hours_in(self, job: Job) -> Bool {
@@ -317,12 +306,12 @@ fn check_supervisor_is_lacking(
   }
 }
 
-fn missing_briefings(plan: Plan, apprentice: Apprentice, job: Job, day: Date) -> List<Name> {
-  claim result == unbriefed(plan, apprentice, job, day)
+// Keeps those of the machines that one of the job's skills uses.
+fn used_by(job: Job, machines: [Name], plan: Plan) -> List<Name> {
+  claim result == machines.filter(name => is_used_by(job, name, plan))
 
   skills = plan.skills.filter(skill => job.skills.has(skill.name))
-  apprentice.missing_briefings(plan, day)
-    .filter(name => skills.any(skill => skill.machines.has(name)))
+  machines.filter(name => skills.any(skill => skill.machines.has(name)))
 }
 
 // Compares the hours per day exactly. With no days left, they're all due on one.
@@ -341,50 +330,50 @@ data Applicant {
 
 data Offer { assignment: Assignment, worth: i128 }
 
-fn applicant_for(plan: Plan, apprentice: Apprentice, wanted: [Job], day: Date) -> Applicant {
-  proved require day >= apprentice.as_of
+fn applicant_for(request: Request, apprentice: Apprentice) -> Applicant {
+  proved require request.day >= apprentice.as_of
 
-  claim result.name == apprentice.name and (result.away is none) != apprentice.is_away(day)
-  claim are_the_possible_wishes(result.wishes, plan, apprentice, wanted, day)
-  claim shows_what_is_left_to_do(result.missing, plan, apprentice, wanted)
+  claim result.name == apprentice.name and (result.away is none) != apprentice.is_away(request.day)
+  claim are_the_possible_wishes(request, apprentice, result.wishes)
+  claim shows_what_is_left_to_do(request, apprentice, result.missing)
 
-  outlook = exam.outlook(plan, apprentice, apprentice.as_of) catch _ {
+  outlook = exam.outlook(request.workshop.plan, apprentice, apprentice.as_of) catch _ {
     panic("a record's own day isn't in the past")
   }
 
   missing = outlook.missing_practice
-  need = Need { hundredths: missing.sum(all_hundredths), workshop_days: outlook.workshop_days }
   Applicant {
     name: apprentice.name,
-    need,
-    away: apprentice.away(day),
-    wishes: wishes_of(plan, apprentice, missing, wanted, day),
+    need: Need { hundredths: missing.sum(all_hundredths), workshop_days: outlook.workshop_days },
+    away: apprentice.away(request.day),
+    wishes: wishes_of(request, apprentice, missing),
     missing,
   }
 }
 
-// Lists the jobs that the apprentice may have, by their worth. Ties go to working alone, and then
-// stay in the jobs' order.
+// Lists the jobs that the apprentice may wish for, by their worth. Ties go to working alone, and
+// then stay in the jobs' order.
 fn wishes_of(
-  plan: Plan,
+  request: Request,
   apprentice: Apprentice,
   missing: [MissingPractice],
-  wanted: [Job],
-  day: Date,
 ) -> List<Assignment> {
-  proved require day >= apprentice.as_of, exam.lists_all_watching(missing, plan, apprentice)
+  proved require request.day >= apprentice.as_of
+  proved require exam.lists_all_watching(missing, request.workshop.plan, apprentice)
 
-  claim are_the_possible_wishes(result, plan, apprentice, wanted, day)
+  claim are_the_possible_wishes(request, apprentice, result)
 
+  plan = request.workshop.plan
+  wanted = request.wanted
   var offers = List<Offer>()
-  for job, availability in jobs.availabilities(plan, apprentice, wanted, day) {
+  for job, availability in jobs.availabilities(plan, apprentice, wanted, request.day) {
     invariant every wish: Assignment {
       offers.any(offer => offer.assignment == wish)
-        == (wish.job < job and may_wish_for(wish, plan, apprentice, wanted, day))
+        == (wish.job < job and may_wish_for(request, apprentice, wish))
     }
 
     due = supervision_for(availability, plan)
-    proof supervision_is_due(availability, plan, apprentice, wanted[job], day)
+    proof supervision_is_due(request, apprentice, wanted[job], availability)
     supervision = due else continue
     worth = worth_of(wanted[job], supervision, missing)
     prove if supervision == :watching {
@@ -439,12 +428,13 @@ pub spec fn Roster.choices(self) -> [Assignment?] {
 }
 
 // There's one row for each apprentice whose exam is still to come, and no other.
-pub spec fn lists_everyone_once(names: [Name], workshop: Workshop, day: Date) -> Bool {
+spec fn lists_everyone_once(request: Request, names: [Name]) -> Bool {
+  apprentices = request.workshop.apprentices
   (every name in names {
-    workshop.apprentices.get(name) is some(apprentice) and day < apprentice.exam
+    apprentices.get(name) is some(apprentice) and request.day < apprentice.exam
   })
-    and (every name, apprentice in workshop.apprentices {
-      if day < apprentice.exam {
+    and (every name, apprentice in apprentices {
+      if request.day < apprentice.exam {
         any listed in names { listed == name }
       }
     })
@@ -454,186 +444,159 @@ pub spec fn lists_everyone_once(names: [Name], workshop: Workshop, day: Date) ->
 }
 
 // `choices` has a job, or none, for the apprentice of each row.
-pub spec fn keeps_rules(
-  choices: [Assignment?],
-  rows: [Row],
-  workshop: Workshop,
-  wanted: [Job],
-  day: Date,
-  supervisors: Int,
-) -> Bool {
+spec fn keeps_rules(request: Request, rows: [Row], choices: [Assignment?]) -> Bool {
   choices.size == rows.size
-    and keeps_limits(choices, wanted.map(job => Int(job.places)), supervisors)
+    and keeps_limits(choices, request.wanted.map(job => Int(job.places)), request.supervisors)
     and every at, choice in choices {
-      workshop.apprentices.get(rows[at].apprentice) is some(apprentice)
-        and follows_name_or_wish(choice, workshop.plan, apprentice, wanted, day)
+      request.workshop.apprentices.get(rows[at].apprentice) is some(apprentice)
+        and follows_name_or_wish(request, apprentice, choice)
     }
 }
 
 // Whoever is in and is named gets that job, whatever it's worth. Anyone else may go without.
 spec fn follows_name_or_wish(
-  choice: Assignment?,
-  plan: Plan,
+  request: Request,
   apprentice: Apprentice,
-  wanted: [Job],
-  day: Date,
+  choice: Assignment?,
 ) -> Bool {
   opaque
 
   // A name changes neither who's in nor the supervision that they need.
   claim if result and choice is some(given) {
-    not apprentice.is_away(day)
-      and wanted.get(given.job) is some(job)
-      and given.supervision == due_supervision(plan, apprentice, job, day)
+    not apprentice.is_away(request.day)
+      and request.wanted.get(given.job) is some(job)
+      and given.supervision == due_supervision(request, apprentice, job)
   }
 
-  if not apprentice.is_away(day) and any job in wanted { job.apprentice == apprentice.name } {
-    every at, job in wanted {
+  is_named = any job in request.wanted { job.apprentice == apprentice.name }
+  if is_named and not apprentice.is_away(request.day) {
+    every at, job in request.wanted {
       if job.apprentice == apprentice.name {
-        choice == Assignment { job: at, supervision: due_supervision(plan, apprentice, job, day) }
+        choice == Assignment { job: at, supervision: due_supervision(request, apprentice, job) }
       }
     }
   } else {
-    if choice is some(given) { may_wish_for(given, plan, apprentice, wanted, day) }
+    if choice is some(given) { may_wish_for(request, apprentice, given) }
   }
 }
 
 // Nobody who's in is named twice, and there are enough supervisors for all who are named and in.
-pub spec fn names_fit(workshop: Workshop, wanted: [Job], day: Date, supervisors: Int) -> Bool {
-  supervisors_for(due_reservations(workshop, wanted, day)) <= supervisors
-    and every at, job in wanted {
-      if due_reservation(workshop, wanted, at, day) is not none {
-        every earlier in 0..at { wanted[earlier].apprentice != job.apprentice }
+spec fn names_fit(request: Request) -> Bool {
+  supervisors_for(due_reservations(request)) <= request.supervisors
+    and every at, job in request.wanted {
+      if due_reservation(request, at) is not none {
+        every earlier in 0..at { request.wanted[earlier].apprentice != job.apprentice }
       }
     }
 }
 
-spec fn due_reservations(workshop: Workshop, wanted: [Job], day: Date) -> [Assignment?] {
-  range_list(0, wanted.size).map(at => due_reservation(workshop, wanted, at, day))
+spec fn due_reservations(request: Request) -> [Assignment?] {
+  range_list(0, request.wanted.size).map(at => due_reservation(request, at))
 }
 
-spec fn due_reservation(workshop: Workshop, wanted: [Job], at: Int, day: Date) -> Assignment? {
-  if wanted.get(at) is some(job)
+spec fn due_reservation(request: Request, at: Int) -> Assignment? {
+  if request.wanted.get(at) is some(job)
       and job.apprentice is some(name)
-      and workshop.apprentices.get(name) is some(apprentice)
-      and day < apprentice.exam
-      and not apprentice.is_away(day) {
-    Assignment { job: at, supervision: due_supervision(workshop.plan, apprentice, job, day) }
+      and request.workshop.apprentices.get(name) is some(apprentice)
+      and request.day < apprentice.exam
+      and not apprentice.is_away(request.day) {
+    Assignment { job: at, supervision: due_supervision(request, apprentice, job) }
   } else {
     none
   }
 }
 
 // Someone who's in may wish for any job, unless they'd only watch it with no hours left to watch.
-spec fn may_wish_for(
-  given: Assignment,
-  plan: Plan,
-  apprentice: Apprentice,
-  wanted: [Job],
-  day: Date,
-) -> Bool {
-  wanted.get(given.job) is some(job)
-    and not apprentice.is_away(day)
-    and given.supervision == due_supervision(plan, apprentice, job, day)
-    and if given.supervision == :watching { has_more_to_watch(plan, apprentice, job) }
+spec fn may_wish_for(request: Request, apprentice: Apprentice, wish: Assignment) -> Bool {
+  request.wanted.get(wish.job) is some(job)
+    and not apprentice.is_away(request.day)
+    and wish.supervision == due_supervision(request, apprentice, job)
+    and if wish.supervision == :watching {
+      has_more_to_watch(request.workshop.plan, apprentice, job)
+    }
 }
 
 // The applicant is someone whose exam is still to come, and says what their record does.
-spec fn matches_record(applicant: Applicant, workshop: Workshop, wanted: [Job], day: Date) -> Bool {
-  workshop.apprentices.get(applicant.name) is some(apprentice)
-    and day < apprentice.exam
-    and (applicant.away is none) != apprentice.is_away(day)
-    and are_the_possible_wishes(applicant.wishes, workshop.plan, apprentice, wanted, day)
-    and shows_what_is_left_to_do(applicant.missing, workshop.plan, apprentice, wanted)
+spec fn Applicant.matches_record(self, request: Request) -> Bool {
+  request.workshop.apprentices.get(@name) is some(apprentice)
+    and request.day < apprentice.exam
+    and (@away is none) != apprentice.is_away(request.day)
+    and are_the_possible_wishes(request, apprentice, @wishes)
+    and shows_what_is_left_to_do(request, apprentice, @missing)
 }
 
 // `missing` has a skill of just those jobs in which the apprentice has more to do for the exam.
 spec fn shows_what_is_left_to_do(
-  missing: [MissingPractice],
-  plan: Plan,
+  request: Request,
   apprentice: Apprentice,
-  wanted: [Job],
+  missing: [MissingPractice],
 ) -> Bool {
   opaque
-  every job in wanted {
-    has_more_to_do(plan, apprentice, job) == any left in missing { job.skills.has(left.skill) }
+  every job in request.wanted {
+    has_more_to_do(request.workshop.plan, apprentice, job)
+      == any left in missing { job.skills.has(left.skill) }
   }
 }
 
 // The list has all that the apprentice may wish for, and nothing else.
 spec fn are_the_possible_wishes(
-  wishes: [Assignment],
-  plan: Plan,
+  request: Request,
   apprentice: Apprentice,
-  wanted: [Job],
-  day: Date,
+  wishes: [Assignment],
 ) -> Bool {
   opaque
-  every wish: Assignment {
-    wishes.has(wish) == may_wish_for(wish, plan, apprentice, wanted, day)
-  }
+  every wish: Assignment { wishes.has(wish) == may_wish_for(request, apprentice, wish) }
 }
 
 // Given `named` and `wishes`, `placement.choose` may give the apprentice just what the rules allow.
 spec fn placement_agrees_with_rules(
+  request: Request,
+  apprentice: Apprentice,
   named: Assignment?,
   wishes: [Assignment],
-  plan: Plan,
-  apprentice: Apprentice,
-  wanted: [Job],
-  day: Date,
 ) -> Bool {
   every choice: Assignment? {
-    follows_name_or_wish(choice, plan, apprentice, wanted, day)
+    follows_name_or_wish(request, apprentice, choice)
       == placement.is_named_or_wished(choice, named, wishes)
   }
 }
 
 // `lines` are right for the apprentice who has `choices[at]`.
 spec fn explains(
-  lines: [HeldBack],
+  request: Request,
+  apprentice: Apprentice,
   at: Int,
   choices: [Assignment?],
-  plan: Plan,
-  apprentice: Apprentice,
-  wanted: [Job],
-  day: Date,
-  supervisors: Int,
+  lines: [HeldBack],
 ) -> Bool {
   opaque
   choices.get(at) is some(choice)
-    and (every position, job in wanted {
+    and (every position, job in request.wanted {
       lines.any(line => line.job == position)
-        == (taken(choices, position) < job.places
-          and misses_out(job, choice, plan, apprentice, wanted, day))
+        == (taken(choices, position) < job.places and misses_out(request, apprentice, choice, job))
     })
-    and every line in lines {
-      really_lacks(line, at, choices, plan, apprentice, wanted, day, supervisors)
-    }
+    and every line in lines { really_lacks(request, apprentice, at, choices, line) }
 }
 
 // Either they may have the job, but moving them there would take more supervisors than there are.
 // Or they have nothing left to watch in it, and no current briefing on just the listed machines.
 spec fn really_lacks(
-  line: HeldBack,
+  request: Request,
+  apprentice: Apprentice,
   at: Int,
   choices: [Assignment?],
-  plan: Plan,
-  apprentice: Apprentice,
-  wanted: [Job],
-  day: Date,
-  supervisors: Int,
+  line: HeldBack,
 ) -> Bool {
   opaque
-  0 <= at < choices.size and wanted.get(line.job) is some(job) and match line.lack {
+  0 <= at < choices.size and request.wanted.get(line.job) is some(job) and match line.lack {
     :supervisor => {
-      wish = Assignment { job: line.job, supervision: due_supervision(plan, apprentice, job, day) }
-      may_wish_for(wish, plan, apprentice, wanted, day)
-        and supervisors_for(choices[..at] + [some(wish)] + choices[at + 1..]) > supervisors
+      wish = Assignment { job: line.job, supervision: due_supervision(request, apprentice, job) }
+      may_wish_for(request, apprentice, wish)
+        and supervisors_for(choices[..at] + [some(wish)] + choices[at + 1..]) > request.supervisors
     }
     :briefing(machines) => not machines.is_empty()
-      and machines == unbriefed(plan, apprentice, job, day)
-      and not has_more_to_watch(plan, apprentice, job)
+      and machines == lacking_briefings(request, apprentice, job)
+      and not has_more_to_watch(request.workshop.plan, apprentice, job)
   }
 }
 
@@ -644,27 +607,28 @@ spec fn are_open(open_places: [Int], choices: [Assignment?], wanted: [Job]) -> B
 
 // Whether someone who was given `choice` is to be told why they don't have `job`.
 spec fn misses_out(
-  job: Job,
-  choice: Assignment?,
-  plan: Plan,
+  request: Request,
   apprentice: Apprentice,
-  wanted: [Job],
-  day: Date,
+  choice: Assignment?,
+  job: Job,
 ) -> Bool {
-  given = choice else return not apprentice.is_away(day)
-  wanted.get(given.job) is some(own)
+  given = choice else return not apprentice.is_away(request.day)
+  request.wanted.get(given.job) is some(own)
     and own.apprentice != apprentice.name
-    and not has_more_to_do(plan, apprentice, own)
-    and has_more_to_do(plan, apprentice, job)
+    and not has_more_to_do(request.workshop.plan, apprentice, own)
+    and has_more_to_do(request.workshop.plan, apprentice, job)
 }
 
-spec fn unbriefed(plan: Plan, apprentice: Apprentice, job: Job, day: Date) -> [Name] {
+spec fn lacking_briefings(request: Request, apprentice: Apprentice, job: Job) -> [Name] {
+  plan = request.workshop.plan
   plan.machines
-    .filter(machine => not apprentice.is_briefed(machine, day))
+    .filter(machine => not apprentice.is_briefed(machine, request.day))
     .map(machine => machine.name)
-    .filter(name => any skill in plan.skills {
-      job.skills.has(skill.name) and skill.machines.has(name)
-    })
+    .filter(name => is_used_by(job, name, plan))
+}
+
+spec fn is_used_by(job: Job, machine: Name, plan: Plan) -> Bool {
+  any skill in plan.skills { job.skills.has(skill.name) and skill.machines.has(machine) }
 }
 
 spec fn has_more_to_do(plan: Plan, apprentice: Apprentice, job: Job) -> Bool {
@@ -680,87 +644,82 @@ spec fn has_more_to_watch(plan: Plan, apprentice: Apprentice, job: Job) -> Bool 
   }
 }
 
-spec fn due_supervision(plan: Plan, apprentice: Apprentice, job: Job, day: Date) -> Supervision {
+spec fn due_supervision(request: Request, apprentice: Apprentice, job: Job) -> Supervision {
   opaque
-  if any skill in plan.skills { holds_to(:watching, skill, plan, apprentice, job, day) } {
+  skills = request.workshop.plan.skills
+  if any skill in skills { level_in(request, apprentice, job, skill) == Level.watching } {
     return :watching
   }
 
-  if any skill in plan.skills {
-    holds_to(:supervised, skill, plan, apprentice, job, day) and not skill.machines.is_empty()
+  if any skill in skills {
+    level_in(request, apprentice, job, skill) == Level.supervised and not skill.machines.is_empty()
   } {
     return :one_to_one
   }
 
-  if any skill in plan.skills { holds_to(:supervised, skill, plan, apprentice, job, day) } {
+  if any skill in skills {
+    level_in(request, apprentice, job, skill) == Level.supervised
+  } {
     return :supervised
   }
 
   :alone
 }
 
-spec fn holds_to(
-  level: Level,
-  skill: Skill,
-  plan: Plan,
-  apprentice: Apprentice,
-  job: Job,
-  day: Date,
-) -> Bool {
-  job.skills.has(skill.name) and due_level(plan, apprentice, skill, day) == level
+// Returns none for a skill that the job doesn't need.
+spec fn level_in(request: Request, apprentice: Apprentice, job: Job, skill: Skill) -> Level? {
+  if not job.skills.has(skill.name) { return none }
+  due_level(request.workshop.plan, apprentice, skill, request.day)
 }
 
 proof fn supervision_is_due(
-  availability: Availability,
-  plan: Plan,
+  request: Request,
   apprentice: Apprentice,
   job: Job,
-  day: Date,
+  availability: Availability,
 ) {
-  require jobs.is_allowed(availability, plan, apprentice, job, day)
+  require jobs.is_allowed(availability, request.workshop.plan, apprentice, job, request.day)
 
-  claim supervision_for(availability, plan)
-    == if apprentice.is_away(day) {
+  claim supervision_for(availability, request.workshop.plan)
+    == if apprentice.is_away(request.day) {
       none
     } else {
-      some(due_supervision(plan, apprentice, job, day))
+      some(due_supervision(request, apprentice, job))
     }
 }
 
 proof fn name_or_wishes_decide(
+  request: Request,
   applicant: Applicant,
   named: Assignment?,
   reserved: [Assignment?],
-  workshop: Workshop,
-  wanted: [Job],
-  day: Date,
-  supervisors: Int,
 ) {
-  require matches_record(applicant, workshop, wanted, day),
-    names_fit(workshop, wanted, day, supervisors)
-  require reserved == due_reservations(workshop, wanted, day)
-  require named == reserved_for(applicant.name, reserved, wanted)
+  require applicant.matches_record(request), names_fit(request)
+  require reserved == due_reservations(request)
+  require named == reserved_for(applicant.name, reserved, request.wanted)
 
-  claim workshop.apprentices.get(applicant.name) is some(apprentice)
-    and placement_agrees_with_rules(named, applicant.wishes, workshop.plan, apprentice, wanted, day)
+  claim request.workshop.apprentices.get(applicant.name) is some(apprentice)
+    and placement_agrees_with_rules(request, apprentice, named, applicant.wishes)
 }
 
 // Whoever is in and can't have a job has watched enough of it, so it's a briefing that they lack.
 proof fn lacks_a_briefing(
+  request: Request,
+  apprentice: Apprentice,
   wishes: [Assignment],
   at: Size,
-  plan: Plan,
-  apprentice: Apprentice,
-  wanted: [Job],
-  day: Date,
 ) {
-  require at < wanted.size, not apprentice.is_away(day)
-  require are_the_possible_wishes(wishes, plan, apprentice, wanted, day),
+  require at < request.wanted.size, not apprentice.is_away(request.day)
+  require are_the_possible_wishes(request, apprentice, wishes),
     every wish in wishes { wish.job != at }
 
-  claim not has_more_to_watch(plan, apprentice, wanted[at])
-  claim not unbriefed(plan, apprentice, wanted[at], day).is_empty()
+  claim not has_more_to_watch(request.workshop.plan, apprentice, request.wanted[at])
+  claim not lacking_briefings(request, apprentice, request.wanted[at]).is_empty()
 
-  due = Assignment { job: at, supervision: due_supervision(plan, apprentice, wanted[at], day) }
+  due = Assignment {
+    job: at,
+    supervision: due_supervision(request, apprentice, request.wanted[at]),
+  }
+
   prove not wishes.has(due)
 }
