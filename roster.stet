@@ -4,12 +4,13 @@ pub module
 
 import time { Date }
 import ./apprentice { Apprentice, Away }
-import ./clearance { due_level }
 import ./exam { MissingPractice }
-import ./jobs { Availability, Job, JobError }
-import ./placement { are_named_or_wished, keeps_limits, placed, supervisors_for, taken }
-import ./plan { Name, Plan, Skill }
-import ./reports { Level }
+import ./jobs { Job, JobError }
+import ./plan { Name, Plan }
+import ./roster/named_jobs { due_reservations, names_fit, reserved_for }
+import ./roster/placement { are_named_or_wished, keeps_limits, placed, supervisors_for, taken }
+import ./roster/request { Request }
+import ./roster/supervision { due_supervision, supervision_for, supervision_is_due }
 import ./workshop { Workshop }
 
 pub type Supervision = placement.Supervision
@@ -35,10 +36,6 @@ pub data Row { apprentice: Name, need: Need, duty: Duty, held_back: List<HeldBac
 
 // The rows are in order of need, and `open_places` has a number for each job.
 pub data Roster { rows: List<Row>, supervisors_needed: Int, open_places: List<Int> }
-
-// What a roster is asked for: the jobs that are `wanted` in a workshop on a day, and how many can
-// supervise them.
-data Request { workshop: read Workshop, wanted: [Job], day: Date, supervisors: Int }
 
 // Gives each job to the apprentice that it names, if they're in. Then it gives jobs to as many of
 // the others as possible, and within that lets them choose in order of need. Anyone whose exam is
@@ -80,7 +77,7 @@ pub fn make(workshop: Workshop, wanted: [Job], day: Date, supervisors: Superviso
 
   jobs.check_request(workshop, wanted, day)
   request = Request { workshop, wanted, day, supervisors }
-  reserved = reserve(request)
+  reserved = named_jobs.reserve(request)
 
   applicants = in_order_of_need(request)
   wishes = applicants.map(applicant => applicant.wishes)
@@ -109,53 +106,6 @@ pub fn make(workshop: Workshop, wanted: [Job], day: Date, supervisors: Superviso
   }
 
   made
-}
-
-// Returns, for each job, the place that goes to the apprentice that it names. Where the names can't
-// all be kept, it's for the master to say which gives way, since a roster wouldn't show a guess.
-fn reserve(request: Request) -> List<Assignment?> fails JobError {
-  proved require request.day >= request.workshop.today
-
-  claim succeeds == names_fit(request)
-  claim if succeeds { result == due_reservations(request) }
-
-  wanted = request.wanted
-  reserved = List.filled_by(wanted.size, at => reservation(request, at))
-  var supervised = List<Text>()
-  for at, job in wanted {
-    given = reserved[at] else continue
-    name = job.apprentice else panic("only a name reserves a place")
-    if wanted[..at].first_where(other => other.apprentice == name) is some(earlier) {
-      fail JobError.named_twice(name, earlier.name, job.name)
-    }
-
-    if given.supervision != :alone { supervised.push(name) }
-  }
-
-  needed = placement.supervisors_needed(reserved)
-  if needed > request.supervisors {
-    fail JobError.too_few_supervisors(supervised, needed, request.supervisors)
-  }
-
-  reserved
-}
-
-// Returns none if the job names nobody, or someone who is away or left off the roster.
-fn reservation(request: Request, at: Size) -> Assignment? {
-  proved require request.day >= request.workshop.today, at < request.wanted.size
-
-  claim result == due_reservation(request, at)
-
-  plan = request.workshop.plan
-  job = request.wanted[at]
-  apprentice = try request.workshop.apprentices.get(try job.apprentice)
-  if request.day >= apprentice.exam { return none }
-  availability = jobs.availabilities(plan, apprentice, [job], request.day)[0]
-  Assignment { job: at, supervision: try supervision_for(availability, plan) }
-}
-
-fn reserved_for(name: Str, reserved: [Assignment?], wanted: [Job]) -> Assignment? {
-  reserved[try wanted.find_where(job => job.apprentice == name)]
 }
 
 // Lists everyone whose exam is still to come. Those of equal need stay in the order of enrollment.
@@ -389,22 +339,6 @@ fn wishes_of(
   offers.map(offer => offer.assignment)
 }
 
-// Returns none for someone who isn't in.
-fn supervision_for(availability: Availability, plan: Plan) -> Supervision? {
-  :available(level, held_back_by) = availability else return none
-  match level {
-    :alone => :alone
-    :watching => :watching
-    :supervised => {
-      is_at_a_machine = plan.skills.any(skill => {
-        not skill.machines.is_empty() and held_back_by.any(held => held.skill == skill.name)
-      })
-
-      if is_at_a_machine { :one_to_one } else { :supervised }
-    }
-  }
-}
-
 // In hundredths of an hour. Only the watching hours count for someone who would only watch.
 fn worth_of(job: Job, supervision: Supervision, missing: [MissingPractice]) -> i128 {
   claim if supervision == :watching {
@@ -477,32 +411,6 @@ spec fn follows_name_or_wish(
     }
   } else {
     if choice is some(given) { may_wish_for(request, apprentice, given) }
-  }
-}
-
-// Nobody who's in is named twice, and there are enough supervisors for all who are named and in.
-spec fn names_fit(request: Request) -> Bool {
-  supervisors_for(due_reservations(request)) <= request.supervisors
-    and every at, job in request.wanted {
-      if due_reservation(request, at) is not none {
-        every earlier in 0..at { request.wanted[earlier].apprentice != job.apprentice }
-      }
-    }
-}
-
-spec fn due_reservations(request: Request) -> [Assignment?] {
-  range_list(0, request.wanted.size).map(at => due_reservation(request, at))
-}
-
-spec fn due_reservation(request: Request, at: Int) -> Assignment? {
-  if request.wanted.get(at) is some(job)
-      and job.apprentice is some(name)
-      and request.workshop.apprentices.get(name) is some(apprentice)
-      and request.day < apprentice.exam
-      and not apprentice.is_away(request.day) {
-    Assignment { job: at, supervision: due_supervision(request, apprentice, job) }
-  } else {
-    none
   }
 }
 
@@ -642,50 +550,6 @@ spec fn has_more_to_watch(plan: Plan, apprentice: Apprentice, job: Job) -> Bool 
   any skill in plan.skills {
     job.skills.has(skill.name) and not apprentice.has_watched_enough(skill)
   }
-}
-
-spec fn due_supervision(request: Request, apprentice: Apprentice, job: Job) -> Supervision {
-  opaque
-  skills = request.workshop.plan.skills
-  if any skill in skills { level_in(request, apprentice, job, skill) == Level.watching } {
-    return :watching
-  }
-
-  if any skill in skills {
-    level_in(request, apprentice, job, skill) == Level.supervised and not skill.machines.is_empty()
-  } {
-    return :one_to_one
-  }
-
-  if any skill in skills {
-    level_in(request, apprentice, job, skill) == Level.supervised
-  } {
-    return :supervised
-  }
-
-  :alone
-}
-
-// Returns none for a skill that the job doesn't need.
-spec fn level_in(request: Request, apprentice: Apprentice, job: Job, skill: Skill) -> Level? {
-  if not job.skills.has(skill.name) { return none }
-  due_level(request.workshop.plan, apprentice, skill, request.day)
-}
-
-proof fn supervision_is_due(
-  request: Request,
-  apprentice: Apprentice,
-  job: Job,
-  availability: Availability,
-) {
-  require jobs.is_allowed(availability, request.workshop.plan, apprentice, job, request.day)
-
-  claim supervision_for(availability, request.workshop.plan)
-    == if apprentice.is_away(request.day) {
-      none
-    } else {
-      some(due_supervision(request, apprentice, job))
-    }
 }
 
 proof fn name_or_wishes_decide(
