@@ -4,22 +4,21 @@ pub module
 
 import time { Date }
 import ./apprentice { Apprentice, Away }
-import ./exam { MissingPractice }
 import ./jobs { Job, JobError }
 import ./plan { Name, Plan }
+import ./roster/applicants { Applicant, has_more_to_do, in_order_of_need, lists_everyone_once }
 import ./roster/named_jobs { due_reservations, names_fit, reserved_for }
+import ./roster/need
 import ./roster/placement { are_named_or_wished, keeps_limits, placed, supervisors_for, taken }
 import ./roster/request { Request }
-import ./roster/supervision { due_supervision, supervision_for, supervision_is_due }
+import ./roster/supervision { due_supervision }
+import ./roster/wishes { are_the_possible_wishes, has_more_to_watch, may_wish_for }
 import ./workshop { Workshop }
 
 pub type Supervision = placement.Supervision
 pub type Assignment = placement.Assignment
+pub type Need = need.Need
 pub type Supervisors = Int where it >= 0
-
-// The hours that the exam still needs, and the days that are left for them. The hours are in
-// hundredths, since a plan's may add up to more than `Hours` can hold.
-pub data Need { hundredths: i128, workshop_days: Size }
 
 pub type Duty = at_school | absent | no_job | works(Assignment)
 
@@ -106,35 +105,6 @@ pub fn make(workshop: Workshop, wanted: [Job], day: Date, supervisors: Superviso
   }
 
   made
-}
-
-// Lists everyone whose exam is still to come. Those of equal need stay in the order of enrollment.
-fn in_order_of_need(request: Request) -> List<Applicant> {
-  proved require request.day >= request.workshop.today
-
-  claim lists_everyone_once(request, result.map(applicant => applicant.name))
-  claim every applicant in result { applicant.matches_record(request) }
-
-  var applicants = List<Applicant>()
-  for _, apprentice in request.workshop.apprentices {
-    invariant every applicant in applicants { not _rest.has(applicant.name) }
-
-    if request.day < apprentice.exam { applicants.push(applicant_for(request, apprentice)) }
-  }
-
-  applicants.sort_with((a, b) => a.need.is_above(b.need))
-  prove every applicant in applicants { applicant.matches_record(request) }
-  prove every name, other in request.workshop.apprentices {
-    if request.day < other.exam {
-      any applicant in applicants { applicant.name == name }
-    }
-  }
-
-  prove every at, applicant in applicants {
-    every earlier in 0..at { applicants[earlier].name != applicant.name }
-  }
-
-  applicants
 }
 
 fn rows_for(
@@ -234,10 +204,6 @@ fn misses(applicant: Applicant, choice: Assignment?, job: Job, wanted: [Job]) ->
     and applicant.has_hours_in(job)
 }
 
-fn Applicant.has_hours_in(self, job: Job) -> Bool {
-  @missing.any(left => job.skills.has(left.skill))
-}
-
 // It isn't proved that the search grants the best wish that there's room for.
 fn check_supervisor_is_lacking(
   choices: [Assignment?],
@@ -264,117 +230,10 @@ fn used_by(job: Job, machines: [Name], plan: Plan) -> List<Name> {
   machines.filter(name => skills.any(skill => skill.machines.has(name)))
 }
 
-// Compares the hours per day exactly. With no days left, they're all due on one.
-fn Need.is_above(self, other: Need) -> Bool {
-  @hundredths * max(other.workshop_days, 1) > other.hundredths * max(@workshop_days, 1)
-}
-
-// Someone who gets a row, before any job is given out.
-data Applicant {
-  name: Name,
-  need: Need,
-  away: Away?,                     // none if they're in
-  wishes: List<Assignment>,        // in order of preference
-  missing: List<MissingPractice>,  // what the exam lists today
-}
-
-data Offer { assignment: Assignment, worth: i128 }
-
-fn applicant_for(request: Request, apprentice: Apprentice) -> Applicant {
-  proved require request.day >= apprentice.as_of
-
-  claim result.name == apprentice.name and (result.away is none) != apprentice.is_away(request.day)
-  claim are_the_possible_wishes(request, apprentice, result.wishes)
-  claim shows_what_is_left_to_do(request, apprentice, result.missing)
-
-  outlook = exam.outlook(request.workshop.plan, apprentice, apprentice.as_of) catch _ {
-    panic("a record's own day isn't in the past")
-  }
-
-  missing = outlook.missing_practice
-  Applicant {
-    name: apprentice.name,
-    need: Need { hundredths: missing.sum(all_hundredths), workshop_days: outlook.workshop_days },
-    away: apprentice.away(request.day),
-    wishes: wishes_of(request, apprentice, missing),
-    missing,
-  }
-}
-
-// Lists the jobs that the apprentice may wish for, by their worth. Ties go to working alone, and
-// then stay in the jobs' order.
-fn wishes_of(
-  request: Request,
-  apprentice: Apprentice,
-  missing: [MissingPractice],
-) -> List<Assignment> {
-  proved require request.day >= apprentice.as_of
-  proved require exam.lists_all_watching(missing, request.workshop.plan, apprentice)
-
-  claim are_the_possible_wishes(request, apprentice, result)
-
-  plan = request.workshop.plan
-  wanted = request.wanted
-  var offers = List<Offer>()
-  for job, availability in jobs.availabilities(plan, apprentice, wanted, request.day) {
-    invariant every wish: Assignment {
-      offers.any(offer => offer.assignment == wish)
-        == (wish.job < job and may_wish_for(request, apprentice, wish))
-    }
-
-    due = supervision_for(availability, plan)
-    proof supervision_is_due(request, apprentice, wanted[job], availability)
-    supervision = due else continue
-    worth = worth_of(wanted[job], supervision, missing)
-    prove if supervision == :watching {
-      (worth > 0) == has_more_to_watch(plan, apprentice, wanted[job])
-    }
-
-    if supervision != :watching or worth > 0 {
-      offers.push(Offer { assignment: Assignment { job, supervision }, worth })
-    }
-  }
-
-  offers.sort_by(offer => (-offer.worth, offer.assignment.supervision != :alone))
-  offers.map(offer => offer.assignment)
-}
-
-// In hundredths of an hour. Only the watching hours count for someone who would only watch.
-fn worth_of(job: Job, supervision: Supervision, missing: [MissingPractice]) -> i128 {
-  claim if supervision == :watching {
-    (result > 0)
-      == any left in missing { job.skills.has(left.skill) and left.practice.watching > 0 }
-  }
-
-  missing.filter(left => job.skills.has(left.skill)).sum(left => {
-    if supervision == :watching { i128(left.practice.watching.units) } else { all_hundredths(left) }
-  })
-}
-
-fn all_hundredths(left: MissingPractice) -> i128 {
-  i128(left.practice.watching.units) + left.practice.supervised.units + left.hands_on.units
-}
-
 // The rest states the rules for the claims.
 
 pub spec fn Roster.choices(self) -> [Assignment?] {
   @rows.map(row => if row.duty is :works(given) { some(given) } else { none })
-}
-
-// There's one row for each apprentice whose exam is still to come, and no other.
-spec fn lists_everyone_once(request: Request, names: [Name]) -> Bool {
-  apprentices = request.workshop.apprentices
-  (every name in names {
-    apprentices.get(name) is some(apprentice) and request.day < apprentice.exam
-  })
-    and (every name, apprentice in apprentices {
-      if request.day < apprentice.exam {
-        any listed in names { listed == name }
-      }
-    })
-    and every at, name in names {
-      every earlier in 0..at { names[earlier] != name }
-    }
 }
 
 // `choices` has a job, or none, for the apprentice of each row.
@@ -412,48 +271,6 @@ spec fn follows_name_or_wish(
   } else {
     if choice is some(given) { may_wish_for(request, apprentice, given) }
   }
-}
-
-// Someone who's in may wish for any job, unless they'd only watch it with no hours left to watch.
-spec fn may_wish_for(request: Request, apprentice: Apprentice, wish: Assignment) -> Bool {
-  request.wanted.get(wish.job) is some(job)
-    and not apprentice.is_away(request.day)
-    and wish.supervision == due_supervision(request, apprentice, job)
-    and if wish.supervision == :watching {
-      has_more_to_watch(request.workshop.plan, apprentice, job)
-    }
-}
-
-// The applicant is someone whose exam is still to come, and says what their record does.
-spec fn Applicant.matches_record(self, request: Request) -> Bool {
-  request.workshop.apprentices.get(@name) is some(apprentice)
-    and request.day < apprentice.exam
-    and (@away is none) != apprentice.is_away(request.day)
-    and are_the_possible_wishes(request, apprentice, @wishes)
-    and shows_what_is_left_to_do(request, apprentice, @missing)
-}
-
-// `missing` has a skill of just those jobs in which the apprentice has more to do for the exam.
-spec fn shows_what_is_left_to_do(
-  request: Request,
-  apprentice: Apprentice,
-  missing: [MissingPractice],
-) -> Bool {
-  opaque
-  every job in request.wanted {
-    has_more_to_do(request.workshop.plan, apprentice, job)
-      == any left in missing { job.skills.has(left.skill) }
-  }
-}
-
-// The list has all that the apprentice may wish for, and nothing else.
-spec fn are_the_possible_wishes(
-  request: Request,
-  apprentice: Apprentice,
-  wishes: [Assignment],
-) -> Bool {
-  opaque
-  every wish: Assignment { wishes.has(wish) == may_wish_for(request, apprentice, wish) }
 }
 
 // Given `named` and `wishes`, `placement.choose` may give the apprentice just what the rules allow.
@@ -537,19 +354,6 @@ spec fn lacking_briefings(request: Request, apprentice: Apprentice, job: Job) ->
 
 spec fn is_used_by(job: Job, machine: Name, plan: Plan) -> Bool {
   any skill in plan.skills { job.skills.has(skill.name) and skill.machines.has(machine) }
-}
-
-spec fn has_more_to_do(plan: Plan, apprentice: Apprentice, job: Job) -> Bool {
-  any skill in plan.skills {
-    job.skills.has(skill.name) and not exam.is_practiced(apprentice, skill)
-  }
-}
-
-spec fn has_more_to_watch(plan: Plan, apprentice: Apprentice, job: Job) -> Bool {
-  opaque
-  any skill in plan.skills {
-    job.skills.has(skill.name) and not apprentice.has_watched_enough(skill)
-  }
 }
 
 proof fn name_or_wishes_decide(
