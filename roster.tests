@@ -2,7 +2,7 @@ import ./fixtures {
   absence, briefing, day, enrollment, entry, given_to, report, school, signature, skill, small_plan,
 }
 import ./journal { Event }
-import ./plan { Draft, Hours, Skill }
+import ./plan { Draft, Hours, Plan, Skill }
 
 fn enrolled(name: Name, exam: Int, later: [Event] = []) -> List<Event> {
   given_to(name, [enrollment(0, exam)] + later)

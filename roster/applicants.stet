@@ -92,7 +92,7 @@ pub spec fn Applicant.matches_record(self, request: Request) -> Bool {
     and shows_what_is_left_to_do(request, apprentice, @missing)
 }
 
-pub fn Applicant.has_hours_in(self, job: Job) -> Bool {
+internal fn Applicant.has_hours_in(self, job: Job) -> Bool {
   @missing.any(left => job.skills.has(left.skill))
 }
 
@@ -109,7 +109,7 @@ spec fn shows_what_is_left_to_do(
   }
 }
 
-pub spec fn has_more_to_do(plan: Plan, apprentice: Apprentice, job: Job) -> Bool {
+internal spec fn has_more_to_do(plan: Plan, apprentice: Apprentice, job: Job) -> Bool {
   any skill in plan.skills {
     job.skills.has(skill.name) and not exam.is_practiced(apprentice, skill)
   }

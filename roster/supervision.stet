@@ -8,7 +8,7 @@ import ./placement { Supervision }
 import ./request { Request }
 
 // Returns none for someone who isn't in.
-pub fn supervision_for(availability: Availability, plan: Plan) -> Supervision? {
+internal fn supervision_for(availability: Availability, plan: Plan) -> Supervision? {
   :available(level, held_back_by) = availability else return none
   match level {
     :alone => :alone
@@ -51,7 +51,7 @@ spec fn level_in(request: Request, apprentice: Apprentice, job: Job, skill: Skil
   due_level(request.workshop.plan, apprentice, skill, request.day)
 }
 
-pub proof fn supervision_is_due(
+internal proof fn supervision_is_due(
   request: Request,
   apprentice: Apprentice,
   job: Job,

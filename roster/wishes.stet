@@ -49,7 +49,7 @@ internal fn wishes_of(
 }
 
 // The list has all that the apprentice may wish for, and nothing else.
-pub spec fn are_the_possible_wishes(
+internal spec fn are_the_possible_wishes(
   request: Request,
   apprentice: Apprentice,
   wishes: [Assignment],
@@ -68,7 +68,7 @@ pub spec fn may_wish_for(request: Request, apprentice: Apprentice, wish: Assignm
     }
 }
 
-pub spec fn has_more_to_watch(plan: Plan, apprentice: Apprentice, job: Job) -> Bool {
+internal spec fn has_more_to_watch(plan: Plan, apprentice: Apprentice, job: Job) -> Bool {
   opaque
   any skill in plan.skills {
     job.skills.has(skill.name) and not apprentice.has_watched_enough(skill)
