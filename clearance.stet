@@ -26,18 +26,10 @@ pub fn for_skills(plan: Plan, apprentice: Apprentice, day: Date) -> List<SkillCl
     fails PastDay {
   claim succeeds == (day >= apprentice.as_of)
   claim if succeeds { result.size == plan.skills.size }
-  claim if succeeds {
-    every at, skill in plan.skills {
-      result[at].skill == skill.name
-        and (result[at].level == :alone) == may_work_alone(plan, apprentice, skill, day)
-    }
-  }
 
-  // Nobody touches a machine without a current briefing, even under supervision.
+  // The claims below go by position, so only this one would catch a level under the wrong name.
   claim if succeeds {
-    every at, skill in plan.skills {
-      result[at].level == :watching or has_briefings(plan, apprentice, skill, day)
-    }
+    every at, skill in plan.skills { result[at].skill == skill.name }
   }
 
   claim if succeeds {
@@ -60,15 +52,10 @@ pub fn for_machines(plan: Plan, apprentice: Apprentice, day: Date) -> List<Machi
     fails PastDay {
   claim succeeds == (day >= apprentice.as_of)
   claim if succeeds { result.size == plan.machines.size }
+
+  // `is_best_use` doesn't look at the name, so only this would catch a wrong one.
   claim if succeeds {
-    every at, machine in plan.machines {
-      result[at].machine == machine.name
-        and if result[at].level == :alone {
-          any skill in plan.skills {
-            skill.machines.has(machine.name) and may_work_alone(plan, apprentice, skill, day)
-          }
-        }
-    }
+    every at, machine in plan.machines { result[at].machine == machine.name }
   }
 
   // A machine has the best level of any skill that uses it, and lists just the skills at that
@@ -81,6 +68,7 @@ pub fn for_machines(plan: Plan, apprentice: Apprentice, day: Date) -> List<Machi
   plan.machines.map(machine => for_machine(plan, apprentice, machine, clearances, day))
 }
 
+// Nobody touches a machine without a current briefing, even under supervision.
 pub spec fn due_level(plan: Plan, apprentice: Apprentice, skill: Skill, day: Date) -> Level {
   if may_work_alone(plan, apprentice, skill, day) { return :alone }
   is_prepared = apprentice.has_watched_enough(skill) and has_briefings(plan, apprentice, skill, day)
@@ -166,10 +154,6 @@ fn for_machine(
   require clearances.size == plan.skills.size
 
   claim result.machine == machine.name
-  claim result.level == :watching or any at, skill in plan.skills {
-    skill.machines.has(machine.name) and clearances[at].level == result.level
-  }
-
   claim every at, skill in plan.skills {
     if skill.machines.has(machine.name) { Int(clearances[at].level) <= Int(result.level) }
   }

@@ -5,7 +5,7 @@ pub module
 import json { Json }
 import time { Date }
 import ./apprentice { Apprentice }
-import ./clearance { SkillClearance, due_level, has_briefings, may_work_alone }
+import ./clearance { SkillClearance, due_level, may_work_alone }
 import ./plan { Name, Plan }
 import ./reports { Level }
 import ./workshop { Workshop }
@@ -178,7 +178,6 @@ internal spec fn is_allowed(
     :at_school => apprentice.has_school(day)
     :absent => apprentice.has_absence(day) and not apprentice.has_school(day)
     :available(level, held_back_by) => not apprentice.is_away(day)
-      and is_safe(level, plan, apprentice, job, day)
       and is_weakest(level, plan, apprentice, job, day)
       and every skill in plan.skills {
         held_back_by.any(held => held.skill == skill.name)
@@ -194,13 +193,4 @@ spec fn is_weakest(level: Level, plan: Plan, apprentice: Apprentice, job: Job, d
     and (level == :alone or any skill in plan.skills {
       job.skills.has(skill.name) and level == due_level(plan, apprentice, skill, day)
     })
-}
-
-spec fn is_safe(level: Level, plan: Plan, apprentice: Apprentice, job: Job, day: Date) -> Bool {
-  every skill in plan.skills {
-    if job.skills.has(skill.name) {
-      (level != :alone or may_work_alone(plan, apprentice, skill, day))
-        and (level == :watching or has_briefings(plan, apprentice, skill, day))
-    }
-  }
 }
