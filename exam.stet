@@ -129,7 +129,7 @@ fn missing_weeks(apprentice: Apprentice, today: Date) -> List<Date> {
 }
 
 fn is_workshop_day(apprentice: Apprentice, day: Date) -> Bool {
-  day.weekday() <= 5 and apprentice.away(day) is none
+  day.weekday() <= 5 and not apprentice.is_at_school(day) and not apprentice.is_absent(day)
 }
 
 internal spec fn is_practiced(apprentice: Apprentice, skill: Skill) -> Bool {

@@ -197,8 +197,10 @@ fn hours(amount: Hours) -> Text { hours_of(amount.units) }
 fn hours_of(hundredths: i128) -> Text {
   require hundredths >= 0
 
-  exact = "{hundredths / 100}.{Int(hundredths % 100).zero_pad(2)}"
-  "{exact.without_trailing_zeros()} h"
+  whole = hundredths / 100
+  fraction = Int(hundredths % 100)
+  if fraction == 0 { return "{whole} h" }
+  if fraction % 10 == 0 { "{whole}.{fraction / 10} h" } else { "{whole}.{fraction.zero_pad(2)} h" }
 }
 
 fn listed(names: [Name]) -> Text { names.map(name => "{name}").join(", ") }
