@@ -20,8 +20,9 @@ None.
 8. A roster never needs more supervisors than there are, overfills a job, or gives anyone two jobs.
 9. Whoever is in and is named by a job has that job, whatever anyone needs or any job is worth. If
    that can't be, `roster` refuses the file: it names both jobs if two name one apprentice, and says
-   who and how many if the named need more supervisors than there are. A job for someone who's absent
-   or at school names nobody, so no place is kept for them, and their row says why they have no job.
+   who and how many if the named need more supervisors than there are. A job for someone who's
+   absent or at school names nobody, so no place is kept for them, and their row says why they have
+   no job.
 10. Once the named apprentices are placed, no other roster within the rules gives jobs to more of
     the others.
 11. Whoever a roster says is held back really lacks what their line says.

@@ -1,16 +1,39 @@
 # Carpentry Apprentice Progress
 
-A Stet library with a small command. It replays a workshop's journal against the master's training
-plan, and says what supervision each apprentice needs, who may do tomorrow's jobs, who goes to
-which, and what still blocks the final exam. It only reads files.
+This program is for a master carpenter who trains apprentices. You write down your training plan
+once, and keep a journal of their weekly reports, your signatures, machine briefings, mishaps and
+days away. From those it tells you who may work alone, who needs supervision and who may only watch.
+It also shares out tomorrow's jobs, and lists what each apprentice still lacks for the final exam.
+It only reads your files, and never changes them.
+
+## An example
+The folder example/ has a small workshop, with two apprentices. Its plan, plan.json, lists skills
+such as this one:
+
+    {"name": "ripping", "requires": ["marking out"], "machines": ["table saw"],
+     "watching_hours": 4, "supervised_hours": 12, "recovery_hours": 8, "exam_hours": 30}
+
+So ripping takes 4 hours of watching and then 12 under supervision, before anyone does it alone.
+The journal, journal.jsonl, has a line for each thing that happened. These are four of Jörg's:
+
+    {"date": "2026-09-07", "apprentice": "Jörg", "event": "enrollment", "exam": "2027-06-14"}
+    {"date": "2026-09-16", "apprentice": "Jörg", "event": "mishap", "skill": "ripping", "machine": "table saw", "note": "kickback, no riving knife"}
+    {"date": "2026-09-17", "apprentice": "Jörg", "event": "briefing", "machine": "table saw"}
+    {"date": "2026-09-18", "apprentice": "Jörg", "event": "report", "week": "2026-09-14", "entries": [{"day": "2026-09-17", "skill": "ripping", "mode": "supervised", "hours": 8}]}
+
+Tomorrow's jobs are in jobs.json:
+
+    [
+      {"name": "Cut the shelves", "skills": ["marking out", "ripping"]},
+      {"name": "Build a drawer", "skills": ["planing", "dovetails"]}
+    ]
+
+To see who may do them, build the program once in this folder, and ask for `jobs`:
 
     stet build
-    tmp/main status example/plan.json example/journal.jsonl --as-of 2026-09-28
-    tmp/main exam   example/plan.json example/journal.jsonl --as-of 2026-09-28
-    tmp/main jobs   example/plan.json example/journal.jsonl example/jobs.json --as-of 2026-09-28
-    tmp/main roster example/plan.json example/journal.jsonl example/jobs.json --as-of 2026-09-28
+    tmp/main jobs example/plan.json example/journal.jsonl example/jobs.json --as-of 2026-09-28
 
-`jobs` begins:
+It prints:
 
     Jobs for 2026-09-29
 
@@ -18,7 +41,18 @@ which, and what still blocks the final exam. It only reads files.
       Lena  alone
       Jörg  supervised  ripping needs 8 h supervised (mishap on 2026-09-16)
 
-And `roster` prints:
+    Build a drawer (planing, dovetails)
+      Lena  supervised  planing needs 4.5 h supervised
+                        dovetails needs mastery of planing
+      Jörg  watching    planing needs briefing on planer; 12 h supervised
+                        dovetails needs 2 h watching, 8 h supervised; mastery of ripping, planing
+
+Jörg has done the 8 hours that make up for his mishap, but they won't count until you sign that
+report. To have the jobs shared out, ask for a `roster`:
+
+    tmp/main roster example/plan.json example/journal.jsonl example/jobs.json --as-of 2026-09-28
+
+It puts first whoever has the most hours to do for each day that's left until their exam:
 
     Roster for 2026-09-29
       Jörg  90 h in 174 days    watching  Build a drawer
@@ -26,16 +60,22 @@ And `roster` prints:
     Supervisors needed: 1 of 1
     Open places: none
 
-Leave out `--as-of` in daily use: it looks back to that day, and ignores later events. `jobs` and
-`roster` take `--on DATE` for a day other than tomorrow. `roster` takes `--supervisors N`, how many
-can supervise that day, which is 1 if left out. The exit code is 1 for input that is refused, 2 for
-a wrong option or a file that can't be read, and 3 if the output was lost.
+There are two more commands. `status` shows each apprentice's level in every skill and on every
+machine, and `exam` lists what they still lack:
+
+    tmp/main status example/plan.json example/journal.jsonl --as-of 2026-09-28
+    tmp/main exam example/plan.json example/journal.jsonl --as-of 2026-09-28
+
+Leave out `--as-of` in daily use. It looks back to that day, and ignores every later line, even one
+whose date is just mistyped. `jobs` and `roster` take `--on DATE` for a day other than tomorrow.
+`roster` also takes `--supervisors N`, which is how many can supervise that day, and is 1 if left
+out. The exit code is 1 for input that is refused, 2 for a wrong option or a file that can't be
+read, and 3 if the output was lost.
 
 ## The files
-example/ has one of each. Hours may have two decimal places.
-
-**The plan** lists `machines`, each with a `name` and `briefing_months`, and `skills`. A skill has a
-`name`, the four numbers of hours below, and optionally the skills it `requires` and its `machines`.
+**The plan** lists `machines`, each with a `name` and the `briefing_months` that a briefing on it
+lasts, and `skills`. A skill has a `name` and the four numbers of hours shown above, and may list
+the skills that it `requires` and its `machines`. Hours may have two decimal places.
 
 **The jobs** each have a `name`, `skills` and optionally `places`, which is how many apprentices the
 job takes: a whole number from 1, and 1 if left out. A job may also say who it's `for`:
@@ -50,7 +90,7 @@ Otherwise it only matters to `roster`.
 | Event | Its other fields |
 |-|-|
 | `enrollment` | `exam`, the date of the final exam |
-| `reschedule` | `exam`, a new date for it, which may be earlier or later but not before the event's own `date`. The last one that's replayed counts, for every answer |
+| `reschedule` | `exam`, a new date for it, which may be earlier or later but not before the event's own `date`. Of several, the one with the latest `date` counts |
 | `report` | `week`, which is any day of it, and `entries`. Each has a `day`, a `skill`, `hours`, a `mode` (`watching`, `supervised` or `alone`) and optionally a `note` |
 | `signature` | `week` |
 | `briefing` | `machine` |
@@ -58,26 +98,29 @@ Otherwise it only matters to `roster`.
 | `school` | `from` and `through`, which may lie ahead |
 | `absence` | the same, for holiday or sickness |
 
-Events are replayed by `date`, and a signature covers the last report before it in that order. Where
-an apprentice has several reports for a week, they must all stand above that week's signature,
-whatever their dates. Otherwise the journal is refused, at the first report below the signature. A
-week's only report may stand below its signature if it's dated earlier, since paper gets typed in
-late. `--as-of` leaves out later events before any of this is checked.
+Lines count in the order of their dates, so you can type one in late.
 
-That guards against lines added at the end. Nothing can tell if a line was edited, or slipped in
-above a signature.
-
-A mishap is refused if one above it has the same `date`, `apprentice`, `skill`, `machine` and
-`note`, as they're written. Two real mishaps on one day both count if their notes differ.
-
-Two changes have no event, and are made by editing the journal:
+### Putting something right
+- **To correct a report,** add the whole report again before you sign it. The one with the latest
+  date replaces the others. All of a week's reports must stand above its signature, whatever their
+  dates, or the journal is refused at the first one below it. A week's only report may stand below
+  its signature if it's dated earlier. `--as-of` leaves out later lines before any of this is
+  checked.
+- **To correct a mishap,** edit its line. Don't add a changed copy, since that counts as a second
+  mishap and costs another stage, even if it only adds the `machine` or rewords the `note`. An exact
+  copy, with the same `date`, `apprentice`, `skill`, `machine` and `note`, is refused. So give two
+  real mishaps on one day different notes.
 - **To shorten an absence,** change `through` on its line. A second line can only add days.
 - **To retire a machine,** take it out of the plan and its skills, and delete its briefings from the
   journal. Keep each mishap that names it, and delete just its `machine`. That mishap then counts as
   naming the machines that its skill still uses.
 
+Keep the journal safe, since nothing can tell if a line was edited, lost or slipped in above a
+signature.
+
 ## The rules
-Only signed hours count.
+In each skill an apprentice goes through three stages: watching, supervised work and working alone.
+Only signed hours count toward them.
 - **Supervised** work takes `watching_hours` of watching. Supervised hours may stand in for those.
 - **Working alone** takes `supervised_hours` more, and mastery of each prerequisite. A skill is
   mastered once it has both. Hours worked alone earn no stage.
@@ -156,103 +199,55 @@ pub fn print_progress(plan_json: Str, journal_lines: Str, today: Date) {
     if exam.outlook(shop.plan, apprentice, today).is_ready() { Console.print("{name} is ready") }
   }
 }
-```
-`clearance.for_machines`, `jobs.staff` and `roster.make` give the other answers. All five refuse a
-day before the replay's `today`. To ask about one, pass the events through `journal.look_back`, and
-replay up to it.
+``` `clearance.for_machines`, `jobs.staff` and `roster.make` give the other answers. All five refuse
+a day before the `today` that `workshop.replay` was given. To ask about an earlier day, pass the
+events through `journal.look_back`, and give `workshop.replay` that day.
 
-## What's proved, and what's tested
-The proofs start at a `plan.Draft` and a list of events, and stop at the library's answers. They
-can't tell if a journal has lost lines, and would also hold if every plan or journal were refused.
+## What's proved, and what's only tested
+The proofs cover every plan and journal that the program accepts, from when the files have been read
+until the answer is ready to print. They go by the lines that were counted, and it's only tested
+that each line is counted exactly once.
 
-The replay builds a record for each apprentice, and the rules for skills, jobs, the roster and the
-exam are proved of that record. It's only tested that the replay takes each event that counts
-exactly once, and those of one date in the journal's order. That includes that it never skips a
-briefing or a corrected report, and that two different mishaps in one skill on one day both count.
+It's proved that:
+- Only signed hours count, each once and for one skill, and no mishap erases any. A correction below
+  its signature and an exact copy of a mishap are always refused.
+- No skill or machine of your plan is lost, and nor is a signature, a mishap, a school block or an
+  absence. No hour or briefing counts without its lines in the journal.
+- Each level for a skill, a machine or a job is the one that the rules above give. So nobody works
+  alone without the hours, the prerequisites and a current briefing.
+- A mishap costs one stage, unless they only watch already. They don't do that skill alone until
+  they've made up for it, and only watch at its machines until a briefing on a later day.
+- Nobody gets a job while at school or absent, or with less supervision than they need.
+- A roster gives nobody two jobs, overfills none and needs no more supervisors than there are.
+  Everyone on it who isn't away gets the job that names them, and names are only refused if they
+  can't all be kept.
+- A roster has just the "Held back" lines that the rules call for, and a briefing that one names is
+  really missing.
+- An apprentice is called ready exactly when no hours, briefing or signed report is missing, and
+  each skill, machine and week that falls short is listed.
+- Moving an exam changes no hours, levels or briefings, and the latest move counts.
 
-Proved, for every call that returns:
-- **The plan.** A checked plan has exactly the skills and machines of its draft, each unchanged, and
-  its skills use no other machines.
-- **Hours.** Only a signature adds hours, and signing adds exactly that week's report. No day is
-  signed twice, and the hours in a skill's clearance are the sum of the signed entries that name it,
-  even after a mishap.
-- **One event.** It changes just its own part of one apprentice's record, and erases no signed hour.
-  A mishap lowers its skill by exactly one stage, or leaves it at watching, going by the hours that
-  were signed by then. It cancels just the briefing on the machine that it names, or if it names
-  none, those on its skill's machines.
-- **The replay.** Every enrollment, signature, mishap, school block and absence is still on record
-  at the end. No hour counts without a report and a signature for that apprentice, and no briefing,
-  setback, school block or absence without an event of theirs.
-- **Repeats.** No journal is accepted in which a mishap is the same as one above it.
-- **Moving an exam.** A reschedule changes just the exam date on that apprentice's record, and no
-  skill's level or hours depend on that date. The date on record is the enrollment's if there's no
-  reschedule, and otherwise that of one with the latest `date`. No journal is accepted that moves an
-  exam to before the reschedule's own date.
-- **Corrections.** No journal is accepted in which one of a week's several reports stands below its
-  signature. So once a report is signed, no other for that week is accepted further down.
-- **Days.** `journal.look_back` keeps exactly the events up to and including its day. No skill,
-  machine, job, roster or exam is judged for a day before the replay's `today`, and no other day
-  is refused.
-- **Skills.** A skill is cleared for working alone exactly when its hours are signed, its setbacks
-  are made up for, its prerequisites are mastered and its briefings are current. Otherwise it's
-  supervised if it has those briefings and has been watched enough, and else it's only watched.
-- **Machines and jobs.** A machine has the level of the best skill that uses it, and a job that of
-  its weakest. Each job lists every apprentice, as at school exactly on their school days, and as
-  absent exactly on their other days of absence. A job with no skill, with one that isn't in the
-  plan, or for someone who isn't enrolled, is refused.
-- **The roster.** It has one row, and so one job at most, for each apprentice whose exam is still to
-  come. It overfills no job, and needs no more supervisors than there are. Nobody gets a job while
-  away, and each has exactly the supervision that their skills call for. Only someone whom a job
-  names may watch it with no hours left to watch. The supervisors needed and the open places are
-  counted correctly.
-- **Named jobs.** A job goes to the apprentice that it names, unless they're away or their exam has
-  come. A roster is refused exactly when `jobs.staff` would refuse, or the names can't all be kept.
-- **Held back.** A row lists an open place exactly when the rules above call for a line. Someone who
-  lacks a briefing has no watching hours left in that job, and their line lists just its machines on
-  which they have no current briefing, of which there's at least one. Someone who lacks a supervisor
-  may have that job.
-- **The exam.** An apprentice is ready exactly when each skill has its hours, each briefing lasts
-  until the exam, no report is unsigned, and none is missing for a past week with a workshop day.
-  Each skill, machine and week that falls short is listed.
+These are checked on every run, which stops rather than give a wrong answer:
+- Once the named apprentices are placed, no other roster would give jobs to more of the others.
+- Someone who is held back for lack of a supervisor would really take one more than there is.
+- Each skill is judged after its prerequisites, and a mishap before any later day's work is signed.
 
-proved.stet also proves that these harms never happen:
-- Nobody works alone at a skill without the hours for each prerequisite that the master wrote down.
-- After a mishap in a skill, that apprentice doesn't work alone at it until its recovery hours are
-  signed.
-- After a mishap, that apprentice only watches at its machine, or at its skill's machines if it
-  names none, until a briefing on a later day.
-- Nobody is offered a job, or given one on a roster, during a school block or an absence that's in
-  the journal.
-- Nobody on a roster uses a machine unless they're cleared to do that skill alone, or have a
-  briefing and a supervisor to themselves.
+These are only tested:
+- The files and options are read correctly, and the answers are printed correctly.
+- Good plans and journals are accepted, other faults are refused, and the right line or job is
+  named.
+- Each line of the journal counts exactly once, and those of one date in their order. So no briefing
+  or corrected report is skipped, two different mishaps on one day both count, and no line added at
+  the end changes a signed week.
+- The roster's search passes its checks, and gives the jobs that name nobody by need and worth. Its
+  rows and "Held back" lines are in the right order, and a row with no job says why.
+- The hours and days that are left, the day on which a briefing lapses and the reasons given for a
+  level are right, and a machine lists all of its best skills.
 
-Checked on every call, which panics if the check fails:
-- Once the named apprentices are placed, no other roster within the rules gives jobs to more of the
-  others. The search isn't proved, but it's proved that a roster which passes the check is as full
-  as any.
-- Moving someone who lacks a supervisor to that job, with everyone else left in place, would take
-  more supervisors than there are.
-- A plan's skills have distinct names, and come after their prerequisites.
-- When a mishap is replayed, no later work has been signed yet, which could pass for recovery.
+The tests also compare the answers with a slow, plain version of the rules, on random plans and
+journals. `stet prove --thorough` runs the proofs, and `stet test --thorough --scripts` the tests.
 
-Only tested:
-- That the roster's search always passes its checks, and that names which are accepted never make
-  it panic.
-- The order of the "Held back" lines, and that none is repeated.
-- Which of several reschedules of one date counts.
-- Which jobs go to those who aren't named, the order of the roster's rows, their hours and days, and
-  whether a row with no job says "at school", "absent" or "no job".
-- Which jobs and apprentices a refusal names.
-- Reading the files, the command's options (including that `--as-of` looks back), and all that is
-  printed.
-- Which other plans and journals are refused, which are accepted, and the line that is blamed.
-- That no line added at the end changes a signed week's hours. Only a late correction is proved to
-  be refused.
-- The numbers of hours and days that are left, the day on which a briefing is said to lapse, the
-  reasons given for a level, and that a machine lists all of its best skills.
-
-The library's answers are compared with a slow model of the rules, on generated plans and on
-shuffled journals of up to three apprentices. For the roster there are up to six, and the model
-tries every roster. A 10 MB journal, of 30 apprentices over 3.5 years, takes under a second and
-about 45 MB. On the hardest days that we could devise, a roster takes 0.05 s for 30 apprentices and
-30 jobs, 3 s for 100 of each, and 40 s for 200.
+## Speed
+A 10 MB journal, of 30 apprentices over 3.5 years, takes under a second and about 45 MB. On the
+hardest days that we could devise, a roster takes 0.05 s for 30 apprentices and 30 jobs, 3 s for 100
+of each, and 40 s for 200.
