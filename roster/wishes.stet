@@ -35,6 +35,8 @@ internal fn wishes_of(
     proof supervision_is_due(request, apprentice, wanted[job], availability)
     supervision = due else continue
     worth = worth_of(wanted[job], supervision, missing)
+
+    // This is why the test below is the one that `may_wish_for` makes.
     prove if supervision == :watching {
       (worth > 0) == has_more_to_watch(plan, apprentice, wanted[job])
     }
