@@ -199,8 +199,10 @@ pub fn print_progress(plan_json: Str, journal_lines: Str, today: Date) {
     if exam.outlook(shop.plan, apprentice, today).is_ready() { Console.print("{name} is ready") }
   }
 }
-``` `clearance.for_machines`, `jobs.staff` and `roster.make` give the other answers. All five refuse
-a day before the `today` that `workshop.replay` was given. To ask about an earlier day, pass the
+```
+
+`clearance.for_machines`, `jobs.staff` and `roster.make` give the other answers. All five refuse a
+day before the `today` that `workshop.replay` was given. To ask about an earlier day, pass the
 events through `journal.look_back`, and give `workshop.replay` that day.
 
 ## What's proved, and what's only tested
